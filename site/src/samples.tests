@@ -1,0 +1,54 @@
+// Small years for the tests of the rules.
+import ./blood { BloodType, Preset }
+import ./calendar { day, hour }
+import ./issuing { Habit, issue }
+import ./ledger { Ledger }
+import ./year { Order, Unit, Year }
+
+// A unit that arrives at 09:30 on its first day, and expires at 23:59 on its last.
+pub fn unit(type: BloodType, first_day: Int, last_day: Int) -> Unit {
+  Unit { type, arrives: first_day * day + 9 * hour + 30, expires: (last_day + 1) * day - 1 }
+}
+
+pub fn order(type: BloodType, on_day: Int) -> Order {
+  Order { type, time: on_day * day + 12 * hour }
+}
+
+// Unit 0 expires and order 2 is missed, though three swaps would fill every order. Nobody can use
+// unit 3, and unit 4 is still on the shelf when the year ends.
+pub fn staircase() -> Ledger {
+  units = [
+    unit(:ab_pos, 0, 2), unit(:a_pos, 1, 4), unit(:o_pos, 3, 6), unit(:b_pos, 10, 12),
+    unit(:o_pos, 363, 366),
+  ]
+  orders = [order(:a_pos, 2), order(:o_pos, 4), order(:o_pos, 6)]
+  issue(Year(units, orders), Preset.plasma.substitutions(), :own_type)
+}
+
+// A generated year has few types and few times, so that its units and orders often meet or tie.
+pub type Few = Int where 0 <= it <= 5
+pub type Kind = Int where 0 <= it <= 3
+
+pub data Sketch {
+  units: List<(Kind, Few, Few)>,
+  orders: List<(Kind, Few)>,
+  allowed: List<(Kind, Kind)>,
+  habit: Habit,
+}
+
+pub fn Sketch.ledger(self) -> Ledger {
+  half_day = 12 * hour
+  units = @units.map(((kind, start, life)) => Unit {
+    type: BloodType.all[kind],
+    arrives: start * half_day,
+    expires: (start + life) * half_day,
+  })
+
+  orders = @orders.map(((kind, at)) => Order { type: BloodType.all[kind], time: at * half_day })
+  var substitutions = Preset.same_type.substitutions()
+  for (from, to) in @allowed {
+    substitutions.set(BloodType.all[from], BloodType.all[to], true)
+  }
+
+  issue(Year(units, orders), substitutions, @habit)
+}

@@ -1,0 +1,41 @@
+// What reaches the bank in a year: units from the supplier, and orders from the wards.
+import ./blood { BloodType, Substitutions }
+import ./calendar { Minute }
+
+// A unit can be used from the minute that it arrives through the minute that it expires.
+pub data Unit { type: BloodType, arrives: Minute, expires: Minute } where arrives <= expires
+
+// An order is for one unit, at once. It has no patient, ward or other name.
+pub data Order { type: BloodType, time: Minute }
+
+// A unit or an order is known by its position in its list.
+pub type UnitId = Size
+pub type OrderId = Size
+
+pub type Year { pub readonly units: List<Unit>, pub readonly orders: List<Order> }
+  claim every later in 0..@orders.size {
+    every earlier in 0..later { @orders[earlier].time <= @orders[later].time }
+  }
+
+pub fn Year.new(take units: List<Unit>, take orders: List<Order>) -> Year {
+  units.sort_by(unit => unit.arrives)
+  orders.sort_by(order => order.time)
+  Year { units, orders }
+}
+
+// The orders that come while a unit is in date are those from the first id up to the second.
+pub fn Year.orders_during(self, unit: Unit) -> (OrderId, OrderId) {
+  claim result.0 <= result.1 <= @orders.size
+  claim every id, order in @orders {
+    (result.0 <= id < result.1) == (unit.arrives <= order.time <= unit.expires)
+  }
+
+  (
+    @orders.partition_point(order => order.time < unit.arrives),
+    @orders.partition_point(order => order.time <= unit.expires),
+  )
+}
+
+pub fn can_fill(unit: Unit, order: Order, substitutions: Substitutions) -> Bool {
+  unit.arrives <= order.time <= unit.expires and substitutions.allows(unit.type, order.type)
+}
