@@ -1,0 +1,80 @@
+// What's on the shelf at a moment, and how the stock moves over a period.
+import ./blood { BloodType }
+import ./calendar { Minute, Period, day_of }
+import ./ledger { Ledger }
+import ./year { UnitId }
+
+// A unit's time in the bank. It leaves when it's issued, or else when it expires.
+pub data Stay {
+  id: UnitId,
+  type: BloodType,
+  arrives: Minute,
+  leaves: Minute,
+  expires: Minute,
+  is_issued: Bool,
+} where arrives <= leaves <= expires
+
+pub fn stays(ledger: Ledger) -> List<Stay> {
+  claim result.size == ledger.year.units.size
+  claim every id, unit in ledger.year.units {
+    result[id].id == id
+      and (result[id].type, result[id].arrives, result[id].expires)
+        == (unit.type, unit.arrives, unit.expires)
+      and match ledger.order_for[id] {
+        some(order) => result[id].is_issued and result[id].leaves == ledger.year.orders[order].time
+        none => not result[id].is_issued and result[id].leaves == unit.expires
+      }
+  }
+
+  List.filled_by(ledger.year.units.size, id => stay_of(ledger, id))
+}
+
+fn stay_of(ledger: Ledger, id: UnitId) -> Stay {
+  unit = ledger.year.units[id]
+  use = ledger.order_for[id]
+  leaves = if use is some(order) { ledger.year.orders[order].time } else { unit.expires }
+  Stay {
+    id,
+    type: unit.type,
+    arrives: unit.arrives,
+    leaves,
+    expires: unit.expires,
+    is_issued: use is not none,
+  }
+}
+
+// The shelf is counted as a minute begins, before anything that happens in it.
+pub fn Stay.is_on_shelf(self, time: Minute) -> Bool { @arrives < time <= @leaves }
+
+// This is 0 for a unit that expires at the end of that day.
+pub fn Stay.days_left(self, time: Minute) -> Int { day_of(@expires) - day_of(time) }
+
+pub fn shelf(stays: [Stay], time: Minute) -> List<Stay> {
+  claim result == stays.filter(stay => stay.arrives < time and stay.leaves >= time)
+  claim every stay in result { stay.days_left(time) >= 0 }
+
+  stays.filter(stay => stay.is_on_shelf(time))
+}
+
+pub type Balance {
+  pub readonly opening: Size,
+  pub readonly arrivals: Size,
+  pub readonly issues: Size,
+  pub readonly expiries: Size,
+  pub readonly closing: Size,
+}
+  claim @opening + @arrivals == @issues + @expiries + @closing
+
+// Each of the five is counted by itself, and none is worked out from the others.
+pub fn balance(stays: [Stay], period: Period) -> Balance {
+  claim result.opening == shelf(stays, period.start()).size
+  claim result.closing == shelf(stays, period.end()).size
+
+  Balance {
+    opening: stays.count(stay => stay.is_on_shelf(period.start())),
+    arrivals: stays.count(stay => period.has(stay.arrives)),
+    issues: stays.count(stay => stay.is_issued and period.has(stay.leaves)),
+    expiries: stays.count(stay => not stay.is_issued and period.has(stay.leaves)),
+    closing: stays.count(stay => stay.is_on_shelf(period.end())),
+  }
+}
