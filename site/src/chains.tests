@@ -22,13 +22,13 @@ test "a unit that no order accepts has nothing to try" {
 
 test "a swap that leads to no missed order isn't a chain" {
   year = Year([unit(:o_pos, 0, 3), unit(:o_pos, 0, 4)], [order(:o_pos, 1), order(:o_pos, 5)])
-  ledger = issue(year, Preset.plasma.substitutions(), :oldest)
+  ledger = issue(year, Preset.plasma.substitutions(), 0)
   expect trace_unit(ledger, 1) == :no_chain([0])
 }
 
-test "a chain can undo a substitution that the bank didn't need" {
-  year = Year([unit(:a_pos, 0, 5), unit(:o_pos, 1, 4)], [order(:o_pos, 2), order(:a_pos, 3)])
-  ledger = issue(year, Preset.plasma.substitutions(), :freshest)
+test "a chain can spend a fresher unit first, to keep a scarcer one for later" {
+  year = Year([unit(:ab_pos, 0, 3), unit(:a_pos, 1, 4)], [order(:o_pos, 2), order(:b_pos, 3)])
+  ledger = issue(year, Preset.plasma.substitutions(), 0)
   expect trace_unit(ledger, 1) == :chain([Swap { unit: 1, order: 0 }, Swap { unit: 0, order: 1 }])
 }
 

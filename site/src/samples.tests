@@ -1,7 +1,7 @@
 // Small years for the tests of the rules.
 import ./blood { BloodType, Preset }
 import ./calendar { day, hour }
-import ./issuing { Habit, issue }
+import ./issuing { Haste, issue }
 import ./ledger { Ledger }
 import ./year { Order, Unit, Year }
 
@@ -22,7 +22,7 @@ pub fn staircase() -> Ledger {
     unit(:o_pos, 363, 366),
   ]
   orders = [order(:a_pos, 2), order(:o_pos, 4), order(:o_pos, 6)]
-  issue(Year(units, orders), Preset.plasma.substitutions(), :own_type)
+  issue(Year(units, orders), Preset.plasma.substitutions(), 0)
 }
 
 // A generated year has few types and few times, so that its units and orders often meet or tie.
@@ -33,7 +33,7 @@ pub data Sketch {
   units: List<(Kind, Few, Few)>,
   orders: List<(Kind, Few)>,
   allowed: List<(Kind, Kind)>,
-  habit: Habit,
+  haste: Haste,
 }
 
 pub fn Sketch.ledger(self) -> Ledger {
@@ -50,5 +50,5 @@ pub fn Sketch.ledger(self) -> Ledger {
     substitutions.set(BloodType.all[from], BloodType.all[to], true)
   }
 
-  issue(Year(units, orders), substitutions, @habit)
+  issue(Year(units, orders), substitutions, @haste)
 }

@@ -12,12 +12,12 @@ test "the staircase has one avoidable unit, one of oversupply, and one that outl
 test "of two units with a chain to one missed order, only the later is avoidable" {
   units = [unit(:o_pos, 0, 2), unit(:o_pos, 1, 2), unit(:o_pos, 2, 5)]
   year = Year(units, [order(:o_pos, 2), order(:o_pos, 4)])
-  expect plan(issue(year, Preset.plasma.substitutions(), :freshest)).avoidable == [1]
+  expect plan(issue(year, Preset.plasma.substitutions(), 100)).avoidable == [1]
 }
 
 test "a unit that expires in the year's last minute is wasted, and one a day later isn't" {
   year = Year([unit(:o_pos, 362, 364), unit(:o_pos, 362, 365)], [])
-  ledger = issue(year, Preset.plasma.substitutions(), :oldest)
+  ledger = issue(year, Preset.plasma.substitutions(), 0)
   expect is_wasted(ledger, 0) and not is_wasted(ledger, 1)
 }
 
