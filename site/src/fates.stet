@@ -1,0 +1,32 @@
+// What became of each unit, in the terms that the page uses.
+import ./ledger { Ledger }
+import ./waste { is_wasted }
+import ./year { UnitId }
+
+pub table Fate | label: Str {
+  issued       | "Issued"
+  saved        | "Saved by swaps"
+  avoidable    | "Avoidable waste"
+  oversupply   | "Oversupply"
+  in_stock     | "In stock at year's end"
+}
+
+pub fn Fate.is_waste(self) -> Bool { self is :avoidable | :oversupply }
+
+// `original` is the year as it happened, and `ledger` has the swaps that have been made since.
+pub fn fates(original: Ledger, ledger: Ledger) -> List<Fate> {
+  claim result.size == ledger.order_for.size
+  claim every unit, fate in result { fate.is_waste() == is_wasted(ledger, unit) }
+
+  avoidable = waste.plan(ledger).avoidable
+  List.filled_by(ledger.order_for.size, unit => fate_of(unit, original, ledger, avoidable))
+}
+
+fn fate_of(unit: UnitId, original: Ledger, ledger: Ledger, avoidable: [UnitId]) -> Fate {
+  if is_wasted(ledger, unit) {
+    return if avoidable.has(unit) { :avoidable } else { :oversupply }
+  }
+
+  if ledger.is_unused(unit) { return :in_stock }
+  if original.is_unused(unit) { :saved } else { :issued }
+}

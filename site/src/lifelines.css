@@ -1,0 +1,86 @@
+.lane-names { grid-area: names; display: grid; align-content: start; }
+
+.lane-names b {
+  display: flex;
+  align-items: center;
+  border-top: 1px solid var(--border);
+  font-size: 0.8rem;
+}
+
+.axis { grid-area: axis; position: relative; height: 1.35rem; align-self: end; overflow: hidden; }
+
+.axis span {
+  position: absolute;
+  padding-left: 4px;
+  border-left: 1px solid var(--border);
+  font-size: 0.72rem;
+  line-height: 1.35rem;
+  color: var(--muted-foreground);
+  white-space: nowrap;
+}
+
+.lifelines {
+  grid-area: lines;
+  display: block;
+  width: 100%;
+  max-width: none;
+  overflow: hidden;
+  user-select: none;
+}
+
+.weekend { fill: var(--foreground); opacity: 0.03; }
+.rule { stroke: var(--border); }
+
+.unit { stroke: var(--fate); stroke-linecap: round; }
+.life { stroke-width: 1.5; }
+.unspent { stroke-width: 1; stroke-dasharray: 0.1 3; opacity: 0.75; }
+.unit:is(.avoidable, .oversupply, .saved) .life { stroke-width: 3; }
+.expiry { stroke-width: 2; }
+
+.order { fill: var(--issued-dot); }
+.order.substituted { fill: var(--card); stroke: var(--issued-dot); stroke-width: 1.3; r: 2.4px; }
+.order.missed { r: 4px; fill: var(--missed); stroke: var(--card); stroke-width: 1; }
+
+.crowded .life { stroke-width: 1; }
+.crowded .unit { stroke-linecap: butt; }
+.crowded .unit:is(.avoidable, .oversupply, .saved) .life { stroke-width: 4; }
+.crowded :is(.unspent, .expiry) { display: none; }
+.crowded .order { r: 1px; stroke-width: 0.6; }
+.crowded .order.missed { r: 2.5px; }
+
+.legend {
+  display: flex;
+  flex-wrap: wrap;
+  gap: 0.2rem 1.1rem;
+  margin: 0.6rem 0 0;
+  padding: 0;
+  list-style: none;
+  font-size: 0.78rem;
+  color: var(--muted-foreground);
+}
+
+.legend li { display: flex; align-items: center; gap: 0.45rem; margin: 0; }
+.key { position: relative; width: 20px; height: 3px; background: var(--fate); }
+
+.key::after {
+  content: "";
+  position: absolute;
+  right: 0;
+  top: 50%;
+  translate: 0 -50%;
+  width: 2px;
+  height: 9px;
+  background: var(--fate);
+}
+
+.key.issued { height: 1.5px; }
+.key.issued::after { width: 7px; height: 7px; border-radius: 50%; background: var(--issued-dot); }
+
+.key.substituted::after {
+  box-sizing: border-box;
+  background: var(--card);
+  border: 1.5px solid var(--issued-dot);
+}
+
+.key.missed { width: 9px; height: 9px; border-radius: 50%; background: var(--missed); }
+.key.missed::after { content: none; }

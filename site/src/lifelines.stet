@@ -1,0 +1,118 @@
+// The chart, in which each unit is a line from its arrival to its use or expiry.
+import ./bank
+import ./calendar { Minute, day, is_weekend }
+import ./focus
+import ./lanes { percent_across }
+import ./stock { Stay }
+import ./words
+import ./year { Order, OrderId }
+
+// Past this many days, the marks shrink and the weekends go unshaded.
+const most_roomy_days = 70
+
+pub fn x_of(time: Minute) -> F64 { percent_across(focus.period, time) }
+
+// An order sits on the line of the unit that filled it, or else along the top of its own lane.
+pub fn y_of_order(id: OrderId) -> Int {
+  unit = bank.ledger.unit_for[id] else return bank.layout.missed_y(bank.year.orders[id].type)
+  bank.layout.unit_y[unit]
+}
+
+pub view Lifelines() {
+  live in_sight = bank.stays.filter(
+    stay => stay.arrives < focus.period.end() and stay.expires >= focus.period.start()
+  )
+
+  <div class="lane-names" aria-hidden="true">
+    for lane in bank.layout.lanes {
+      <b style.height="{lane.height}px">{lane.type.label}</b>
+    }
+  </div>
+  <div class="axis" aria-hidden="true">
+    for today in lanes.ticks(focus.period) {
+      <span style.left="{x_of(today * day)}%">{lanes.tick_label(focus.period, today)}</span>
+    }
+  </div>
+  <svg
+    class="lifelines"
+    class.crowded={focus.period.days() > most_roomy_days}
+    height={bank.layout.height}
+    role="img"
+    aria-label="The lifelines of {@in_sight.size.with_noun("unit", "units")}"
+  >
+    <Backdrop/>
+    <g class="marks">
+      for stay in @in_sight key stay.id { <Lifeline stay={stay}/> }
+      for id, order in bank.year.orders key id {
+        if focus.period.has(order.time) { <OrderMark id={id} order={order}/> }
+      }
+    </g>
+  </svg>
+}
+
+view Backdrop() {
+  if focus.period.days() <= most_roomy_days {
+    for today in focus.period.first..=focus.period.last {
+      if is_weekend(today) {
+        <rect
+          class="weekend"
+          x="{x_of(today * day)}%"
+          width="{100.0 / F64(focus.period.days())}%"
+          height="100%"
+        />
+      }
+    }
+  }
+  for today in lanes.ticks(focus.period) {
+    <line class="rule" x1="{x_of(today * day)}%" x2="{x_of(today * day)}%" y2="100%"/>
+  }
+  for lane in bank.layout.lanes {
+    <line class="rule" x2="100%" y1={F64(lane.top) + 0.5} y2={F64(lane.top) + 0.5}/>
+  }
+}
+
+view Lifeline(stay: Stay) {
+  live fate = bank.unit_fates[stay.id]
+  live y = bank.layout.unit_y[stay.id]
+
+  <g class="unit {@fate.name}" data-unit={stay.id} data-tip={words.describe_unit(stay)}>
+    if stay.is_issued {
+      <line class="unspent" x1="{x_of(stay.leaves)}%" x2="{x_of(stay.expires)}%" y1={@y} y2={@y}/>
+    }
+    <line class="life" x1="{x_of(stay.arrives)}%" x2="{x_of(stay.leaves)}%" y1={@y} y2={@y}/>
+    if @fate.is_waste() {
+      <line
+        class="expiry"
+        x1="{x_of(stay.expires)}%"
+        x2="{x_of(stay.expires)}%"
+        y1={@y - 3}
+        y2={@y + 3}
+      />
+    }
+  </g>
+}
+
+view OrderMark(id: OrderId, order: Order) {
+  live filler = bank.ledger.unit_for[id]
+
+  <circle
+    class="order"
+    class.missed={@filler is none}
+    class.substituted={@filler is some(unit) and bank.year.units[unit].type != order.type}
+    cx="{x_of(order.time)}%"
+    cy={y_of_order(id)}
+    r="2.6"
+    data-order={id}
+    data-tip={words.describe_order(id, order, @filler)}
+  />
+}
+
+pub view Legend() {
+  <ul class="legend">
+    <li><i class="key issued"></i>"Issued"</li>
+    <li><i class="key issued substituted"></i>"Issued as a substitute"</li>
+    <li><i class="key avoidable"></i>"Avoidable waste"</li>
+    <li><i class="key oversupply"></i>"Oversupply"</li>
+    <li><i class="key missed"></i>"Missed order"</li>
+  </ul>
+}

@@ -1,0 +1,55 @@
+import test_tabs { BrowserTab, css, open_tab }
+import ./expected { first_ledger, is_within, missed }
+
+with test_tabs
+
+fn number(tab: BrowserTab, selector: Str, name: Str) -> F64 {
+  text = tab.attribute(css(selector), name) else panic("{selector} has no {name}")
+  text.replace("%", "").to_float() else panic("{text} isn't a number")
+}
+
+// Whether a percentage across February stands for that time, to within a minute.
+fn is_at(percent: F64, time: Minute) -> Bool {
+  (F64(31 * day) + percent / 100.0 * F64(28 * day) - F64(time)).abs() < 1.0
+}
+
+test "each of February's units is a line from its arrival to its order's dot, or to its expiry" {
+  tab = open_tab("/")
+  tab.click("February")
+  ledger = first_ledger()
+  var count = 0
+  for id, unit in ledger.year.units {
+    if unit.expires < 31 * day or unit.arrives >= 59 * day { continue }
+    count += 1
+    line = "[data-unit='{id}'] .life"
+    expect is_at(number(tab, line, "x1"), unit.arrives)
+    order_id = ledger.unit_for.find(some(id)) else {
+      expect is_at(number(tab, line, "x2"), unit.expires)
+      expect tab.count(css("[data-unit='{id}'] .expiry")) == 1
+      continue
+    }
+
+    order = ledger.year.orders[order_id]
+    expect is_at(number(tab, line, "x2"), order.time)
+    if is_within(order.time, 31, 58) {
+      dot = "[data-order='{order_id}']"
+      expect is_at(number(tab, dot, "cx"), order.time)
+      expect number(tab, dot, "cy") == number(tab, line, "y1")
+      expect tab.count(css("{dot}.substituted")) == Int(order.type != unit.type)
+    }
+  }
+
+  expect count > 80 and tab.count(css(".lifelines .unit")) == count
+}
+
+test "each of February's missed orders is marked in the lane of the type that it asked for" {
+  tab = open_tab("/")
+  tab.click("February")
+  ledger = first_ledger()
+  lanes_down = lanes.lay_out(ledger.year.units).lanes
+  expect tab.count(css(".order.missed")) == missed(ledger, 31, 58).size > 0
+  for id in missed(ledger, 31, 58) {
+    y = number(tab, ".missed[data-order='{id}']", "cy")
+    expect lanes_down.last_where(lane => F64(lane.top) < y)?.type == ledger.year.orders[id].type
+  }
+}

@@ -1,0 +1,17 @@
+// How the page names and describes units and orders.
+import ./calendar { time_text }
+import ./stock { Stay }
+import ./year { Order, OrderId, UnitId }
+
+// People count from one.
+pub fn unit_name(id: UnitId) -> Text { "Unit {id + 1}" }
+
+pub fn describe_unit(stay: Stay) -> Text {
+  ending = if stay.is_issued { "Issued" } else { "Unused at its expiry," }
+  "{unit_name(stay.id)}, {stay.type.label}. Arrived {time_text(stay.arrives)}. {ending} {time_text(stay.leaves)}."
+}
+
+pub fn describe_order(id: OrderId, order: Order, filler: UnitId?) -> Text {
+  outcome = if filler is some(unit) { "Filled by unit {unit + 1}" } else { "Missed" }
+  "Order {id + 1}, for {order.type.label}, {time_text(order.time)}. {outcome}."
+}
