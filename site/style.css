@@ -52,3 +52,17 @@ h2 { font-family: var(--font-heading); font-size: 1.3rem; line-height: 1.25; }
   display: grid;
   grid-template: ". axis" auto "names lines" auto / 2.4rem minmax(0, 1fr);
 }
+
+.masthead { display: flex; flex-wrap: wrap; align-items: center; gap: 0.5rem 2rem; }
+.lede { flex: 1 1 24rem; max-width: 44rem; color: var(--muted-foreground); }
+.lede b { color: var(--fate-text, var(--foreground)); }
+
+.chart { display: grid; gap: 0.4rem; }
+
+.chart > :is(header, footer) {
+  display: flex;
+  flex-wrap: wrap;
+  align-items: center;
+  justify-content: space-between;
+  gap: 0.3rem 1.5rem;
+}

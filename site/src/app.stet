@@ -1,26 +1,42 @@
 // Platelet Lifelines: a year of blood units, and the swaps that could have saved the wasted ones.
 import widgets/tooltips
-import ./calendar { Month }
-import ./focus
+import ./accounts { PeriodHeading, StockBalance, WasteSplit }
+import ./bank
 import ./lifelines { Legend, Lifelines }
+import ./year_strip { YearStrip }
 
 view Page() {
   <main>
-    <header class="masthead">
-      <h1>"Platelet Lifelines"</h1>
-    </header>
-    <div class="months">
-      for month in Month.all {
-        <button aria-label={month.label} on.click={focus.show(month.period())}>
-          {month.short}
-        </button>
-      }
-    </div>
-    <section class="panel chart" aria-label="Lifelines">
-      <h2>{focus.period.label()}</h2>
+    <Masthead/>
+    <YearStrip/>
+    <section class="panel chart" aria-labelledby="period">
+      <header>
+        <PeriodHeading/>
+        <WasteSplit/>
+      </header>
       <div class="plot"><Lifelines/></div>
-      <Legend/>
+      <footer>
+        <Legend/>
+        <StockBalance/>
+      </footer>
     </section>
     <tooltips.Tooltips/>
   </main>
+}
+
+view Masthead() {
+  live counts = bank.year_tally
+
+  <header class="masthead">
+    <h1>"Platelet Lifelines"</h1>
+    <p class="lede">
+      "Platelets keep for only days. In this made-up year, a Canadian blood bank threw away "
+      <b>{@counts.expired().with_noun("unit", "units")}</b>
+      " and still "
+      <b class="missed">"missed {@counts.missed.with_noun("order", "orders")}"</b>
+      ". Chains of swaps could have "
+      <b class="avoidable">"saved {@counts.avoidable}"</b>
+      " of those units."
+    </p>
+  </header>
 }

@@ -93,3 +93,16 @@ pub fn Period.label(self) -> Text {
   if self == month.period() { return month.label }
   if @first == @last { date_text(@first) } else { "{date_text(@first)} to {date_text(@last)}" }
 }
+
+// The period of the same length that comes just before or after this one, or as near as the year
+// allows. A month steps to the next month.
+pub fn Period.step(self, is_forward: Bool) -> Period {
+  direction = if is_forward { 1 } else { -1 }
+  month = month_of(@first)
+  if self == month.period() {
+    return Month.all[(Int(month) + direction).clamp(0, 11)].period()
+  }
+
+  first = (@first + direction * @days()).clamp(0, days_in_year - @days())
+  Period.between(first, first + @days() - 1)
+}

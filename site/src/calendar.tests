@@ -28,3 +28,11 @@ test "a period's label" {
   expect Period.between(31, 59).label() == "Feb 1 to Mar 1"
   expect Period.between(40, 40).label() == "Feb 10"
 }
+
+test "stepping keeps a month a month, and any other period its length" {
+  expect Month.january.period().step(true) == Month.february.period()
+  expect Month.january.period().step(false) == Month.january.period()
+  expect Period.between(10, 16).step(true) == Period.between(17, 23)
+  expect Period.between(3, 9).step(false) == Period.between(0, 6)
+  expect Period.between(355, 361).step(true) == Period.between(358, 364)
+}

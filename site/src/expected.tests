@@ -4,6 +4,7 @@ import ./calendar { day }
 import ./invent { invent }
 import ./issuing { issue }
 import ./ledger { Ledger }
+import ./waste
 
 pub fn first_ledger() -> Ledger { issue(invent(6, 105), Preset.plasma.substitutions(), 50) }
 
@@ -30,4 +31,39 @@ pub fn missed(ledger: Ledger, first_day: Int, last_day: Int) -> List<Size> {
   }
 
   ids
+}
+
+// The words of the split between avoidable waste and oversupply, before any swaps are made.
+pub fn split(ledger: Ledger, first_day: Int, last_day: Int) -> List<Text> {
+  wasted = expired(ledger, first_day, last_day)
+  avoidable = waste.plan(ledger).avoidable.count(id => wasted.has(id))
+  [
+    "{avoidable} avoidable",
+    "{wasted.size - avoidable} oversupply",
+    "{missed(ledger, first_day, last_day).size} missed",
+  ]
+}
+
+// The units on the shelf just before a time, found by playing through the year's events.
+pub fn on_shelf(ledger: Ledger, time: Int) -> List<Size> {
+  var ids = List<Size>()
+  for id, unit in ledger.year.units {
+    if unit.arrives < time and not unit.expires < time { ids.push(id) }
+  }
+
+  for id, order in ledger.year.orders {
+    if order.time < time { ids.retain(unit => ledger.unit_for[id] != unit) }
+  }
+
+  ids
+}
+
+pub fn balance(ledger: Ledger, first_day: Int, last_day: Int) -> Text {
+  opening = on_shelf(ledger, first_day * day).size
+  arrived = ledger.year.units.count(unit => is_within(unit.arrives, first_day, last_day))
+  ordered = ledger.year.orders.count(order => is_within(order.time, first_day, last_day))
+  issued = ordered - missed(ledger, first_day, last_day).size
+  wasted = expired(ledger, first_day, last_day).size
+  closing = on_shelf(ledger, (last_day + 1) * day).size
+  "{opening} opening + {arrived.with_commas()} arrived = {issued.with_commas()} issued + {wasted} expired + {closing} closing"
 }

@@ -52,7 +52,7 @@
   display: flex;
   flex-wrap: wrap;
   gap: 0.2rem 1.1rem;
-  margin: 0.6rem 0 0;
+  margin: 0;
   padding: 0;
   list-style: none;
   font-size: 0.78rem;

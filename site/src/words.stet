@@ -1,6 +1,7 @@
 // How the page names and describes units and orders.
-import ./calendar { time_text }
+import ./calendar { Period, time_text }
 import ./stock { Stay }
+import ./tally { Tally }
 import ./year { Order, OrderId, UnitId }
 
 // People count from one.
@@ -14,4 +15,8 @@ pub fn describe_unit(stay: Stay) -> Text {
 pub fn describe_order(id: OrderId, order: Order, filler: UnitId?) -> Text {
   outcome = if filler is some(unit) { "Filled by unit {unit + 1}" } else { "Missed" }
   "Order {id + 1}, for {order.type.label}, {time_text(order.time)}. {outcome}."
+}
+
+pub fn describe_period(period: Period, counts: Tally) -> Text {
+  "{period.label()}: {counts.avoidable} avoidable, {counts.oversupply} oversupply, {counts.missed} missed"
 }

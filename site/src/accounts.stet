@@ -1,0 +1,69 @@
+// The figures for the chosen period.
+import icons { Icon }
+import ./bank
+import ./calendar { days_in_year }
+import ./focus
+import ./stock
+
+pub view PeriodHeading() {
+  <div class="heading">
+    <button
+      class="ghost icon small"
+      aria-label="Earlier"
+      disabled={focus.period.first == 0}
+      on.click={focus.show(focus.period.step(false))}
+    >
+      <Icon name={icons.chevron_left}/>
+    </button>
+    <button
+      class="ghost icon small"
+      aria-label="Later"
+      disabled={focus.period.last == days_in_year - 1}
+      on.click={focus.show(focus.period.step(true))}
+    >
+      <Icon name={icons.chevron_right}/>
+    </button>
+    <h2 id="period">{focus.period.label()}</h2>
+  </div>
+}
+
+pub view WasteSplit() {
+  live counts = bank.tally_of(focus.period)
+
+  <div class="waste-split">
+    <div class="bar" aria-hidden="true">
+      <i class="saved" style.flex-grow={@counts.saved}></i>
+      <i class="avoidable" style.flex-grow={@counts.avoidable}></i>
+      <i class="oversupply" style.flex-grow={@counts.oversupply}></i>
+    </div>
+    if @counts.saved > 0 {
+      <p class="saved" data-tip="These would have expired, but your swaps put them to use.">
+        <b>{@counts.saved}</b>" saved"
+      </p>
+    }
+    <p
+      class="avoidable"
+      data-tip="With hindsight, every one of these could have filled a missed order."
+    >
+      <b>{@counts.avoidable}</b>" avoidable"
+    </p>
+    <p class="oversupply" data-tip="Even the best plan for the year leaves these to expire.">
+      <b>{@counts.oversupply}</b>" oversupply"
+    </p>
+    <p class="missed" data-tip="Nothing acceptable was on the shelf when these orders came.">
+      <b>{@counts.missed}</b>" missed"
+    </p>
+  </div>
+}
+
+pub view StockBalance() {
+  live balance = stock.balance(bank.stays, focus.period)
+
+  <p class="balance">
+    <b>{@balance.opening.with_commas()}</b>" opening + "
+    <b>{@balance.arrivals.with_commas()}</b>" arrived = "
+    <b>{@balance.issues.with_commas()}</b>" issued + "
+    <b>{@balance.expiries.with_commas()}</b>" expired + "
+    <b>{@balance.closing.with_commas()}</b>" closing"
+  </p>
+}

@@ -1,0 +1,34 @@
+import test_tabs { css, open_tab }
+import ./expected { first_ledger }
+import ./waste
+
+with test_tabs
+
+test "a period's split and balance" {
+  (button, first, last) =
+    each(("January", 0, 30), ("June", 151, 180), ("December", 334, 364), ("All year", 0, 364))
+  tab = open_tab("/")
+  tab.click(button)
+  expect tab.texts(css(".waste-split p")) == expected.split(first_ledger(), first, last)
+  expect tab.texts(css(".balance")) == [expected.balance(first_ledger(), first, last)]
+}
+
+test "the headline has the year's totals" {
+  tab = open_tab("/")
+  ledger = first_ledger()
+  expect tab.texts(css(".lede b")) == [
+    "{expected.expired(ledger, 0, 364).size} units",
+    "missed {expected.missed(ledger, 0, 364).size} orders",
+    "saved {waste.plan(ledger).avoidable.size}",
+  ]
+}
+
+test "the arrows step through the months, and stop at the year's ends" {
+  tab = open_tab("/")
+  tab.click("February")
+  tab.click("Earlier")
+  expect tab.texts(css("#period")) == ["January"] and tab.is_disabled("Earlier")
+  tab.click("November")
+  tab.click("Later")
+  expect tab.texts(css("#period")) == ["December"] and tab.is_disabled("Later")
+}

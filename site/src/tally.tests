@@ -1,0 +1,20 @@
+import ./fates { fates }
+import ./samples { staircase }
+
+test "waste counts on the day that it expires, and a missed order on its own day" {
+  ledger = staircase()
+  all = fates(ledger, ledger)
+  expect tally(ledger, all, Period.between(0, 1))
+    == Tally { avoidable: 0, oversupply: 0, saved: 0, missed: 0 }
+  expect tally(ledger, all, Period.between(2, 5))
+    == Tally { avoidable: 1, oversupply: 0, saved: 0, missed: 0 }
+  expect tally(ledger, all, Period.between(6, 364))
+    == Tally { avoidable: 0, oversupply: 1, saved: 0, missed: 1 }
+}
+
+test "every day is in just one week" {
+  expect weeks()[..2] == [Period.between(0, 3), Period.between(4, 10)]
+  for today in 0..days_in_year {
+    expect weeks().count(week => week.first <= today <= week.last) == 1
+  }
+}

@@ -1,0 +1,73 @@
+import test_tabs { BrowserTab, css, open_tab }
+import ./expected { expired, first_ledger, missed }
+import ./waste
+
+with test_tabs
+
+fn point_at_day(tab: BrowserTab, today: Int) {
+  width = tab.bounding_box(css(".weeks")).width
+  tab.point_at(css(".weeks"), (F64(today) + 0.5) / 365.0 * width, 5.0)
+}
+
+fn period_shown(tab: BrowserTab) -> Text { tab.texts(css("#period")).join("") }
+
+test "dragging chooses the days between, in either direction, and ends when it's let go" {
+  (from, to) = each((40, 70), (70, 40))
+  tab = open_tab("/")
+  point_at_day(tab, from)
+  tab.pointer_down()
+  point_at_day(tab, to)
+  tab.pointer_up()
+  point_at_day(tab, 200)
+  expect period_shown(tab) == "Feb 10 to Mar 12"
+  expect (tab.value("First day"), tab.value("Last day")) == ("40", "70")
+}
+
+test "a click chooses a week" {
+  tab = open_tab("/")
+  point_at_day(tab, 7)
+  tab.pointer_down()
+  tab.pointer_up()
+  expect period_shown(tab) == "Jan 5 to Jan 11"
+}
+
+test "a touch that the browser cancels leaves the period as it was" {
+  tab = open_tab("/")
+  tab.click("June")
+  tab.finger_down(css(".weeks"), 20.0, 5.0)
+  tab.finger_move(css(".weeks"), 60.0, 5.0)
+  expect period_shown(tab) != "June"
+  tab.cancel_touch()
+  expect period_shown(tab) == "June"
+}
+
+test "the slider moves one end of the period" {
+  tab = open_tab("/")
+  tab.click("June")
+  tab.type("Last day", "160")
+  expect period_shown(tab) == "Jun 1 to Jun 10"
+  tab.type("First day", "0")
+  expect period_shown(tab) == "Jan 1 to Jun 10"
+}
+
+fn height(tab: BrowserTab, week: Int, kind: Str) -> F64 {
+  text = tab.attribute(css(".week:nth-of-type({week + 1}) .{kind}"), "height") else ""
+  text.replace("%", "").to_float() else panic("the bar has no height")
+}
+
+test "each week's bars are in proportion to its counts" {
+  tab = open_tab("/")
+  ledger = first_ledger()
+  in_plan = waste.plan(ledger).avoidable
+  var bars = List<(F64, Int)>()
+  for week in 0..53 {
+    (first, last) = (7 * week - 3, min(7 * week + 3, 364))
+    wasted = expired(ledger, first, last)
+    bars.push((height(tab, week, "avoidable"), wasted.count(id => in_plan.has(id))))
+    bars.push((height(tab, week, "oversupply"), wasted.count(id => not in_plan.has(id))))
+    bars.push((height(tab, week, "missed"), missed(ledger, first, last).size))
+  }
+
+  scale = bars.sum(bar => bar.0) / F64(bars.sum(bar => bar.1))
+  expect scale > 0.0 and bars.all(((drawn, count)) => (drawn - scale * F64(count)).abs() < 0.001)
+}
