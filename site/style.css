@@ -48,16 +48,20 @@ h2 { font-family: var(--font-heading); font-size: 1.3rem; line-height: 1.25; }
   background: var(--card);
 }
 
-.plot {
-  display: grid;
-  grid-template: ". axis" auto "names lines" auto / 2.4rem minmax(0, 1fr);
-}
-
 .masthead { display: flex; flex-wrap: wrap; align-items: center; gap: 0.5rem 2rem; }
 .lede { flex: 1 1 24rem; max-width: 44rem; color: var(--muted-foreground); }
 .lede b { color: var(--fate-text, var(--foreground)); }
 
-.chart { display: grid; gap: 0.4rem; }
+.chart {
+  display: grid;
+  grid-template-areas: "head head shelf" ". axis shelf" "names lines shelf" "foot foot foot";
+  grid-template-columns: 2.4rem minmax(0, 1fr) 14.5rem;
+  grid-template-rows: 1fr auto auto auto;
+  align-self: start;
+}
+
+.chart > header { grid-area: head; align-self: start; margin-bottom: 0.3rem; }
+.chart > footer { grid-area: foot; padding-top: 0.6rem; border-top: 1px solid var(--border); }
 
 .chart > :is(header, footer) {
   display: flex;
@@ -65,4 +69,14 @@ h2 { font-family: var(--font-heading); font-size: 1.3rem; line-height: 1.25; }
   align-items: center;
   justify-content: space-between;
   gap: 0.3rem 1.5rem;
+}
+
+@media (width < 760px) {
+  main { padding: 0.9rem 0.6rem 2rem; }
+  .panel { padding: 0.8rem; }
+
+  .chart {
+    grid-template-areas: "head head" ". axis" "names lines" "foot foot" "shelf shelf";
+    grid-template-columns: 2.2rem minmax(0, 1fr);
+  }
 }

@@ -3,6 +3,7 @@ import widgets/tooltips
 import ./accounts { PeriodHeading, StockBalance, WasteSplit }
 import ./bank
 import ./lifelines { Legend, Lifelines }
+import ./shelf { Shelf }
 import ./year_strip { YearStrip }
 
 view Page() {
@@ -14,7 +15,8 @@ view Page() {
         <PeriodHeading/>
         <WasteSplit/>
       </header>
-      <div class="plot"><Lifelines/></div>
+      <Lifelines/>
+      <Shelf/>
       <footer>
         <Legend/>
         <StockBalance/>

@@ -55,6 +55,12 @@ pub fn percent_across(period: Period, time: Minute) -> F64 {
   (F64(time - period.start()) * 100_000.0 / F64(period.end() - period.start())).round() / 1000.0
 }
 
+// The hour that's nearest to a point, given as a fraction of the way across the period.
+pub fn hour_at(period: Period, fraction: F64) -> Minute {
+  hours = period.days() * 24
+  period.start() + (fraction * F64(hours)).round().to_int_clamped(0, hours) * hour
+}
+
 // The days that get a line and a label: all of them, the Mondays or the firsts of the months.
 pub fn ticks(period: Period) -> List<Int> {
   days = List.filled_by(period.days(), offset => period.first + offset)

@@ -26,14 +26,56 @@
   max-width: none;
   overflow: hidden;
   user-select: none;
+  cursor: col-resize;
+  touch-action: pan-y;
 }
 
 .weekend { fill: var(--foreground); opacity: 0.03; }
 .rule { stroke: var(--border); }
 
+.cursor { stroke: var(--foreground); opacity: 0.7; pointer-events: none; }
+
+/* The slider's track is invisible, and its thumb is the handle at the top of the cursor. */
+.cursor-slider {
+  --primary: var(--foreground);
+  grid-area: axis;
+  z-index: 1;
+  align-self: end;
+  width: calc(100% + 12px);
+  max-width: none;
+  height: 14px;
+  min-height: 0;
+  margin: 0 -6px -1px;
+  padding: 0;
+  background: none;
+  appearance: none;
+  cursor: col-resize;
+}
+
+.cursor-slider::-webkit-slider-runnable-track { height: 12px; background: none; }
+.cursor-slider::-moz-range-track { background: none; }
+
+.cursor-slider::-webkit-slider-thumb {
+  width: 12px;
+  height: 12px;
+  margin: 0;
+  border: 0;
+  border-radius: 50%;
+  background: var(--foreground);
+  appearance: none;
+}
+
+.cursor-slider::-moz-range-thumb {
+  width: 12px;
+  height: 12px;
+  border: 0;
+  border-radius: 50%;
+  background: var(--foreground);
+}
+
 .unit { stroke: var(--fate); stroke-linecap: round; }
 .life { stroke-width: 1.5; }
-.unspent { stroke-width: 1; stroke-dasharray: 0.1 3; opacity: 0.75; }
+.unspent { stroke-width: 1; stroke-dasharray: 1 3; stroke-linecap: butt; opacity: 0.9; }
 .unit:is(.avoidable, .oversupply, .saved) .life { stroke-width: 3; }
 .expiry { stroke-width: 2; }
 
@@ -42,7 +84,47 @@
 .order.missed { r: 4px; fill: var(--missed); stroke: var(--card); stroke-width: 1; }
 
 .crowded .life { stroke-width: 1; }
-.crowded .unit { stroke-linecap: butt; }
+.crowded .cursor { stroke: var(--foreground); opacity: 0.7; pointer-events: none; }
+
+/* The slider's track is invisible, and its thumb is the handle at the top of the cursor. */
+.cursor-slider {
+  --primary: var(--foreground);
+  grid-area: axis;
+  z-index: 1;
+  align-self: end;
+  width: calc(100% + 12px);
+  max-width: none;
+  height: 14px;
+  min-height: 0;
+  margin: 0 -6px -1px;
+  padding: 0;
+  background: none;
+  appearance: none;
+  cursor: col-resize;
+}
+
+.cursor-slider::-webkit-slider-runnable-track { height: 12px; background: none; }
+.cursor-slider::-moz-range-track { background: none; }
+
+.cursor-slider::-webkit-slider-thumb {
+  width: 12px;
+  height: 12px;
+  margin: 0;
+  border: 0;
+  border-radius: 50%;
+  background: var(--foreground);
+  appearance: none;
+}
+
+.cursor-slider::-moz-range-thumb {
+  width: 12px;
+  height: 12px;
+  border: 0;
+  border-radius: 50%;
+  background: var(--foreground);
+}
+
+.unit { stroke-linecap: butt; }
 .crowded .unit:is(.avoidable, .oversupply, .saved) .life { stroke-width: 4; }
 .crowded :is(.unspent, .expiry) { display: none; }
 .crowded .order { r: 1px; stroke-width: 0.6; }

@@ -1,6 +1,6 @@
 // The chart, in which each unit is a line from its arrival to its use or expiry.
 import ./bank
-import ./calendar { Minute, day, is_weekend }
+import ./calendar { Minute, day, hour, is_weekend, time_text }
 import ./focus
 import ./lanes { percent_across }
 import ./stock { Stay }
@@ -19,9 +19,16 @@ pub fn y_of_order(id: OrderId) -> Int {
 }
 
 pub view Lifelines() {
+  var is_scrubbing = false
   live in_sight = bank.stays.filter(
     stay => stay.arrives < focus.period.end() and stay.expires >= focus.period.start()
   )
+
+  fn scrub(event: PointerEvent) {
+    if @is_scrubbing {
+      focus.move_cursor(lanes.hour_at(focus.period, event.x / event.width))
+    }
+  }
 
   <div class="lane-names" aria-hidden="true">
     for lane in bank.layout.lanes {
@@ -33,12 +40,20 @@ pub view Lifelines() {
       <span style.left="{x_of(today * day)}%">{lanes.tick_label(focus.period, today)}</span>
     }
   </div>
+  <CursorSlider/>
   <svg
     class="lifelines"
     class.crowded={focus.period.days() > most_roomy_days}
     height={bank.layout.height}
     role="img"
     aria-label="The lifelines of {@in_sight.size.with_noun("unit", "units")}"
+    on.pointerdown={
+      @is_scrubbing = event.button == 0
+      scrub(event)
+    }
+    on.pointermove={scrub(event)}
+    on.pointerup={@is_scrubbing = false}
+    on.pointercancel={@is_scrubbing = false}
   >
     <Backdrop/>
     <g class="marks">
@@ -47,7 +62,21 @@ pub view Lifelines() {
         if focus.period.has(order.time) { <OrderMark id={id} order={order}/> }
       }
     </g>
+    <line class="cursor" x1="{x_of(focus.cursor)}%" x2="{x_of(focus.cursor)}%" y2="100%"/>
   </svg>
+}
+
+view CursorSlider() {
+  <input
+    class="cursor-slider"
+    type="range"
+    aria-label="Cursor"
+    aria-valuetext={time_text(focus.cursor)}
+    min={focus.period.start() / hour}
+    max={focus.period.end() / hour}
+    value={focus.cursor / hour}
+    on.input={focus.move_cursor(value * hour)}
+  />
 }
 
 view Backdrop() {

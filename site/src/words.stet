@@ -20,3 +20,8 @@ pub fn describe_order(id: OrderId, order: Order, filler: UnitId?) -> Text {
 pub fn describe_period(period: Period, counts: Tally) -> Text {
   "{period.label()}: {counts.avoidable} avoidable, {counts.oversupply} oversupply, {counts.missed} missed"
 }
+
+pub fn describe_days_left(days: Int) -> Text {
+  if days == 0 { return "Expires at midnight tonight" }
+  "{days.with_noun("day", "days")} left after today"
+}

@@ -1,0 +1,69 @@
+import test_tabs { BrowserTab, css, open_tab, wait }
+import ./blood { BloodType }
+import ./expected { first_ledger, on_shelf }
+
+with test_tabs
+
+fn time_shown(tab: BrowserTab) -> Text { tab.texts(css(".shelf header p")).join("") }
+
+test "the shelf has each unit in the cell for its type and its days left" {
+  (today, hours) = each((0, 0), (103, 9), (103, 10), (103, 23), (104, 0), (365, 0))
+  tab = open_tab("/")
+  tab.click("All year")
+  tab.type("Cursor", "{today * 24 + hours}")
+  ledger = first_ledger()
+  units = on_shelf(ledger, today * 1440 + hours * 60).map(id => ledger.year.units[id])
+  var cells = List<Text>(), totals = List<Text>()
+  for type in BloodType.all {
+    totals.push("{units.count(unit => unit.type == type)}")
+    for days in 0..=5 {
+      cells.push("{units.count(unit => unit.type == type and unit.expires / 1440 == today + days)}")
+    }
+  }
+
+  expect tab.texts(css(".bags .sr-only")) == cells
+  expect tab.texts(css(".shelf .total")) == totals
+  expect tab.count(css(".bag")) == units.size > 0
+  expect tab.texts(css(".shelf h3")) == ["{units.size} on the shelf"]
+}
+
+test "dragging on the chart moves the cursor, and no further than the chart's end" {
+  tab = open_tab("/")
+  tab.click("February")
+  chart = tab.bounding_box(css(".lifelines"))
+  tab.point_at(css(".lifelines"), chart.width / 4.0, 2.0)
+  tab.pointer_down()
+  expect time_shown(tab) == "Sun Feb 8, 00:00"
+  expect tab.attribute(css("line.cursor"), "x1") == "25%"
+  tab.point_at(css(".lifelines"), chart.width + 30.0, 2.0)
+  tab.pointer_up()
+  tab.point_at(css(".lifelines"), 10.0, 2.0)
+  expect time_shown(tab) == "Sun Mar 1, 00:00"
+}
+
+test "the shelf's rows line up with the chart's lanes" {
+  tab = open_tab("/")
+  tab.resize(1380, 860)
+  names = tab.bounding_boxes(css(".lane-names b"))
+  rows = tab.bounding_boxes(css(".shelf tbody tr"))
+  for i in 0..8 { expect (names[i].y - rows[i].y).abs() < 1.0 }
+}
+
+test "playing runs the cursor to the end and stops, and then starts over" {
+  tab = open_tab("/")
+  tab.click("February")
+  expect time_shown(tab) == "Sat Feb 14, 12:00" and tab.value("Cursor") == "{44 * 24 + 12}"
+  tab.click("Play")
+  wait(1010ms)
+  tab.click("Pause")
+  wait(1s)
+  expect time_shown(tab) == "Sun Feb 15, 08:00"
+  tab.click("Play")
+  wait(30s)
+  expect time_shown(tab) == "Sun Mar 1, 00:00"
+  tab.click("Play")
+  wait(110ms)
+  expect time_shown(tab) == "Sun Feb 1, 02:00"
+  tab.click("June")
+  expect tab.is_visible("Play")
+}
