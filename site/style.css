@@ -52,6 +52,8 @@ h2 { font-family: var(--font-heading); font-size: 1.3rem; line-height: 1.25; }
 .lede { flex: 1 1 24rem; max-width: 44rem; color: var(--muted-foreground); }
 .lede b { color: var(--fate-text, var(--foreground)); }
 
+.stage { display: grid; grid-template-columns: minmax(0, 1fr) 21.5rem; gap: 0.9rem; }
+
 .chart {
   display: grid;
   grid-template-areas: "head head shelf" ". axis shelf" "names lines shelf" "foot foot foot";
@@ -69,6 +71,10 @@ h2 { font-family: var(--font-heading); font-size: 1.3rem; line-height: 1.25; }
   align-items: center;
   justify-content: space-between;
   gap: 0.3rem 1.5rem;
+}
+
+@media (width < 1100px) {
+  .stage { grid-template-columns: minmax(0, 1fr); }
 }
 
 @media (width < 760px) {

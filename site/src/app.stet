@@ -2,26 +2,31 @@
 import widgets/tooltips
 import ./accounts { PeriodHeading, StockBalance, WasteSplit }
 import ./bank
+import ./focus
 import ./lifelines { Legend, Lifelines }
 import ./shelf { Shelf }
+import ./trace_panel { TracePanel }
 import ./year_strip { YearStrip }
 
 view Page() {
-  <main>
+  <main on.keydown.escape={focus.select(none)}>
     <Masthead/>
     <YearStrip/>
-    <section class="panel chart" aria-labelledby="period">
-      <header>
-        <PeriodHeading/>
-        <WasteSplit/>
-      </header>
-      <Lifelines/>
-      <Shelf/>
-      <footer>
-        <Legend/>
-        <StockBalance/>
-      </footer>
-    </section>
+    <div class="stage">
+      <section class="panel chart" aria-labelledby="period">
+        <header>
+          <PeriodHeading/>
+          <WasteSplit/>
+        </header>
+        <Lifelines/>
+        <Shelf/>
+        <footer>
+          <Legend/>
+          <StockBalance/>
+        </footer>
+      </section>
+      <TracePanel/>
+    </div>
     <tooltips.Tooltips/>
   </main>
 }

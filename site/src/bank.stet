@@ -1,12 +1,14 @@
 // The bank's year, and all that follows from it.
 import ./blood { Preset }
 import ./calendar { Period }
+import ./chains
 import ./fates
 import ./invent
 import ./issuing
 import ./lanes
 import ./stock
 import ./tally { Tally, tally }
+import ./year { UnitId }
 
 pub live year = invent.invent(6, 105)
 pub live ledger = issuing.issue(@year, Preset.plasma.substitutions(), 50)
@@ -16,3 +18,18 @@ pub live layout = lanes.lay_out(@year.units)
 pub live year_tally = tally_of(calendar.whole_year)
 
 pub fn tally_of(period: Period) -> Tally { tally(@ledger, @unit_fates, period) }
+
+// The units that are wasted in a period, in the order that they expire.
+pub fn wasted_in(period: Period) -> List<UnitId> {
+  wasted = @stays.filter(stay => @unit_fates[stay.id].is_waste() and period.has(stay.expires))
+  wasted.sorted_by(stay => stay.expires).map(stay => stay.id)
+}
+
+pub fn avoidable_in(period: Period) -> List<UnitId> {
+  wasted_in(period).filter(unit => @unit_fates[unit] == :avoidable)
+}
+
+// The fewest swaps that would save a wasted unit, or 0 if none would.
+pub fn chain_length(unit: UnitId) -> Int {
+  if chains.trace_unit(@ledger, unit) is :chain(swaps) { swaps.size } else { 0 }
+}

@@ -87,6 +87,11 @@ pub fn Period.end(self) -> Minute { (@last + 1) * day }
 
 pub fn Period.has(self, time: Minute) -> Bool { @start() <= time < @end() }
 
+// The shortest period that covers both.
+pub fn Period.joined(self, other: Period) -> Period {
+  Period.between(min(@first, other.first), max(@last, other.last))
+}
+
 pub fn Period.label(self) -> Text {
   if self == whole_year { return "The whole year" }
   month = month_of(@first)

@@ -1,4 +1,5 @@
 // The page's first year, and answers about it that are worked out without the page's own sums.
+import test_tabs { BrowserTab, css }
 import ./blood { Preset }
 import ./calendar { day }
 import ./invent { invent }
@@ -67,3 +68,16 @@ pub fn balance(ledger: Ledger, first_day: Int, last_day: Int) -> Text {
   closing = on_shelf(ledger, (last_day + 1) * day).size
   "{opening} opening + {arrived.with_commas()} arrived = {issued.with_commas()} issued + {wasted} expired + {closing} closing"
 }
+
+// Reads a coordinate back from a drawing.
+pub fn number(tab: BrowserTab, selector: Str, name: Str) -> F64 {
+  text = tab.attribute(css(selector), name) else panic("{selector} has no {name}")
+  text.replace("%", "").to_float() else panic("{text} isn't a number")
+}
+
+// Clicks a wasted unit's line. The page shows its number, which is one more than its id.
+pub fn select_unit(tab: BrowserTab, unit_number: Int) {
+  tab.click(css("[data-unit='{unit_number - 1}'] .target"))
+}
+
+pub fn text_of(tab: BrowserTab, selector: Str) -> Text { tab.texts(css(selector)).join(" | ") }

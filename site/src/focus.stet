@@ -1,19 +1,76 @@
-// What the reader is looking at: a period, and an hour in it.
-import ./calendar { Minute, Month, Period, day, hour }
+// What the reader is looking at: a period, an hour and perhaps a wasted unit.
+import ./bank
+import ./calendar { Minute, Month, Period, day, day_of, hour, whole_year }
+import ./chains { Finding, Swap, trace_unit }
+import ./example
+import ./year { UnitId }
 
-pub var period = Month.april.period()
+// The page opens on a chain, in the month when its unit expired.
+pub var selected: UnitId? = example.clearest(bank.ledger, bank.avoidable_in(whole_year))
+pub var period = month_of_expiry(@selected)
 pub var is_playing = false
-var cursor_time: Minute = midday_of(Month.april.period())
+var cursor_time: Minute = midday_of(@period)
+
+pub live finding: Finding? = find(@selected)
+pub live chain: List<Swap> = if @finding is some(:chain(swaps)) { swaps } else { [] }
+
+// The days that the selected unit and its chain take up.
+pub live traced_days: Period? = @selected.map(unit => days_of(unit, @chain))
+
+// The chart shows the period, and any further days that the selection needs.
+pub live window: Period = @period.joined(@traced_days else @period)
 
 // The cursor can rest on both ends of the chart, where the shelf is the opening or closing stock.
-pub live cursor: Minute = @cursor_time.clamp(@period.start(), @period.end())
+pub live cursor: Minute = @cursor_time.clamp(@window.start(), @window.end())
 
 fn midday_of(days: Period) -> Minute { (days.first + days.last) / 2 * day + 12 * hour }
 
+fn find(unit: UnitId?) -> Finding? {
+  id = try unit
+  if bank.ledger.is_unused(id) { trace_unit(bank.ledger, id) } else { none }
+}
+
+fn days_of(id: UnitId, swaps: [Swap]) -> Period {
+  unit = bank.year.units[id]
+  var days = Period.between(day_of(unit.arrives), day_of(unit.expires))
+  for swap in swaps {
+    today = day_of(bank.year.orders[swap.order].time)
+    days = days.joined(Period.between(today, today))
+  }
+
+  days
+}
+
+fn month_of_expiry(unit: UnitId?) -> Period {
+  id = unit else return Month.january.period()
+  calendar.month_of(day_of(bank.stays[id].expires)).period()
+}
+
+// The selection stays only if some of its line is in the new period.
 pub fn show(chosen: Period) {
   @period = chosen
   @is_playing = false
   if not chosen.has(@cursor_time) { @cursor_time = midday_of(chosen) }
+  if @selected is some(unit) and not bank.stays[unit].overlaps(chosen) { @selected = none }
+}
+
+pub fn select(unit: UnitId?) { @selected = unit }
+
+// Selects the avoidable unit that expires next, starting over at the year's end, and goes to its
+// month if it's outside the period.
+pub fn select_next_avoidable() {
+  after = if @selected is some(unit) {
+    (bank.stays[unit].expires, Int(unit))
+  } else {
+    (@period.start(), -1)
+  }
+
+  all = bank.avoidable_in(whole_year)
+  next = all.first_where(unit => (bank.stays[unit].expires, Int(unit)) > after)
+    else all.first()
+    else return
+  if not @period.has(bank.stays[next].expires) { show(month_of_expiry(next)) }
+  @selected = next
 }
 
 // Puts the cursor on the hour that a time falls in.
@@ -23,14 +80,14 @@ pub fn move_cursor(time: Minute) {
 }
 
 pub fn toggle_play() {
-  if not @is_playing and @cursor == @period.end() { @cursor_time = @period.start() }
+  if not @is_playing and @cursor == @window.end() { @cursor_time = @window.start() }
   @is_playing = not @is_playing
 }
 
 task play {
   run while @is_playing
 
-  while @cursor < @period.end() {
+  while @cursor < @window.end() {
     await sleep(50ms)
     @cursor_time = @cursor + hour
   }

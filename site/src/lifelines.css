@@ -62,6 +62,7 @@
   border: 0;
   border-radius: 50%;
   background: var(--foreground);
+  box-shadow: none;
   appearance: none;
 }
 
@@ -78,6 +79,11 @@
 .unspent { stroke-width: 1; stroke-dasharray: 1 3; stroke-linecap: butt; opacity: 0.9; }
 .unit:is(.avoidable, .oversupply, .saved) .life { stroke-width: 3; }
 .expiry { stroke-width: 2; }
+.target { fill: var(--fate); stroke: none; opacity: 0; cursor: pointer; }
+.target:hover { opacity: 0.5; }
+.marks { transition: opacity 0.25s; }
+.dimmed { opacity: 0.62; }
+.margin { fill: var(--paper); opacity: 0.6; pointer-events: none; }
 
 .order { fill: var(--issued-dot); }
 .order.substituted { fill: var(--card); stroke: var(--issued-dot); stroke-width: 1.3; r: 2.4px; }
@@ -113,6 +119,7 @@
   border: 0;
   border-radius: 50%;
   background: var(--foreground);
+  box-shadow: none;
   appearance: none;
 }
 

@@ -1,6 +1,7 @@
 // The chart, in which each unit is a line from its arrival to its use or expiry.
 import ./bank
 import ./calendar { Minute, day, hour, is_weekend, time_text }
+import ./chain_marks { ChainMarks }
 import ./focus
 import ./lanes { percent_across }
 import ./stock { Stay }
@@ -10,7 +11,7 @@ import ./year { Order, OrderId }
 // Past this many days, the marks shrink and the weekends go unshaded.
 const most_roomy_days = 70
 
-pub fn x_of(time: Minute) -> F64 { percent_across(focus.period, time) }
+pub fn x_of(time: Minute) -> F64 { percent_across(focus.window, time) }
 
 // An order sits on the line of the unit that filled it, or else along the top of its own lane.
 pub fn y_of_order(id: OrderId) -> Int {
@@ -20,13 +21,11 @@ pub fn y_of_order(id: OrderId) -> Int {
 
 pub view Lifelines() {
   var is_scrubbing = false
-  live in_sight = bank.stays.filter(
-    stay => stay.arrives < focus.period.end() and stay.expires >= focus.period.start()
-  )
+  live in_sight = bank.stays.filter(stay => stay.overlaps(focus.window))
 
   fn scrub(event: PointerEvent) {
     if @is_scrubbing {
-      focus.move_cursor(lanes.hour_at(focus.period, event.x / event.width))
+      focus.move_cursor(lanes.hour_at(focus.window, event.x / event.width))
     }
   }
 
@@ -36,14 +35,15 @@ pub view Lifelines() {
     }
   </div>
   <div class="axis" aria-hidden="true">
-    for today in lanes.ticks(focus.period) {
-      <span style.left="{x_of(today * day)}%">{lanes.tick_label(focus.period, today)}</span>
+    // A label that's too near the edge would be cut off.
+    for today in lanes.ticks(focus.window) if x_of(today * day) < 93.0 {
+      <span style.left="{x_of(today * day)}%">{lanes.tick_label(focus.window, today)}</span>
     }
   </div>
   <CursorSlider/>
   <svg
     class="lifelines"
-    class.crowded={focus.period.days() > most_roomy_days}
+    class.crowded={focus.window.days() > most_roomy_days}
     height={bank.layout.height}
     role="img"
     aria-label="The lifelines of {@in_sight.size.with_noun("unit", "units")}"
@@ -56,12 +56,14 @@ pub view Lifelines() {
     on.pointercancel={@is_scrubbing = false}
   >
     <Backdrop/>
-    <g class="marks">
+    <g class="marks" class.dimmed={focus.finding is not none}>
       for stay in @in_sight key stay.id { <Lifeline stay={stay}/> }
       for id, order in bank.year.orders key id {
-        if focus.period.has(order.time) { <OrderMark id={id} order={order}/> }
+        if focus.window.has(order.time) { <OrderMark id={id} order={order}/> }
       }
     </g>
+    <Margins/>
+    <ChainMarks/>
     <line class="cursor" x1="{x_of(focus.cursor)}%" x2="{x_of(focus.cursor)}%" y2="100%"/>
   </svg>
 }
@@ -72,32 +74,43 @@ view CursorSlider() {
     type="range"
     aria-label="Cursor"
     aria-valuetext={time_text(focus.cursor)}
-    min={focus.period.start() / hour}
-    max={focus.period.end() / hour}
+    min={focus.window.start() / hour}
+    max={focus.window.end() / hour}
     value={focus.cursor / hour}
     on.input={focus.move_cursor(value * hour)}
   />
 }
 
 view Backdrop() {
-  if focus.period.days() <= most_roomy_days {
-    for today in focus.period.first..=focus.period.last {
+  if focus.window.days() <= most_roomy_days {
+    for today in focus.window.first..=focus.window.last {
       if is_weekend(today) {
         <rect
           class="weekend"
           x="{x_of(today * day)}%"
-          width="{100.0 / F64(focus.period.days())}%"
+          width="{100.0 / F64(focus.window.days())}%"
           height="100%"
         />
       }
     }
   }
-  for today in lanes.ticks(focus.period) {
+  for today in lanes.ticks(focus.window) {
     <line class="rule" x1="{x_of(today * day)}%" x2="{x_of(today * day)}%" y2="100%"/>
   }
   for lane in bank.layout.lanes {
     <line class="rule" x2="100%" y1={F64(lane.top) + 0.5} y2={F64(lane.top) + 0.5}/>
   }
+}
+
+// These veil the days that are drawn only for the selection's sake.
+view Margins() {
+  <rect class="margin" width="{x_of(focus.period.start())}%" height="100%"/>
+  <rect
+    class="margin"
+    x="{x_of(focus.period.end())}%"
+    width="{100.0 - x_of(focus.period.end())}%"
+    height="100%"
+  />
 }
 
 view Lifeline(stay: Stay) {
@@ -116,6 +129,16 @@ view Lifeline(stay: Stay) {
         x2="{x_of(stay.expires)}%"
         y1={@y - 3}
         y2={@y + 3}
+      />
+      <rect
+        class="target"
+        role="presentation"
+        x="{x_of(stay.arrives)}%"
+        width="{x_of(stay.expires) - x_of(stay.arrives)}%"
+        y={F64(@y) - 3.5}
+        height="7"
+        on.pointerdown={event.stop_propagation()}
+        on.click={focus.select(stay.id)}
       />
     }
   </g>
@@ -139,7 +162,7 @@ view OrderMark(id: OrderId, order: Order) {
 pub view Legend() {
   <ul class="legend">
     <li><i class="key issued"></i>"Issued"</li>
-    <li><i class="key issued substituted"></i>"Issued as a substitute"</li>
+    <li><i class="key issued substituted"></i>"Substituted"</li>
     <li><i class="key avoidable"></i>"Avoidable waste"</li>
     <li><i class="key oversupply"></i>"Oversupply"</li>
     <li><i class="key missed"></i>"Missed order"</li>

@@ -1,12 +1,7 @@
-import test_tabs { BrowserTab, css, open_tab }
-import ./expected { first_ledger, is_within, missed }
+import test_tabs { css, open_tab }
+import ./expected { first_ledger, is_within, missed, number }
 
 with test_tabs
-
-fn number(tab: BrowserTab, selector: Str, name: Str) -> F64 {
-  text = tab.attribute(css(selector), name) else panic("{selector} has no {name}")
-  text.replace("%", "").to_float() else panic("{text} isn't a number")
-}
 
 // Whether a percentage across February stands for that time, to within a minute.
 fn is_at(percent: F64, time: Minute) -> Bool {

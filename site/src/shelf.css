@@ -40,6 +40,8 @@ tbody :is(th, td) { height: var(--lane-height); border-top: 1px solid var(--bord
   background: var(--fate);
 }
 
+.bag[aria-pressed="true"] { outline: 1.5px solid var(--foreground); outline-offset: 1px; }
+
 /* On a narrow screen the shelf goes below the chart, and needs its own row names. */
 @media (width < 760px) {
   .shelf { margin: 0.6rem 0 0; }

@@ -64,5 +64,17 @@ view Row(lane: Lane, stays: List<Stay>) {
 }
 
 view Bag(stay: Stay) {
-  <i class="bag {bank.unit_fates[stay.id].name}" data-tip={words.describe_unit(stay)}></i>
+  live fate = bank.unit_fates[stay.id]
+
+  if @fate.is_waste() {
+    <button
+      class="plain bag {@fate.name}"
+      aria-label="Trace unit {stay.id + 1} from the shelf"
+      aria-pressed={focus.selected == stay.id}
+      data-tip={words.describe_unit(stay)}
+      on.click={focus.select(stay.id)}
+    ></button>
+  } else {
+    <i class="bag {@fate.name}" data-tip={words.describe_unit(stay)}></i>
+  }
 }

@@ -46,6 +46,11 @@ fn stay_of(ledger: Ledger, id: UnitId) -> Stay {
 // The shelf is counted as a minute begins, before anything that happens in it.
 pub fn Stay.is_on_shelf(self, time: Minute) -> Bool { @arrives < time <= @leaves }
 
+// Whether any of the unit's life, used or not, falls in the period.
+pub fn Stay.overlaps(self, period: Period) -> Bool {
+  @arrives < period.end() and @expires >= period.start()
+}
+
 // This is 0 for a unit that expires at the end of that day.
 pub fn Stay.days_left(self, time: Minute) -> Int { day_of(@expires) - day_of(time) }
 

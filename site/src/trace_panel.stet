@@ -1,0 +1,116 @@
+// Tells the selected unit's story, and what the search for a chain found.
+import icons { Icon }
+import ./bank
+import ./calendar { time_text }
+import ./chains { Swap }
+import ./focus
+import ./words
+import ./year { UnitId }
+
+pub view TracePanel() {
+  <section id="trace" class="panel trace" aria-label="The selected unit" tabindex="-1">
+    <div class="story" aria-live="polite">
+      if focus.selected is some(unit) {
+        <Heading unit={unit}/>
+        match focus.finding {
+          some(:chain(swaps)) => <Chain unit={unit} swaps={swaps}/>
+          some(:no_chain(tried)) => <NoChain unit={unit} tried={tried.size}/>
+          none => {}
+        }
+      } else {
+        <Invitation/>
+      }
+    </div>
+    <footer>
+      if focus.selected is not none {
+        <p class="hint">"Select any thick line on the chart to trace another unit."</p>
+      }
+      <button
+        class="small"
+        disabled={bank.year_tally.avoidable == 0}
+        on.click={focus.select_next_avoidable()}
+      >
+        "Next avoidable unit" <Icon name={icons.arrow_right}/>
+      </button>
+      if focus.traced_days is some(days) {
+        <button class="ghost small" disabled={focus.period == days} on.click={focus.show(days)}>
+          <Icon name={icons.zoom_in}/> "Zoom in"
+        </button>
+      }
+    </footer>
+  </section>
+}
+
+view Invitation() {
+  <h2>"Could it have been saved?"</h2>
+  <p>
+    "Each line is a unit, from its arrival to its use. The thick ones expired instead. Select one to look for a chain of swaps."
+  </p>
+  <p>
+    "In a chain, the wasted unit takes over an order that another unit filled. That frees the other unit for a second order, and so on, until one of them reaches an order that was missed."
+  </p>
+}
+
+view Heading(unit: UnitId) {
+  live stay = bank.stays[unit]
+  live fate = bank.unit_fates[unit]
+
+  <header>
+    <h2>"{words.unit_name(unit)}, {@stay.type.label}"</h2>
+    <span class="verdict {@fate.name}">{@fate.label}</span>
+    <button class="ghost icon small" aria-label="Clear the selection" on.click={focus.select(none)}>
+      <Icon name={icons.x}/>
+    </button>
+  </header>
+  <dl class="dates">
+    <dt>"Arrived"</dt>
+    <dd>{time_text(@stay.arrives)}</dd>
+    <dt>
+      if @stay.is_issued { "Issued" } else { "Expired" }
+    </dt>
+    <dd>{time_text(@stay.leaves)}</dd>
+  </dl>
+}
+
+view Chain(unit: UnitId, swaps: List<Swap>) {
+  <h3>"{swaps.size.with_noun("swap", "swaps")} would have saved it"</h3>
+  <ol class="steps">
+    for i, swap in swaps key i { <Step number={i + 1} swap={swap}/> }
+  </ol>
+  if bank.unit_fates[unit] == :oversupply {
+    <p class="rivalry">
+      "It still counts as oversupply, since other expired units need the same missed orders. Save this one, and one of those can't be saved."
+    </p>
+  }
+}
+
+view Step(number: Int, swap: Swap) {
+  live order = bank.year.orders[swap.order]
+
+  <li>
+    <span class="numeral" aria-hidden="true">{number}</span>
+    <p>
+      <b>"{words.unit_name(swap.unit)} ({bank.year.units[swap.unit].type.label})"</b>
+      if bank.ledger.unit_for[swap.order] is some(freed) {
+        " takes the {@order.type.label} order of {time_text(@order.time)}, which frees unit {freed + 1}."
+      } else {
+        " fills the "
+        <b class="missed">"missed {@order.type.label} order"</b>
+        " of {time_text(@order.time)}."
+      }
+    </p>
+  </li>
+}
+
+view NoChain(unit: UnitId, tried: Int) {
+  <h3>"No swaps could have saved it"</h3>
+  if tried == 0 {
+    <p class="reason">
+      "No order that accepts {bank.year.units[unit].type.label} came while it was in date."
+    </p>
+  } else {
+    <p class="reason">
+      "Swaps that start from it can reach {tried.with_noun("order", "orders")}, but none that was missed. Those in view are ringed. Using it would only have left another unit unused."
+    </p>
+  }
+}

@@ -1,0 +1,97 @@
+import test_tabs { css, open_tab }
+import ./calendar { day, hour }
+import ./expected { first_ledger, number, select_unit, text_of }
+import ./waste
+
+with test_tabs
+
+test "the page opens on a chain, told swap by swap" {
+  tab = open_tab("/")
+  expect text_of(tab, "#period, .trace h2, .verdict")
+    == "November | Unit 1090, AB+ | Avoidable waste"
+  expect text_of(tab, ".dates dd") == "Tue Nov 10, 09:30 | Fri Nov 13, 23:59"
+  expect text_of(tab, ".trace h3") == "5 swaps would have saved it"
+  expect tab.texts(css(".steps p")) == [
+    "Unit 1090 (AB+) takes the A+ order of Tue Nov 10, 18:36, which frees unit 1089.",
+    "Unit 1089 (A+) takes the O+ order of Sat Nov 14, 21:48, which frees unit 1104.",
+    "Unit 1104 (O+) takes the O+ order of Tue Nov 17, 14:55, which frees unit 1115.",
+    "Unit 1115 (O+) takes the O+ order of Sat Nov 21, 08:32, which frees unit 1125.",
+    "Unit 1125 (A−) fills the missed A+ order of Tue Nov 24, 09:16.",
+  ]
+  expect tab.count(css(".rivalry")) == 0
+}
+
+test "the staircase joins each unit's line to the dot of the order that it takes" {
+  tab = open_tab("/")
+  ledger = first_ledger()
+  units = [1089, 1088, 1103, 1114, 1124]
+  missed_time = 327 * day + 9 * hour + 16
+  missed = ledger.year.orders.find_where(order => order.time == missed_time)
+  expect tab.count(css(".stair")) == 5 and tab.count(css(".goal")) == 1
+  for i, unit in units {
+    order = if i < 4 { ledger.order_for[units[i + 1]] } else { missed }
+    dot = "[data-order='{order else panic("the chain has this order")}']"
+    stair = ".stair:nth-of-type({i + 2})"
+    expect number(tab, "{stair} .riser", "x1") == number(tab, dot, "cx")
+    expect number(tab, "{stair} .riser", "y1") == number(tab, "[data-unit='{unit}'] .life", "y1")
+    expect number(tab, "{stair} .riser", "y2") == number(tab, dot, "cy")
+    if i > 0 {
+      expect number(tab, "{stair} .tread", "x1") == number(tab, "[data-unit='{unit}'] .life", "x2")
+      expect number(tab, "{stair} .tread", "x2") == number(tab, dot, "cx")
+    }
+  }
+}
+
+test "a unit with no chain says why" {
+  tab = open_tab("/")
+  tab.click("April")
+  select_unit(tab, 412)
+  expect text_of(tab, ".verdict, .trace h3") == "Oversupply | No swaps could have saved it"
+  expect text_of(tab, ".reason") == "No order that accepts O+ came while it was in date."
+  select_unit(tab, 365)
+  expect tab.has_text(css(".reason"), "can reach 3 orders, but none that was missed")
+  expect tab.count(css(".dead-end")) == 3 and tab.count(css(".stair")) == 0
+}
+
+test "the chart widens for a chain that leaves the period, and the figures don't" {
+  tab = open_tab("/")
+  tab.click("March")
+  select_unit(tab, 308)
+  expect text_of(tab, ".verdict") == "Oversupply" and tab.count(css(".rivalry")) == 1
+  expect 97.0 < number(tab, ".goal", "cx") < 100.0
+  expect tab.texts(css(".waste-split p")) == expected.split(first_ledger(), 59, 89)
+  tab.click("Zoom in")
+  expect text_of(tab, "#period, .trace h2") == "Mar 24 to Apr 6 | Unit 308, A−"
+}
+
+test "the selection goes on Escape, by its button, or with its period" {
+  tab = open_tab("/")
+  tab.click("All year")
+  expect tab.count(css(".stair")) == 5
+  match each(0, 1, 2) {
+    0 => tab.press("escape")
+    1 => tab.click("Clear the selection")
+    else => tab.click("May")
+  }
+
+  expect tab.is_visible("Could it have been saved?") and tab.count(css(".chain")) == 0
+}
+
+test "a unit can be selected from the shelf" {
+  tab = open_tab("/")
+  tab.click("Trace unit 1094 from the shelf")
+  expect text_of(tab, ".trace h2") == "Unit 1094, A+"
+}
+
+test "Next goes through every avoidable unit once, and then starts over" {
+  tab = open_tab("/")
+  count = waste.plan(first_ledger()).avoidable.size
+  var seen = Set<Text>()
+  for _ in 0..count {
+    tab.click("Next avoidable unit")
+    expect text_of(tab, ".verdict") == "Avoidable waste"
+    seen.add(text_of(tab, ".trace h2"))
+  }
+
+  expect seen.size == count and text_of(tab, "#period, .trace h2") == "November | Unit 1090, AB+"
+}
