@@ -48,10 +48,6 @@ h2 { font-family: var(--font-heading); font-size: 1.3rem; line-height: 1.25; }
   background: var(--card);
 }
 
-.masthead { display: flex; flex-wrap: wrap; align-items: center; gap: 0.5rem 2rem; }
-.lede { flex: 1 1 24rem; max-width: 44rem; color: var(--muted-foreground); }
-.lede b { color: var(--fate-text, var(--foreground)); }
-
 .stage { display: grid; grid-template-columns: minmax(0, 1fr) 21.5rem; gap: 0.9rem; }
 
 .chart {

@@ -1,15 +1,35 @@
 // Platelet Lifelines: a year of blood units, and the swaps that could have saved the wasted ones.
+import widgets/shortcuts { Command }
 import widgets/tooltips
 import ./accounts { PeriodHeading, StockBalance, WasteSplit }
-import ./bank
+import ./choices
 import ./focus
 import ./lifelines { Legend, Lifelines }
+import ./masthead { Masthead }
 import ./shelf { Shelf }
 import ./trace_panel { TracePanel }
 import ./year_strip { YearStrip }
 
+type Shortcut = undo | redo | deselect
+
+const commands = [
+  Command { id: Shortcut.undo, label: "Undo", keys: "mod+z" },
+  Command { id: Shortcut.redo, label: "Redo", keys: "mod+shift+z" },
+  Command { id: Shortcut.deselect, label: "Clear the selection", keys: "escape" },
+]
+
+fn run(shortcut: Shortcut) {
+  match shortcut {
+    :undo => choices.undo_last()
+    :redo => choices.redo_last()
+    :deselect => focus.select(none)
+  }
+}
+
 view Page() {
-  <main on.keydown.escape={focus.select(none)}>
+  var keys = shortcuts.Listener()
+
+  <main on.keydown={if @keys.press(event, commands) is some(shortcut) { run(shortcut) }}>
     <Masthead/>
     <YearStrip/>
     <div class="stage">
@@ -29,21 +49,4 @@ view Page() {
     </div>
     <tooltips.Tooltips/>
   </main>
-}
-
-view Masthead() {
-  live counts = bank.year_tally
-
-  <header class="masthead">
-    <h1>"Platelet Lifelines"</h1>
-    <p class="lede">
-      "Platelets keep for only days. In this made-up year, a Canadian blood bank threw away "
-      <b>{@counts.expired().with_noun("unit", "units")}</b>
-      " and still "
-      <b class="missed">"missed {@counts.missed.with_noun("order", "orders")}"</b>
-      ". Chains of swaps could have "
-      <b class="avoidable">"saved {@counts.avoidable}"</b>
-      " of those units."
-    </p>
-  </header>
 }

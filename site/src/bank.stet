@@ -1,19 +1,21 @@
 // The bank's year, and all that follows from it.
-import ./blood { Preset }
 import ./calendar { Period }
 import ./chains
+import ./choices
 import ./fates
 import ./invent
 import ./issuing
 import ./lanes
+import ./rescues
 import ./stock
 import ./tally { Tally, tally }
 import ./year { UnitId }
 
-pub live year = invent.invent(6, 105)
-pub live ledger = issuing.issue(@year, Preset.plasma.substitutions(), 50)
+pub live year = invent.invent(choices.setup.seed, choices.setup.supply)
+live original = issuing.issue(@year, choices.setup.substitutions, choices.setup.haste)
+pub live ledger = rescues.rescue(@original, choices.rescued)
 pub live stays = stock.stays(@ledger)
-pub live unit_fates = fates.fates(@ledger, @ledger)
+pub live unit_fates = fates.fates(@original, @ledger)
 pub live layout = lanes.lay_out(@year.units)
 pub live year_tally = tally_of(calendar.whole_year)
 

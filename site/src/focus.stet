@@ -3,14 +3,18 @@ import ./bank
 import ./calendar { Minute, Month, Period, day, day_of, hour, whole_year }
 import ./chains { Finding, Swap, trace_unit }
 import ./example
-import ./year { UnitId }
+import ./year { Unit, UnitId }
+
+// The same id can stand for another unit once the setup has changed, so this has the unit too.
+data Pick { id: UnitId, unit: Unit }
 
 // The page opens on a chain, in the month when its unit expired.
-pub var selected: UnitId? = example.clearest(bank.ledger, bank.avoidable_in(whole_year))
-pub var period = month_of_expiry(@selected)
+var pick: Pick? = pick_of(example.clearest(bank.ledger, bank.avoidable_in(whole_year)))
+pub var period = month_of_expiry(@pick?.id)
 pub var is_playing = false
 var cursor_time: Minute = midday_of(@period)
 
+pub live selected: UnitId? = if @pick is some(pick) and is_traceable(pick) { pick.id } else { none }
 pub live finding: Finding? = find(@selected)
 pub live chain: List<Swap> = if @finding is some(:chain(swaps)) { swaps } else { [] }
 
@@ -24,6 +28,13 @@ pub live window: Period = @period.joined(@traced_days else @period)
 pub live cursor: Minute = @cursor_time.clamp(@window.start(), @window.end())
 
 fn midday_of(days: Period) -> Minute { (days.first + days.last) / 2 * day + 12 * hour }
+
+fn pick_of(id: UnitId?) -> Pick? { id.map(it => Pick { id: it, unit: bank.year.units[it] }) }
+
+fn is_traceable(picked: Pick) -> Bool {
+  bank.year.units.get(picked.id) == picked.unit
+    and bank.unit_fates[picked.id] is :avoidable | :oversupply | :saved
+}
 
 fn find(unit: UnitId?) -> Finding? {
   id = try unit
@@ -51,10 +62,10 @@ pub fn show(chosen: Period) {
   @period = chosen
   @is_playing = false
   if not chosen.has(@cursor_time) { @cursor_time = midday_of(chosen) }
-  if @selected is some(unit) and not bank.stays[unit].overlaps(chosen) { @selected = none }
+  if not (@selected is some(unit) and bank.stays[unit].overlaps(chosen)) { @pick = none }
 }
 
-pub fn select(unit: UnitId?) { @selected = unit }
+pub fn select(unit: UnitId?) { @pick = pick_of(unit) }
 
 // Selects the avoidable unit that expires next, starting over at the year's end, and goes to its
 // month if it's outside the period.
@@ -70,7 +81,7 @@ pub fn select_next_avoidable() {
     else all.first()
     else return
   if not @period.has(bank.stays[next].expires) { show(month_of_expiry(next)) }
-  @selected = next
+  select(next)
 }
 
 // Puts the cursor on the hour that a time falls in.

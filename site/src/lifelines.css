@@ -85,7 +85,8 @@
 .dimmed { opacity: 0.62; }
 .margin { fill: var(--paper); opacity: 0.6; pointer-events: none; }
 
-.order { fill: var(--issued-dot); }
+/* When a swap is made, each order's dot slides to its new unit. */
+.order { fill: var(--issued-dot); transition: cy 0.6s ease-in-out, fill 0.6s; }
 .order.substituted { fill: var(--card); stroke: var(--issued-dot); stroke-width: 1.3; r: 2.4px; }
 .order.missed { r: 4px; fill: var(--missed); stroke: var(--card); stroke-width: 1; }
 
@@ -163,7 +164,13 @@
 }
 
 .key.issued { height: 1.5px; }
-.key.issued::after { width: 7px; height: 7px; border-radius: 50%; background: var(--issued-dot); }
+
+.key:is(.issued, .saved)::after {
+  width: 7px;
+  height: 7px;
+  border-radius: 50%;
+  background: var(--issued-dot);
+}
 
 .key.substituted::after {
   box-sizing: border-box;

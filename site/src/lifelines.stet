@@ -130,11 +130,13 @@ view Lifeline(stay: Stay) {
         y1={@y - 3}
         y2={@y + 3}
       />
+    }
+    if @fate.is_waste() or @fate == :saved {
       <rect
         class="target"
         role="presentation"
         x="{x_of(stay.arrives)}%"
-        width="{x_of(stay.expires) - x_of(stay.arrives)}%"
+        width="{x_of(stay.leaves) - x_of(stay.arrives)}%"
         y={F64(@y) - 3.5}
         height="7"
         on.pointerdown={event.stop_propagation()}
@@ -165,6 +167,7 @@ pub view Legend() {
     <li><i class="key issued substituted"></i>"Substituted"</li>
     <li><i class="key avoidable"></i>"Avoidable waste"</li>
     <li><i class="key oversupply"></i>"Oversupply"</li>
+    if bank.year_tally.saved > 0 { <li><i class="key saved"></i>"Saved"</li> }
     <li><i class="key missed"></i>"Missed order"</li>
   </ul>
 }

@@ -16,6 +16,7 @@ footer {
 
 h3 { padding-top: 0.7rem; border-top: 1px solid var(--border); font-size: 1rem; }
 
+.rescue-all { width: 100%; }
 .hint { width: 100%; font-size: 0.82rem; color: var(--muted-foreground); }
 
 .verdict {

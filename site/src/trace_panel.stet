@@ -3,6 +3,7 @@ import icons { Icon }
 import ./bank
 import ./calendar { time_text }
 import ./chains { Swap }
+import ./choices
 import ./focus
 import ./words
 import ./year { UnitId }
@@ -15,7 +16,7 @@ pub view TracePanel() {
         match focus.finding {
           some(:chain(swaps)) => <Chain unit={unit} swaps={swaps}/>
           some(:no_chain(tried)) => <NoChain unit={unit} tried={tried.size}/>
-          none => {}
+          none => <Saved unit={unit}/>
         }
       } else {
         <Invitation/>
@@ -23,7 +24,7 @@ pub view TracePanel() {
     </div>
     <footer>
       if focus.selected is not none {
-        <p class="hint">"Select any thick line on the chart to trace another unit."</p>
+        <p class="hint">"Select any thick line to trace another unit."</p>
       }
       <button
         class="small"
@@ -37,8 +38,21 @@ pub view TracePanel() {
           <Icon name={icons.zoom_in}/> "Zoom in"
         </button>
       }
+      <RescueAll/>
     </footer>
   </section>
+}
+
+view RescueAll() {
+  live units = bank.avoidable_in(focus.period)
+
+  <button class="small rescue-all" disabled={@units.is_empty()} on.click={choices.rescue(@units)}>
+    if @units.is_empty() {
+      "No avoidable waste in this period"
+    } else {
+      "Save this period's {@units.size.with_noun("avoidable unit", "avoidable units")}"
+    }
+  </button>
 }
 
 view Invitation() {
@@ -80,6 +94,17 @@ view Chain(unit: UnitId, swaps: List<Swap>) {
   if bank.unit_fates[unit] == :oversupply {
     <p class="rivalry">
       "It still counts as oversupply, since other expired units need the same missed orders. Save this one, and one of those can't be saved."
+    </p>
+  }
+  <button class="primary" on.click={choices.rescue([unit])}>"Make the swaps"</button>
+}
+
+view Saved(unit: UnitId) {
+  if bank.ledger.order_for[unit] is some(id) {
+    order = bank.year.orders[id]
+    <h3>"Saved"</h3>
+    <p class="reason">
+      "It now fills the {order.type.label} order of {time_text(order.time)}. One order fewer is missed, and every order that was filled still is."
     </p>
   }
 }

@@ -1,0 +1,75 @@
+import test_tabs { css, open_tab }
+import ./expected { number, select_unit, text_of }
+
+with test_tabs
+
+const november = "8 avoidable | 3 oversupply | 17 missed"
+const one_saved = "1 saved | 7 avoidable | 3 oversupply | 16 missed"
+
+test "making the swaps moves each order to its new unit, and changes the figures by one" {
+  tab = open_tab("/")
+  expect text_of(tab, ".waste-split p") == november
+  goal = tab.attribute(css(".goal"), "cx") else ""
+  tab.click("Make the swaps")
+  expect text_of(tab, ".waste-split p") == one_saved
+  expect text_of(tab, ".balance") == "4 opening + 106 arrived = 95 issued + 10 expired + 5 closing"
+  expect text_of(tab, ".lede b") == "275 units | missed 147 orders | saved 56 | You've saved 1."
+  expect tab.has_text(css(".reason"), "It now fills the A+ order of Tue Nov 10, 18:36.")
+  expect tab.attribute(css("[data-unit='1124'] .life"), "x2") == goal
+  expect number(tab, ".order[cx='{goal}']", "cy") == number(tab, "[data-unit='1124'] .life", "y1")
+  expect tab.count(css(".unit.saved")) == 1 and not tab.is_visible("Make the swaps")
+}
+
+test "Undo and Redo work by button and by key" {
+  tab = open_tab("/")
+  expect tab.is_disabled("Undo")
+  tab.click("Make the swaps")
+  tab.click("Undo")
+  expect text_of(tab, ".waste-split p") == november and tab.count(css(".stair")) == 5
+  tab.click("Redo")
+  expect text_of(tab, ".waste-split p") == one_saved and tab.is_disabled("Redo")
+  tab.press("ctrl+z")
+  expect text_of(tab, ".waste-split p") == november
+  tab.press("ctrl+shift+z")
+  expect text_of(tab, ".waste-split p") == one_saved
+}
+
+test "saving a period's waste leaves its oversupply, and the rest of the year's waste" {
+  tab = open_tab("/")
+  tab.click("Save this period's 8 avoidable units")
+  expect tab.texts(css(".waste-split p"))[..3] == ["8 saved", "0 avoidable", "3 oversupply"]
+  expect tab.is_disabled("No avoidable waste in this period")
+  tab.click("All year")
+  tab.click("Save this period's 48 avoidable units")
+  expect text_of(tab, ".waste-split p") == "56 saved | 0 avoidable | 219 oversupply | 91 missed"
+  expect text_of(tab, ".lede .saved") == "You've saved all 56."
+  expect tab.is_disabled("Next avoidable unit")
+}
+
+test "saving an oversupplied unit costs an avoidable one, as the page warns" {
+  tab = open_tab("/")
+  tab.click("All year")
+  select_unit(tab, 308)
+  tab.click("Make the swaps")
+  expect text_of(tab, ".waste-split p") == "1 saved | 55 avoidable | 219 oversupply | 146 missed"
+}
+
+test "swaps outlast a reload, and Undo doesn't erase another tab's" {
+  (tab, other) = (open_tab("/"), open_tab("/"))
+  tab.click("Make the swaps")
+  other.click("Save this period's 7 avoidable units")
+  expect text_of(tab, ".lede .saved") == "You've saved 8." and tab.is_disabled("Undo")
+  tab.reload()
+  expect text_of(tab, ".lede .saved") == "You've saved 8."
+}
+
+test "saved choices that make no sense don't break the page" {
+  tab = open_tab("/")
+  tab.store(
+    :local,
+    "platelet-lifelines",
+    each(`{"rescued":[99999,1088]}`, `{"setup":{"supply":9000}}`, "?"),
+  )
+  tab.reload()
+  expect text_of(tab, ".waste-split p") == november
+}
