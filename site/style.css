@@ -50,6 +50,9 @@ h2 { font-family: var(--font-heading); font-size: 1.3rem; line-height: 1.25; }
 
 .stage { display: grid; grid-template-columns: minmax(0, 1fr) 21.5rem; gap: 0.9rem; }
 
+.workbench { display: grid; grid-template-columns: minmax(0, 6fr) minmax(0, 5fr); gap: 0.9rem; }
+.fine-print { font-size: 0.82rem; color: var(--muted-foreground); text-align: center; }
+
 .chart {
   display: grid;
   grid-template-areas: "head head shelf" ". axis shelf" "names lines shelf" "foot foot foot";
@@ -70,7 +73,7 @@ h2 { font-family: var(--font-heading); font-size: 1.3rem; line-height: 1.25; }
 }
 
 @media (width < 1100px) {
-  .stage { grid-template-columns: minmax(0, 1fr); }
+  .stage, .workbench { grid-template-columns: minmax(0, 1fr); }
 }
 
 @media (width < 760px) {

@@ -1,11 +1,13 @@
 // Platelet Lifelines: a year of blood units, and the swaps that could have saved the wasted ones.
 import widgets/shortcuts { Command }
+import widgets/toasts
 import widgets/tooltips
 import ./accounts { PeriodHeading, StockBalance, WasteSplit }
 import ./choices
 import ./focus
 import ./lifelines { Legend, Lifelines }
 import ./masthead { Masthead }
+import ./setup_panel { SetupPanel }
 import ./shelf { Shelf }
 import ./trace_panel { TracePanel }
 import ./year_strip { YearStrip }
@@ -47,6 +49,13 @@ view Page() {
       </section>
       <TracePanel/>
     </div>
+    <div class="workbench">
+      <SetupPanel/>
+    </div>
+    <footer class="fine-print">
+      "Every unit and order here is made up, and the tables are simplified. None of this is clinical guidance."
+    </footer>
     <tooltips.Tooltips/>
+    <toasts.ToastList/>
   </main>
 }

@@ -2,6 +2,7 @@
 import json { Json }
 import storage
 import extra/undo
+import widgets/toasts
 import ./blood { Preset, Substitutions }
 import ./invent { Supply }
 import ./issuing { Haste }
@@ -24,6 +25,7 @@ live slot = storage.slot("platelet-lifelines", Choices {}, on.outside_change: @h
 
 pub live setup = @slot.value.setup
 pub live rescued = @slot.value.rescued
+pub live is_untouched = @slot.value == Choices {}
 pub live can_undo = @history.can_undo()
 pub live can_redo = @history.can_redo()
 
@@ -33,7 +35,21 @@ fn choose(next: Choices) {
   @slot.set(next)
 }
 
-pub fn rescue(units: [UnitId]) { choose(Choices { setup: @setup, rescued: @rescued + units }) }
+pub fn rescue(take units: List<UnitId>) {
+  choose(Choices { setup: @setup, rescued: @rescued + units })
+}
+
+// A new setup plays the year again from the start, so the swaps that were made no longer apply.
+pub fn set_up(next: Setup) {
+  if next == @setup { return }
+  if not @rescued.is_empty() {
+    toasts.show("The year was replayed without your swaps. Undo brings them back.")
+  }
+
+  choose(Choices { setup: next })
+}
+
+pub fn start_over() { choose(Choices {}) }
 
 pub fn undo_last() {
   var choices = copy @slot.value

@@ -5,7 +5,9 @@ import ./calendar { day, days_in_year, hour, is_weekend, weekday_of, year_end }
 import ./year { Order, Unit, Year }
 
 // Deliveries, as a percentage of what the wards order in a typical year.
-pub type Supply = Int where 70 <= it <= 140
+pub type Supply = Int where least_supply <= it <= most_supply
+pub const least_supply = 70
+pub const most_supply = 140
 
 // Platelets keep for seven days, and spend the first few being tested and shipped.
 pub const most_days_left = 5

@@ -1,0 +1,87 @@
+import test_tabs { BrowserTab, css, open_tab }
+import ./blood { BloodType, Preset, Substitutions }
+import ./expected { select_unit, text_of }
+import ./invent { invent }
+import ./issuing { issue }
+
+with test_tabs
+
+fn totals(
+  substitutions: Substitutions,
+  seed: Int = 6,
+  supply: Int = 105,
+  haste: Int = 50,
+) -> List<Text> {
+  words = expected.split(issue(invent(seed, supply), substitutions, haste), 0, 364)
+  words.map(it => "{it.cut(' ').0}")
+}
+
+fn totals_shown(tab: BrowserTab) -> List<Text> { tab.texts(css(".outcome dd")) }
+
+test "a row is what an order accepts, and its own type can't be unticked" {
+  tab = open_tab("/")
+  expect tab.count(css(".substitutions tbody tr:nth-child(1) input:checked")) == 8
+  expect tab.count(css(".substitutions tbody tr:nth-child(8) input:checked")) == 1
+  expect tab.is_checked("Give AB− for O+") and not tab.is_checked("Give O+ for AB−")
+  expect BloodType.all.all(type => tab.is_disabled("Give {type.label} for {type.label}"))
+}
+
+test "ticking a box replays the year, and unticking it restores the preset" {
+  tab = open_tab("/")
+  var substitutions = Preset.plasma.substitutions()
+  before = totals(substitutions)
+  expect totals_shown(tab) == before
+  tab.click("Give O+ for A+")
+  substitutions.set(:o_pos, :a_pos, true)
+  expect totals_shown(tab) == totals(substitutions) and totals_shown(tab) != before
+  expect tab.count(css(".presets [aria-pressed='true']")) == 0
+  tab.click("Give O+ for A+")
+  expect totals_shown(tab) == before
+  expect text_of(tab, ".presets [aria-pressed='true']") == "Plasma-compatible"
+}
+
+test "a chain stops using a substitution once it's forbidden" {
+  tab = open_tab("/")
+  expect tab.has_text(css(".steps"), "(AB+) takes the A+ order")
+  tab.click("Give AB+ for A+")
+  expect not tab.has_text(css(".trace"), "(AB+) takes the A+ order")
+  tab.click("Same type only")
+  tab.click("All year")
+  expect tab.count(css(".order.substituted")) == 0
+  expect totals_shown(tab) == totals(Preset.same_type.substitutions())
+}
+
+test "the sliders replay the year, and follow Undo" {
+  tab = open_tab("/")
+  plasma = Preset.plasma.substitutions()
+  tab.type("Supply", "70")
+  tab.type("Hasty issues", "0")
+  expect totals_shown(tab) == totals(plasma, supply: 70, haste: 0)
+  tab.click("Undo")
+  expect totals_shown(tab) == totals(plasma, supply: 70)
+  expect text_of(tab, ".lever b") == "70% | 50%" and tab.value("Hasty issues") == "50"
+}
+
+test "a change of setup clears the swaps and says so, and Undo brings them back" {
+  tab = open_tab("/")
+  tab.click("Make the swaps")
+  tab.click("Plasma-compatible")
+  expect tab.count(css(".unit.saved")) == 1
+  tab.click("Another year")
+  expect totals_shown(tab) == totals(Preset.plasma.substitutions(), seed: 7)
+  expect tab.is_visible("The year was replayed without your swaps. Undo brings them back.")
+  expect tab.count(css(".unit.saved")) == 0
+  tab.click("Undo")
+  expect tab.count(css(".unit.saved")) == 1
+}
+
+test "a selected unit that the new setup doesn't have is no longer shown" {
+  tab = open_tab("/")
+  tab.click("Another year")
+  expect tab.is_visible("Could it have been saved?")
+  tab.click("Start over")
+  expect tab.is_disabled("Start over")
+  select_unit(tab, 1094)
+  tab.type("Supply", "70")
+  expect tab.is_visible("Could it have been saved?")
+}
