@@ -10,6 +10,7 @@ import ./masthead { Masthead }
 import ./setup_panel { SetupPanel }
 import ./shelf { Shelf }
 import ./trace_panel { TracePanel }
+import ./waste_list { WasteList }
 import ./year_strip { YearStrip }
 
 type Shortcut = undo | redo | deselect
@@ -51,6 +52,7 @@ view Page() {
     </div>
     <div class="workbench">
       <SetupPanel/>
+      <WasteList/>
     </div>
     <footer class="fine-print">
       "Every unit and order here is made up, and the tables are simplified. None of this is clinical guidance."

@@ -16,6 +16,7 @@ live original = issuing.issue(@year, choices.setup.substitutions, choices.setup.
 pub live ledger = rescues.rescue(@original, choices.rescued)
 pub live stays = stock.stays(@ledger)
 pub live unit_fates = fates.fates(@original, @ledger)
+pub live chain_lengths = @stays.map(stay => chain_length(stay.id))
 pub live layout = lanes.lay_out(@year.units)
 pub live year_tally = tally_of(calendar.whole_year)
 
@@ -31,7 +32,8 @@ pub fn avoidable_in(period: Period) -> List<UnitId> {
   wasted_in(period).filter(unit => @unit_fates[unit] == :avoidable)
 }
 
-// The fewest swaps that would save a wasted unit, or 0 if none would.
-pub fn chain_length(unit: UnitId) -> Int {
-  if chains.trace_unit(@ledger, unit) is :chain(swaps) { swaps.size } else { 0 }
+// The fewest swaps that would save a unit. It's none if it isn't wasted, or has no chain.
+fn chain_length(unit: UnitId) -> Int? {
+  if not @unit_fates[unit].is_waste() { return none }
+  if chains.trace_unit(@ledger, unit) is :chain(swaps) { swaps.size } else { none }
 }

@@ -11,7 +11,7 @@ pub view SetupPanel() {
   <section class="panel setup" aria-labelledby="setup-title">
     <header>
       <h2 id="setup-title">"Change the rules"</h2>
-      <p>"Each change replays the year, for the bank and for the search."</p>
+      <p>"Each change replays the whole year, and its totals are shown here."</p>
     </header>
     <div class="stack">
       <SubstitutionTable

@@ -20,8 +20,9 @@ th[rowspan] { width: 3.6rem; vertical-align: bottom; }
 .types th { font-weight: 700; color: var(--foreground); }
 
 label {
-  display: grid;
-  place-items: center;
+  display: flex;
+  align-items: center;
+  justify-content: center;
   height: 2rem;
   margin: 0;
   border-radius: 5px;
@@ -31,7 +32,7 @@ label {
 
 label:has(:checked) { background: var(--selected); }
 label:has(:disabled) { background: var(--secondary); cursor: default; }
-input { margin: 0; }
+input { align-self: center; margin: 0; }
 
 .presets { display: grid; grid-template-columns: 1fr 1fr; gap: 0.3rem; }
 .presets [aria-pressed="true"] { background: var(--selected); color: var(--primary-text); }

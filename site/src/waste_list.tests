@@ -1,0 +1,32 @@
+import test_tabs { css, open_tab, role }
+import ./expected { text_of }
+
+with test_tabs
+
+test "the list has the period's expired units in order, and one can be traced from it" {
+  tab = open_tab("/")
+  tab.type("First day", "90")
+  tab.type("Last day", "103")
+  expect tab.texts(css(".waste-list tbody td")).chunks(5).map(cells => cells.join(", ")) == [
+    "Unit 318, A+, Apr 1, Oversupply, 2",
+    "Unit 328, A−, Apr 1, Avoidable waste, 2",
+    "Unit 329, A+, Apr 2, Avoidable waste, 2",
+    "Unit 332, A−, Apr 2, Avoidable waste, 2",
+    "Unit 352, A+, Apr 10, Avoidable waste, 3",
+    "Unit 360, B+, Apr 13, Oversupply, no chain",
+    "Unit 358, B+, Apr 14, Oversupply, no chain",
+  ]
+  expect tab.has_text(css(".waste-list header"), "Apr 1 to Apr 14: 7 units")
+  tab.click("Unit 352")
+  expect text_of(tab, ".trace h2, .trace h3") == "Unit 352, A+ | 3 swaps would have saved it"
+  expect tab.is_focused(css("#trace"))
+  tab.click("Make the swaps")
+  expect not tab.is_visible(role(:button, "Unit 352"))
+}
+
+test "a period with no waste says so" {
+  tab = open_tab("/")
+  tab.type("First day", "93")
+  tab.type("Last day", "95")
+  expect tab.is_visible("Nothing expired in this period.")
+}
