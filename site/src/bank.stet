@@ -12,7 +12,7 @@ import ./tally { Tally, tally }
 import ./year { UnitId }
 
 pub live year = invent.invent(choices.setup.seed, choices.setup.supply)
-live original = issuing.issue(@year, choices.setup.substitutions, choices.setup.haste)
+pub live original = issuing.issue(@year, choices.setup.substitutions, choices.setup.haste)
 pub live ledger = rescues.rescue(@original, choices.rescued)
 pub live stays = stock.stays(@ledger)
 pub live unit_fates = fates.fates(@original, @ledger)

@@ -17,6 +17,8 @@ test "making the swaps moves each order to its new unit, and changes the figures
   expect tab.has_text(css(".reason"), "It now fills the A+ order of Tue Nov 10, 18:36.")
   expect tab.attribute(css("[data-unit='1124'] .life"), "x2") == goal
   expect number(tab, ".order[cx='{goal}']", "cy") == number(tab, "[data-unit='1124'] .life", "y1")
+  expect tab.count(css(".order.swapped")) == 5
+  expect text_of(tab, ".score") == "1 saved, of a possible 56 this year"
   expect tab.count(css(".unit.saved")) == 1 and not tab.is_visible("Make the swaps")
 }
 

@@ -88,6 +88,7 @@
 /* When a swap is made, each order's dot slides to its new unit. */
 .order { fill: var(--issued-dot); transition: cy 0.6s ease-in-out, fill 0.6s; }
 .order.substituted { fill: var(--card); stroke: var(--issued-dot); stroke-width: 1.3; r: 2.4px; }
+.order.swapped { --issued-dot: var(--chain); r: 3.6px; }
 .order.missed { r: 4px; fill: var(--missed); stroke: var(--card); stroke-width: 1; }
 
 .crowded .life { stroke-width: 1; }
@@ -136,7 +137,7 @@
 .crowded .unit:is(.avoidable, .oversupply, .saved) .life { stroke-width: 4; }
 .crowded :is(.unspent, .expiry) { display: none; }
 .crowded .order { r: 1px; stroke-width: 0.6; }
-.crowded .order.missed { r: 2.5px; }
+.crowded .order:is(.missed, .swapped) { r: 2.5px; }
 
 .legend {
   display: flex;
@@ -172,6 +173,7 @@
   background: var(--issued-dot);
 }
 
+.key.saved { --issued-dot: var(--chain); }
 .key.substituted::after {
   box-sizing: border-box;
   background: var(--card);

@@ -152,6 +152,7 @@ view OrderMark(id: OrderId, order: Order) {
   <circle
     class="order"
     class.missed={@filler is none}
+    class.swapped={@filler != bank.original.unit_for[id]}
     class.substituted={@filler is some(unit) and bank.year.units[unit].type != order.type}
     cx="{x_of(order.time)}%"
     cy={y_of_order(id)}
@@ -167,7 +168,7 @@ pub view Legend() {
     <li><i class="key issued substituted"></i>"Substituted"</li>
     <li><i class="key avoidable"></i>"Avoidable waste"</li>
     <li><i class="key oversupply"></i>"Oversupply"</li>
-    if bank.year_tally.saved > 0 { <li><i class="key saved"></i>"Saved"</li> }
+    if bank.year_tally.saved > 0 { <li><i class="key saved"></i>"Saved or swapped"</li> }
     <li><i class="key missed"></i>"Missed order"</li>
   </ul>
 }

@@ -44,7 +44,7 @@ h3 { padding-top: 0.7rem; border-top: 1px solid var(--border); font-size: 1rem; 
   border-left: 2px solid var(--chain);
 }
 
-.steps .missed { color: var(--missed); }
+.story b { color: var(--fate-text); }
 
 .numeral {
   flex: none;

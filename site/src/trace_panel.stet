@@ -63,6 +63,7 @@ view Invitation() {
   <p>
     "In a chain, the wasted unit takes over an order that another unit filled. That frees the other unit for a second order, and so on, until one of them reaches an order that was missed."
   </p>
+  <p><b class="avoidable">"Avoidable waste"</b>" is the most units that could all have been saved together, with hindsight. The rest is "<b class="oversupply">"oversupply"</b>"."</p>
 }
 
 view Heading(unit: UnitId) {
@@ -106,7 +107,18 @@ view Saved(unit: UnitId) {
     <p class="reason">
       "It now fills the {order.type.label} order of {time_text(order.time)}. One order fewer is missed, and every order that was filled still is."
     </p>
+    <Progress/>
   }
+}
+
+view Progress() {
+  live saved = bank.year_tally.saved
+  live possible = @saved + bank.year_tally.avoidable
+
+  <label class="score">
+    "{@saved} saved, of a possible {@possible} this year"
+    <progress value={@saved} max={@possible}></progress>
+  </label>
 }
 
 view Step(number: Int, swap: Swap) {
