@@ -61,15 +61,17 @@ h2 { font-family: var(--font-heading); font-size: 1.3rem; line-height: 1.25; }
   align-self: start;
 }
 
-.chart > header { grid-area: head; align-self: start; margin-bottom: 0.3rem; }
-.chart > footer { grid-area: foot; padding-top: 0.6rem; border-top: 1px solid var(--border); }
+.chart > header { grid-area: head; display: grid; align-content: start; }
 
-.chart > :is(header, footer) {
+.chart > footer {
+  grid-area: foot;
   display: flex;
   flex-wrap: wrap;
   align-items: center;
   justify-content: space-between;
   gap: 0.3rem 1.5rem;
+  padding-top: 0.6rem;
+  border-top: 1px solid var(--border);
 }
 
 @media (width < 1100px) {

@@ -6,8 +6,8 @@
 .waste-split b { font-size: 1.15rem; font-variant-numeric: tabular-nums; }
 
 .bar {
+  flex: 0 1 9rem;
   display: flex;
-  width: 9rem;
   height: 0.65rem;
   overflow: hidden;
   border-radius: 1rem;
@@ -18,3 +18,7 @@
 
 .balance { font-size: 0.82rem; color: var(--muted-foreground); }
 .balance b { color: var(--foreground); font-variant-numeric: tabular-nums; }
+
+@media (width < 760px) {
+  .bar { flex-basis: 100%; margin-top: 0.3rem; }
+}

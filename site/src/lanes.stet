@@ -61,10 +61,14 @@ pub fn hour_at(period: Period, fraction: F64) -> Minute {
   period.start() + (fraction * F64(hours)).round().to_int_clamped(0, hours) * hour
 }
 
-// The days that get a line and a label: all of them, the Mondays or the firsts of the months.
+// The days that get a line and a label: more of them, the shorter the period is.
 pub fn ticks(period: Period) -> List<Int> {
   days = List.filled_by(period.days(), offset => period.first + offset)
   if days.size <= 8 { return days }
+  if days.size <= 24 {
+    return days.filter(today => calendar.weekday_of(today) is :monday | :thursday)
+  }
+
   if days.size <= 62 {
     return days.filter(today => calendar.weekday_of(today) == :monday)
   }

@@ -25,6 +25,7 @@ fn labels(first: Int, last: Int) -> List<Text> {
 
 test "the labels thin out as the period grows" {
   expect labels(30, 32) == ["Jan 31", "Feb 1", "Feb 2"]
-  expect labels(0, 20) == ["Jan 5", "Jan 12", "Jan 19"]
+  expect labels(0, 10) == ["Jan 1", "Jan 5", "Jan 8"]
+  expect labels(0, 24) == ["Jan 5", "Jan 12", "Jan 19"]
   expect labels(10, 100) == ["Feb", "Mar", "Apr"]
 }

@@ -181,4 +181,10 @@
 }
 
 .key.missed { width: 9px; height: 9px; border-radius: 50%; background: var(--missed); }
-.key.missed::after { content: none; }
+.key.unspent { height: 0; border-top: 2px dotted var(--issued); }
+.key:is(.missed, .unspent)::after { content: none; }
+
+/* A phone has room for about five labels. */
+@media (width < 760px) {
+  .axis:has(span:nth-child(6)) span:nth-child(even) { display: none; }
+}

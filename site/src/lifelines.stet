@@ -166,6 +166,7 @@ pub view Legend() {
   <ul class="legend">
     <li><i class="key issued"></i>"Issued"</li>
     <li><i class="key issued substituted"></i>"Substituted"</li>
+    <li><i class="key unspent"></i>"Life left"</li>
     <li><i class="key avoidable"></i>"Avoidable waste"</li>
     <li><i class="key oversupply"></i>"Oversupply"</li>
     if bank.year_tally.saved > 0 { <li><i class="key saved"></i>"Saved or swapped"</li> }

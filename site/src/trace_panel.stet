@@ -63,7 +63,11 @@ view Invitation() {
   <p>
     "In a chain, the wasted unit takes over an order that another unit filled. That frees the other unit for a second order, and so on, until one of them reaches an order that was missed."
   </p>
-  <p><b class="avoidable">"Avoidable waste"</b>" is the most units that could all have been saved together, with hindsight. The rest is "<b class="oversupply">"oversupply"</b>"."</p>
+  <p>
+    <b class="avoidable">"Avoidable waste"</b>
+    " is the most units that could all have been saved together, with hindsight. The rest is "
+    <b class="oversupply">"oversupply"</b>"."
+  </p>
 }
 
 view Heading(unit: UnitId) {

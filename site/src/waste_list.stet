@@ -51,6 +51,7 @@ pub view WasteList() {
       table={@table}
       label="Expired units"
       empty="Nothing expired in this period."
+      cards={false}
       class="rows"
     >
       view cell(row, field) {

@@ -57,7 +57,8 @@ view Weeks() {
     @tallies.map(((_, counts)) => max(counts.expired() + counts.saved, counts.missed)).max() else 0
 
   fn press(event: PointerEvent) {
-    if event.button == 0 {
+    is_second_finger = @drag is some(held) and held.pointer != event.id
+    if event.button == 0 and not is_second_finger {
       @drag = Drag { pointer: event.id, from_x: event.x, before: focus.period }
     }
   }
@@ -71,6 +72,7 @@ view Weeks() {
   }
 
   fn lift(event: PointerEvent) {
+    if @drag?.pointer != event.id { return }
     held = @drag.take() else return
     if not held.has_moved { focus.show(tally.week_of(day_at(event.x, event.width))) }
   }

@@ -41,6 +41,17 @@ test "a touch that the browser cancels leaves the period as it was" {
   expect period_shown(tab) == "June"
 }
 
+test "a second finger doesn't take over a drag" {
+  tab = open_tab("/")
+  tab.finger_down(css(".weeks"), 20.0, 5.0)
+  tab.finger_move(css(".weeks"), 60.0, 5.0)
+  dragged = period_shown(tab)
+  tab.finger_down(css(".weeks"), 300.0, 5.0, finger: 2)
+  tab.finger_up(finger: 2)
+  tab.finger_up()
+  expect period_shown(tab) == dragged
+}
+
 test "the slider moves one end of the period" {
   tab = open_tab("/")
   tab.click("June")

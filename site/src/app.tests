@@ -1,0 +1,35 @@
+import test_tabs { css, open_tab }
+import ./expected { text_of }
+
+with test_tabs
+
+test "the page fits the width of a phone, a tablet and a laptop" {
+  tab = open_tab("/")
+  tab.resize(each(360, 800, 1120), 800)
+  tab.click("Make the swaps")
+  expect not tab.overflows_horizontally(css("html"))
+}
+
+test "a click selects a line without moving the cursor, and the cursor's slider follows the period" {
+  tab = open_tab("/")
+  expected.select_unit(tab, 1094)
+  expect text_of(tab, ".shelf header p, .trace h2") == "Sun Nov 15, 12:00 | Unit 1094, A+"
+  tab.click("February")
+  expect tab.value("Cursor") == "{44 * 24 + 12}"
+  tab.click("December")
+  tab.press_in("Cursor", "right")
+  expect text_of(tab, ".shelf header p") == "Wed Dec 16, 13:00"
+}
+
+test "the page opens on a year that has nothing avoidable" {
+  tab = open_tab("/")
+  tab.click("All year")
+  tab.click("Save this period's 56 avoidable units")
+  tab.reload()
+  expect text_of(tab, "#period, .trace h2") == "January | Could it have been saved?"
+}
+
+test "random steps never break the page" {
+  set_time_limit(3m)
+  open_tab("/").run_random_steps(60)
+}
