@@ -141,6 +141,22 @@ pub fn trace_unit(ledger: Ledger, start: UnitId) -> Finding {
     :no_chain(_) => every swaps: List<Swap> { not is_chain(ledger, start, swaps) }
   }
 
+  // Nobody is offered a unit that isn't there yet, has expired or is of a type that they refuse.
+  claim if result is :chain(swaps) {
+    every swap in swaps {
+      ledger.year.units[swap.unit].arrives
+          <= ledger.year.orders[swap.order].time
+          <= ledger.year.units[swap.unit].expires
+        and ledger.substitutions.allows(
+          ledger.year.units[swap.unit].type,
+          ledger.year.orders[swap.order].type,
+        )
+    }
+  }
+
+  // No unit is offered twice.
+  claim if result is :chain(swaps) { swaps.all_distinct(swap => swap.unit) }
+
   var dead_ends = List.filled(ledger.unit_for.size, false)
   if search(ledger, start, edit dead_ends) is some(swaps) { return :chain(swaps) }
   prove every swaps: List<Swap> { not is_chain(ledger, start, swaps) } by {

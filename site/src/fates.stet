@@ -17,6 +17,9 @@ pub fn Fate.is_waste(self) -> Bool { self is :avoidable | :oversupply }
 pub fn fates(original: Ledger, ledger: Ledger) -> List<Fate> {
   claim result.size == ledger.order_for.size
   claim every unit, fate in result { fate.is_waste() == is_wasted(ledger, unit) }
+  claim every unit, fate in result {
+    (fate == :avoidable) == waste.plan(ledger).avoidable.has(unit)
+  }
 
   avoidable = waste.plan(ledger).avoidable
   List.filled_by(ledger.order_for.size, unit => fate_of(unit, original, ledger, avoidable))

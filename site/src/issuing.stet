@@ -17,6 +17,8 @@ fn rank(unit: Unit, order: Order, takes_freshest: Bool) -> (Bool, Int) {
 
 // Plays the year through. An order is missed only if nothing on the shelf is acceptable.
 pub fn issue(take year: Year, take substitutions: Substitutions, haste: Haste) -> Ledger {
+  claim identical(result.year, year) and identical(result.substitutions, substitutions)
+
   var ledger = Ledger(year, substitutions), shelf = List<UnitId>(), next_to_arrive: UnitId = 0
   for id in 0..ledger.year.orders.size {
     order = copy ledger.year.orders[id]
