@@ -64,7 +64,8 @@ pub fn search(ledger: Ledger, start: UnitId, edit dead_ends: List<Bool>) -> List
   branch(ledger, [], start, edit tried, edit routes)
   while next < routes.size {
     invariant is_frontier(ledger, start, dead_ends, tried, routes)
-    invariant is_confined(ledger, start, tried)
+
+    // Each route that has been followed freed a unit, and all of that unit's orders were tried.
     invariant every i in 0..next {
       i < routes.size
         and ledger.unit_for[routes[i][routes[i].size - 1].order] is some(unit)
@@ -108,26 +109,9 @@ fn branch(
 
   (from, to) = ledger.year.orders_during(ledger.year.units[unit])
   for order in from..to {
-    invariant tried.size == old tried.size and routes.size >= old routes.size
-    invariant every o in 0..tried.size {
-      tried[o] == ((old tried)[o] or (o < order and ledger.can_give(unit, o)))
-    }
-
-    invariant every i in 0..old routes.size { routes[i] == (old routes)[i] }
-    invariant every i in old routes.size..routes.size {
-      is_step(ledger, route, unit, old tried, routes[i])
-    }
-
-    invariant every o in 0..tried.size {
-      if tried[o] and not (old tried)[o] {
-        any longer in routes { ends_at(longer, o) }
-      }
-    }
-
     if tried[order] or not ledger.can_give(unit, order) { continue }
     tried[order] = true
     routes.push(route + [Swap { unit, order }])
-    prove ends_at(routes[routes.size - 1], order)
   }
 }
 

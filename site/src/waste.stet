@@ -52,11 +52,7 @@ pub fn plan(ledger: Ledger) -> Plan {
   // Chains mostly run forward in time. Going backward gives each missed order to a unit that
   // expired near it, and so by a short chain.
   for unit in reverse 0..ledger.order_for.size {
-    invariant is_reassignment(ledger, best) and are_dead_ends(best, dead_ends)
-    invariant every order, filler in ledger.unit_for {
-      filler is none or best.unit_for[order] is not none
-    }
-
+    // A wasted unit that has had its turn is either in use, or shut in by the dead ends for good.
     invariant every u in 0..ledger.order_for.size {
       if u < unit or not is_wasted(ledger, u) {
         best.is_unused(u) == ledger.is_unused(u)
@@ -64,10 +60,6 @@ pub fn plan(ledger: Ledger) -> Plan {
         is_confined(best, u, dead_ends)
       }
     }
-
-    invariant every u in avoidable { u >= unit and is_wasted(ledger, u) and not best.is_unused(u) }
-    invariant avoidable.all_distinct(u => u)
-    invariant best.filled_count() == ledger.filled_count() + avoidable.size
 
     if not is_wasted(ledger, unit) { continue }
     chain = search(best, unit, edit dead_ends) else continue

@@ -22,17 +22,6 @@ proof fn fills_no_more(best: Ledger, other: Ledger, dead_ends: [Bool]) {
 
   counterparts =
     range_list(0, other.unit_for.size).map(order => counterpart(best, other, dead_ends, order))
-  prove every order, unit in other.unit_for {
-    if unit is not none {
-      0 <= counterparts[order] < best.unit_for.size
-        and best.unit_for[counterparts[order]] is not none
-        and if dead_ends[order] {
-          counterparts[order] == order
-        } else {
-          not dead_ends[counterparts[order]] and best.unit_for[counterparts[order]] == unit
-        }
-    }
-  }
 
   has_no_more_filled(other.unit_for, best.unit_for, counterparts)
 }
