@@ -95,12 +95,13 @@ pub fn toggle_play() {
   @is_playing = not @is_playing
 }
 
+// A long period takes bigger steps, so that it plays in about as long as a month does.
 task play {
   run while @is_playing
 
   while @cursor < @window.end() {
     await sleep(50ms)
-    @cursor_time = @cursor + hour
+    @cursor_time = @cursor + hour * max(1, @window.days() / 30)
   }
 
   @is_playing = false

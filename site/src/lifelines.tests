@@ -48,3 +48,15 @@ test "each of February's missed orders is marked in the lane of the type that it
     expect lanes_down.last_where(lane => F64(lane.top) < y)?.type == ledger.year.orders[id].type
   }
 }
+
+test "a line's tip tells its story" {
+  expect first_ledger().year.units[1088].arrives == 313 * day + 9 * hour + 30
+  tab = open_tab("/")
+  expect tab.attribute(css("[data-unit='1089']"), "data-tip")
+    == "Unit 1090, AB+. Arrived Tue Nov 10, 09:30. Unused at its expiry, Fri Nov 13, 23:59."
+  expect tab.attribute(css("[data-unit='1088']"), "data-tip")
+    == "Unit 1089, A+. Arrived Tue Nov 10, 09:30. Issued Tue Nov 10, 18:36."
+  order = first_ledger().order_for[1088] else panic("that unit was issued")
+  expect tab.attribute(css("[data-order='{order}']"), "data-tip")
+    == "Order {order + 1}, for A+, Tue Nov 10, 18:36. Filled by unit 1089."
+}

@@ -85,3 +85,17 @@ test "a selected unit that the new setup doesn't have is no longer shown" {
   tab.type("Supply", "70")
   expect tab.is_visible("Could it have been saved?")
 }
+
+test "the year can shrink while its last units are on the screen" {
+  set_time_limit(2m)
+  tab = open_tab("/")
+  tab.type("Supply", "140")
+  tab.click("December")
+  tab.click(css(".waste-list tbody tr:has(button):nth-last-child(3) button"))
+  tab.type("Supply", "70")
+  tab.click("Another year")
+  ledger = issue(invent(7, 70), Preset.plasma.substitutions(), 50)
+  expect text_of(tab, ".balance") == expected.balance(ledger, 334, 364)
+  expect tab.count(css(".unit .expiry")) == expected.expired(ledger, 334, 364).size
+  expect tab.count(css(".order.missed")) == expected.missed(ledger, 334, 364).size
+}

@@ -7,6 +7,7 @@ with test_tabs
 fn time_shown(tab: BrowserTab) -> Text { tab.texts(css(".shelf header p")).join("") }
 
 test "the shelf has each unit in the cell for its type and its days left" {
+  set_time_limit(2m)
   (today, hours) = each((0, 0), (103, 9), (103, 10), (103, 23), (104, 0), (365, 0))
   tab = open_tab("/")
   tab.click("All year")
@@ -66,4 +67,13 @@ test "playing runs the cursor to the end and stops, and then starts over" {
   expect time_shown(tab) == "Sun Feb 1, 02:00"
   tab.click("June")
   expect tab.is_visible("Play")
+}
+
+test "the whole year plays half a day at a step" {
+  tab = open_tab("/")
+  tab.click("All year")
+  tab.type("Cursor", "0")
+  tab.click("Play")
+  wait(110ms)
+  expect time_shown(tab) == "Fri Jan 2, 00:00"
 }

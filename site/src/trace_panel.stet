@@ -35,7 +35,7 @@ pub view TracePanel() {
       </button>
       if focus.traced_days is some(days) {
         <button class="ghost small" disabled={focus.period == days} on.click={focus.show(days)}>
-          <Icon name={icons.zoom_in}/> "Zoom in"
+          <Icon name={icons.zoom_in}/> "Zoom to fit"
         </button>
       }
       <RescueAll/>

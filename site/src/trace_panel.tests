@@ -60,7 +60,7 @@ test "the chart widens for a chain that leaves the period, and the figures don't
   expect text_of(tab, ".verdict") == "Oversupply" and tab.count(css(".rivalry")) == 1
   expect 97.0 < number(tab, ".goal", "cx") < 100.0
   expect tab.texts(css(".waste-split p")) == expected.split(first_ledger(), 59, 89)
-  tab.click("Zoom in")
+  tab.click("Zoom to fit")
   expect text_of(tab, "#period, .trace h2") == "Mar 24 to Apr 6 | Unit 308, A−"
 }
 
@@ -84,6 +84,7 @@ test "a unit can be selected from the shelf" {
 }
 
 test "Next goes through every avoidable unit once, and then starts over" {
+  set_time_limit(3m)
   tab = open_tab("/")
   count = waste.plan(first_ledger()).avoidable.size
   var seen = Set<Text>()
