@@ -45,6 +45,15 @@ pub fn split(ledger: Ledger, first_day: Int, last_day: Int) -> List<Text> {
   ]
 }
 
+// The class that each unit is drawn with, before any swaps are made.
+pub fn fate_names(ledger: Ledger) -> List<Text> {
+  var names = List<Text>.filled(ledger.year.units.size, "in_stock")
+  for unit in ledger.unit_for.filter_map(filler => filler) { names[unit] = "issued" }
+  for unit in expired(ledger, 0, 364) { names[unit] = "oversupply" }
+  for unit in waste.plan(ledger).avoidable { names[unit] = "avoidable" }
+  names
+}
+
 // The units on the shelf just before a time, found by playing through the year's events.
 pub fn on_shelf(ledger: Ledger, time: Int) -> List<Size> {
   var ids = List<Size>()

@@ -12,11 +12,12 @@ test "each of February's units is a line from its arrival to its order's dot, or
   tab = open_tab("/")
   tab.click("February")
   ledger = first_ledger()
+  fate_of = expected.fate_names(ledger)
   var count = 0
   for id, unit in ledger.year.units {
     if unit.expires < 31 * day or unit.arrives >= 59 * day { continue }
     count += 1
-    line = "[data-unit='{id}'] .life"
+    line = ".{fate_of[id]}[data-unit='{id}'] .life"
     expect is_at(number(tab, line, "x1"), unit.arrives)
     order_id = ledger.unit_for.find(some(id)) else {
       expect is_at(number(tab, line, "x2"), unit.expires)

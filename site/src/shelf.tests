@@ -13,7 +13,9 @@ test "the shelf has each unit in the cell for its type and its days left" {
   tab.click("All year")
   tab.type("Cursor", "{today * 24 + hours}")
   ledger = first_ledger()
-  units = on_shelf(ledger, today * 1440 + hours * 60).map(id => ledger.year.units[id])
+  fate_of = expected.fate_names(ledger)
+  ids = on_shelf(ledger, today * 1440 + hours * 60)
+  units = ids.map(id => ledger.year.units[id])
   var cells = List<Text>(), totals = List<Text>()
   for type in BloodType.all {
     totals.push("{units.count(unit => unit.type == type)}")
@@ -25,6 +27,10 @@ test "the shelf has each unit in the cell for its type and its days left" {
   expect tab.texts(css(".bags .sr-only")) == cells
   expect tab.texts(css(".shelf .total")) == totals
   expect tab.count(css(".bag")) == units.size > 0
+  for fate in ["issued", "avoidable", "oversupply", "in_stock"] {
+    expect tab.count(css(".bag.{fate}")) == ids.count(id => fate_of[id] == fate)
+  }
+
   expect tab.texts(css(".shelf h3")) == ["{units.size} on the shelf"]
 }
 

@@ -60,6 +60,8 @@ test "the chart widens for a chain that leaves the period, and the figures don't
   expect text_of(tab, ".verdict") == "Oversupply" and tab.count(css(".rivalry")) == 1
   expect 97.0 < number(tab, ".goal", "cx") < 100.0
   expect tab.texts(css(".waste-split p")) == expected.split(first_ledger(), 59, 89)
+  expect text_of(tab, ".balance") == expected.balance(first_ledger(), 59, 89)
+  expect text_of(tab, ".rescue-all") == "Save this period's 2 avoidable units"
   tab.click("Zoom to fit")
   expect text_of(tab, "#period, .trace h2") == "Mar 24 to Apr 6 | Unit 308, A−"
 }

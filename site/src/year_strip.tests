@@ -61,22 +61,24 @@ test "the slider moves one end of the period" {
   expect period_shown(tab) == "Jan 1 to Jun 10"
 }
 
-fn height(tab: BrowserTab, week: Int, kind: Str) -> F64 {
-  text = tab.attribute(css(".week:nth-of-type({week + 1}) .{kind}"), "height") else ""
-  text.replace("%", "").to_float() else panic("the bar has no height")
+fn measure(tab: BrowserTab, week: Int, kind: Str, name: Str = "height") -> F64 {
+  expected.number(tab, ".week:nth-of-type({week + 1}) .{kind}", name)
 }
 
-test "each week's bars are in proportion to its counts" {
+test "each week's bars are stacked, and in proportion to its counts" {
+  set_time_limit(2m)
   tab = open_tab("/")
   ledger = first_ledger()
   in_plan = waste.plan(ledger).avoidable
   var bars = List<(F64, Int)>()
   for week in 0..53 {
     (first, last) = (7 * week - 3, min(7 * week + 3, 364))
+    oversupply_base = measure(tab, week, "oversupply", name: "y") + measure(tab, week, "oversupply")
+    expect (oversupply_base - measure(tab, week, "avoidable", name: "y")).abs() < 0.001
     wasted = expired(ledger, first, last)
-    bars.push((height(tab, week, "avoidable"), wasted.count(id => in_plan.has(id))))
-    bars.push((height(tab, week, "oversupply"), wasted.count(id => not in_plan.has(id))))
-    bars.push((height(tab, week, "missed"), missed(ledger, first, last).size))
+    bars.push((measure(tab, week, "avoidable"), wasted.count(id => in_plan.has(id))))
+    bars.push((measure(tab, week, "oversupply"), wasted.count(id => not in_plan.has(id))))
+    bars.push((measure(tab, week, "missed"), missed(ledger, first, last).size))
   }
 
   scale = bars.sum(bar => bar.0) / F64(bars.sum(bar => bar.1))
