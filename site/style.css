@@ -48,6 +48,9 @@ h2 { font-family: var(--font-heading); font-size: 1.3rem; line-height: 1.25; }
   background: var(--card);
 }
 
+/* The lines are close together, so a tip mustn't take a click that's meant for the one below. */
+[role="tooltip"] { pointer-events: none; }
+
 .stage { display: grid; grid-template-columns: minmax(0, 1fr) 21.5rem; gap: 0.9rem; }
 
 .workbench { display: grid; grid-template-columns: minmax(0, 6fr) minmax(0, 5fr); gap: 0.9rem; }

@@ -45,8 +45,9 @@ fn days_of(id: UnitId, swaps: [Swap]) -> Period {
   unit = bank.year.units[id]
   var days = Period.between(day_of(unit.arrives), day_of(unit.expires))
   for swap in swaps {
+    // The extra day keeps the swap's number from being cut off at the chart's edge.
     today = day_of(bank.year.orders[swap.order].time)
-    days = days.joined(Period.between(today, today))
+    days = days.joined(Period.between(today, today + 1))
   }
 
   days

@@ -58,12 +58,14 @@ test "the chart widens for a chain that leaves the period, and the figures don't
   tab.click("March")
   select_unit(tab, 308)
   expect text_of(tab, ".verdict") == "Oversupply" and tab.count(css(".rivalry")) == 1
-  expect 97.0 < number(tab, ".goal", "cx") < 100.0
+
+  // The missed order is at 20:09 on the 37th of the 38 days from March 1.
+  expect (number(tab, ".goal", "cx") - 100.0 * (36.0 + 20.15 / 24.0) / 38.0).abs() < 0.001
   expect tab.texts(css(".waste-split p")) == expected.split(first_ledger(), 59, 89)
   expect text_of(tab, ".balance") == expected.balance(first_ledger(), 59, 89)
   expect text_of(tab, ".rescue-all") == "Save this period's 2 avoidable units"
   tab.click("Zoom to fit")
-  expect text_of(tab, "#period, .trace h2") == "Mar 24 to Apr 6 | Unit 308, A−"
+  expect text_of(tab, "#period, .trace h2") == "Mar 24 to Apr 7 | Unit 308, A−"
 }
 
 test "the selection goes on Escape, by its button, or with its period" {
