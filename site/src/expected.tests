@@ -25,13 +25,17 @@ pub fn expired(ledger: Ledger, first_day: Int, last_day: Int) -> List<Size> {
   ids
 }
 
-pub fn missed(ledger: Ledger, first_day: Int, last_day: Int) -> List<Size> {
+pub fn orders_in(ledger: Ledger, first_day: Int, last_day: Int) -> List<Size> {
   var ids = List<Size>()
   for id, order in ledger.year.orders {
-    if ledger.unit_for[id] is none and is_within(order.time, first_day, last_day) { ids.push(id) }
+    if is_within(order.time, first_day, last_day) { ids.push(id) }
   }
 
   ids
+}
+
+pub fn missed(ledger: Ledger, first_day: Int, last_day: Int) -> List<Size> {
+  orders_in(ledger, first_day, last_day).filter(id => ledger.unit_for[id] is none)
 }
 
 // The words of the split between avoidable waste and oversupply, before any swaps are made.

@@ -1,6 +1,8 @@
 import test_tabs { css, open_tab }
-import ./calendar { day, hour }
+import ./calendar { day, hour, time_text }
+import ./chains { make_swaps, trace_unit }
 import ./expected { first_ledger, number, select_unit, text_of }
+import ./ledger { Ledger }
 import ./waste
 
 with test_tabs
@@ -40,6 +42,91 @@ test "the staircase joins each unit's line to the dot of the order that it takes
       expect number(tab, "{stair} .tread", "x2") == number(tab, dot, "cx")
     }
   }
+}
+
+test "a chain grows once the missed order that it led to has been filled" {
+  tab = open_tab("/")
+  select_unit(tab, 1118)
+  expect tab.texts(css(".steps p")) == [
+    "Unit 1118 (A−) takes the O+ order of Sat Nov 21, 08:32, which frees unit 1125.",
+    "Unit 1125 (A−) fills the missed A+ order of Tue Nov 24, 09:16.",
+  ]
+  select_unit(tab, 1090)
+  tab.click("Make the swaps")
+  select_unit(tab, 1118)
+  expect text_of(tab, ".trace h3") == "3 swaps would have saved it"
+  expect tab.texts(css(".steps p")) == [
+    "Unit 1118 (A−) takes the O+ order of Fri Nov 20, 07:10, which frees unit 1117.",
+    "Unit 1117 (AB+) takes the O+ order of Mon Nov 23, 12:01, which frees unit 1134.",
+    "Unit 1134 (B+) fills the missed B+ order of Thu Nov 26, 14:21.",
+  ]
+}
+
+// A chain's words. Each swap frees the next one's unit, so this needn't look up who had the order.
+fn told(ledger: Ledger, swaps: [Swap]) -> List<Text> {
+  var steps = List<Text>()
+  for i, swap in swaps {
+    order = ledger.year.orders[swap.order]
+    who = "Unit {swap.unit + 1} ({ledger.year.units[swap.unit].type.label})"
+    what = "{order.type.label} order of {time_text(order.time)}"
+    steps.push(
+      if swaps.get(i + 1) is some(next) {
+        "{who} takes the {what}, which frees unit {next.unit + 1}."
+      } else {
+        "{who} fills the missed {what}."
+      }
+    )
+  }
+
+  steps
+}
+
+// Unit 156's chain takes an order that has changed hands, and 185's takes one that was once missed.
+test "when one chain follows another, the swaps that are made are the ones that were shown" {
+  set_time_limit(2m)
+  tab = open_tab("/")
+  tab.click("February")
+  original = first_ledger()
+  var ledger = copy original, retaken = List<UnitId?>()
+  for unit in [130, 155, 182, 183, 184] {
+    :chain(swaps) = trace_unit(ledger, Size(unit)) else panic("each of these has a chain")
+    for swap in swaps {
+      first_filler = original.unit_for[swap.order]
+      if ledger.unit_for[swap.order] != first_filler { retaken.push(first_filler) }
+    }
+
+    select_unit(tab, unit + 1)
+    expect tab.texts(css(".steps p")) == told(ledger, swaps)
+    expect tab.count(css(".stair")) == swaps.size and tab.count(css(".goal")) == 1
+    tab.click("Make the swaps")
+    make_swaps(edit ledger, Size(unit), swaps)
+    for swap in swaps {
+      tip = tab.attribute(css("[data-order='{swap.order}']"), "data-tip") else ""
+      expect tip.ends_with("Filled by unit {swap.unit + 1}.")
+    }
+
+    changed =
+      expected.orders_in(ledger, 31, 58).count(id => ledger.unit_for[id] != original.unit_for[id])
+    expect tab.count(css(".order.swapped")) == changed
+  }
+
+  expect retaken == [some(158), none]
+}
+
+test "a unit loses its chain when others have filled the missed orders within its reach" {
+  tab = open_tab("/")
+  tab.click("February")
+  select_unit(tab, 163)
+  expect tab.is_visible("Make the swaps")
+  for unit in [131, 156] {
+    select_unit(tab, unit)
+    tab.click("Make the swaps")
+  }
+
+  select_unit(tab, 163)
+  expect text_of(tab, ".verdict, .trace h3") == "Oversupply | No swaps could have saved it"
+  expect tab.has_text(css(".reason"), "can reach 22 orders, but none that was missed")
+  expect tab.count(css(".dead-end")) == 22 and not tab.is_visible("Make the swaps")
 }
 
 test "a unit with no chain says why" {

@@ -1,4 +1,4 @@
-import test_tabs { css, open_tab, role }
+import test_tabs { BrowserTab, css, open_tab, role }
 import ./expected { text_of }
 
 with test_tabs
@@ -22,6 +22,19 @@ test "the list has the period's expired units in order, and one can be traced fr
   expect tab.is_focused(css("#trace"))
   tab.click("Make the swaps")
   expect not tab.is_visible(role(:button, "Unit 352"))
+}
+
+fn swaps_listed(tab: BrowserTab) -> List<Text> {
+  tab.texts(css(".waste-list tbody td")).chunks(5).map(cells => "{cells[0]}: {cells[4]}")
+}
+
+test "the fewest swaps are counted afresh once others have been made" {
+  tab = open_tab("/")
+  expect swaps_listed(tab)[4..].join(", ")
+    == "Unit 1088: 5, Unit 1090: 5, Unit 1081: 4, Unit 1094: 4, Unit 1118: 2, Unit 1122: 2, Unit 1124: 2"
+  tab.click("Make the swaps")
+  expect swaps_listed(tab)[4..].join(", ")
+    == "Unit 1088: 6, Unit 1081: 5, Unit 1094: 5, Unit 1118: 3, Unit 1122: 3, Unit 1124: 3"
 }
 
 test "a period with no waste says so" {
