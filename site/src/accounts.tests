@@ -13,6 +13,23 @@ test "a period's split and balance" {
   expect tab.texts(css(".balance")) == [expected.balance(first_ledger(), first, last)]
 }
 
+test "a period's split and balance after swaps" {
+  tab = open_tab("/")
+  ledger = expected.set_swaps(tab, :half_saved)
+  for (button, first, last) in [
+    ("February", 31, 58), ("November", 304, 333), ("All year", 0, 364),
+  ] {
+    tab.click(button)
+    saved = "{expected.saved(ledger, first, last).size} saved"
+    expect tab.texts(css(".waste-split p")) == [saved] + expected.split(ledger, first, last)
+    expect tab.texts(css(".balance")) == [expected.balance(ledger, first, last)]
+  }
+
+  expect expected.text_of(tab, ".outcome dd") == "28 | 219 | 119"
+  expect expected.text_of(tab, ".lede b")
+    == "275 units | missed 147 orders | saved 56 | You've saved 28."
+}
+
 test "the headline has the year's totals" {
   tab = open_tab("/")
   ledger = first_ledger()

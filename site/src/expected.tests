@@ -5,9 +5,21 @@ import ./calendar { day }
 import ./invent { invent }
 import ./issuing { issue }
 import ./ledger { Ledger }
+import ./rescues { rescue }
 import ./waste
 
 pub fn first_ledger() -> Ledger { issue(invent(6, 105), Preset.plasma.substitutions(), 50) }
+
+// Saving every other avoidable unit changes each season, and still leaves some to save.
+pub type Swaps = untouched | half_saved
+
+// Has the page make those swaps, and returns the year that it should then show.
+pub fn set_swaps(tab: BrowserTab, swaps: Swaps) -> Ledger {
+  if swaps == :untouched { return first_ledger() }
+  units = waste.plan(first_ledger()).avoidable.chunks(2).map(pair => pair[0])
+  tab.store(:local, "platelet-lifelines", "\{\"rescued\":[{units.map(id => "{id}").join(",")}]}")
+  rescue(first_ledger(), units)
+}
 
 pub fn is_within(time: Int, first_day: Int, last_day: Int) -> Bool {
   first_day * day <= time < (last_day + 1) * day
@@ -25,6 +37,11 @@ pub fn expired(ledger: Ledger, first_day: Int, last_day: Int) -> List<Size> {
   ids
 }
 
+// The units that expired unused on those days of the first year, and that this ledger uses.
+pub fn saved(ledger: Ledger, first_day: Int, last_day: Int) -> List<Size> {
+  expired(first_ledger(), first_day, last_day).filter(id => ledger.unit_for.has(some(id)))
+}
+
 pub fn orders_in(ledger: Ledger, first_day: Int, last_day: Int) -> List<Size> {
   var ids = List<Size>()
   for id, order in ledger.year.orders {
@@ -38,7 +55,7 @@ pub fn missed(ledger: Ledger, first_day: Int, last_day: Int) -> List<Size> {
   orders_in(ledger, first_day, last_day).filter(id => ledger.unit_for[id] is none)
 }
 
-// The words of the split between avoidable waste and oversupply, before any swaps are made.
+// The words of the split between avoidable waste and oversupply.
 pub fn split(ledger: Ledger, first_day: Int, last_day: Int) -> List<Text> {
   wasted = expired(ledger, first_day, last_day)
   avoidable = waste.plan(ledger).avoidable.count(id => wasted.has(id))
@@ -49,10 +66,11 @@ pub fn split(ledger: Ledger, first_day: Int, last_day: Int) -> List<Text> {
   ]
 }
 
-// The class that each unit is drawn with, before any swaps are made.
+// The class that each of the first year's units is drawn with.
 pub fn fate_names(ledger: Ledger) -> List<Text> {
   var names = List<Text>.filled(ledger.year.units.size, "in_stock")
   for unit in ledger.unit_for.filter_map(filler => filler) { names[unit] = "issued" }
+  for unit in saved(ledger, 0, 364) { names[unit] = "saved" }
   for unit in expired(ledger, 0, 364) { names[unit] = "oversupply" }
   for unit in waste.plan(ledger).avoidable { names[unit] = "avoidable" }
   names

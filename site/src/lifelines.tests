@@ -1,5 +1,5 @@
 import test_tabs { css, open_tab }
-import ./expected { first_ledger, is_within, missed, number }
+import ./expected { Swaps, first_ledger, is_within, missed, number }
 
 with test_tabs
 
@@ -9,9 +9,10 @@ fn is_at(percent: F64, time: Minute) -> Bool {
 }
 
 test "each of February's units is a line from its arrival to its order's dot, or to its expiry" {
+  set_time_limit(2m)
   tab = open_tab("/")
+  ledger = expected.set_swaps(tab, each(Swaps.all))
   tab.click("February")
-  ledger = first_ledger()
   fate_of = expected.fate_names(ledger)
   var count = 0
   for id, unit in ledger.year.units {
@@ -40,8 +41,8 @@ test "each of February's units is a line from its arrival to its order's dot, or
 
 test "each of February's missed orders is marked in the lane of the type that it asked for" {
   tab = open_tab("/")
+  ledger = expected.set_swaps(tab, each(Swaps.all))
   tab.click("February")
-  ledger = first_ledger()
   lanes_down = lanes.lay_out(ledger.year.units).lanes
   expect tab.count(css(".order.missed")) == missed(ledger, 31, 58).size > 0
   for id in missed(ledger, 31, 58) {

@@ -1,18 +1,14 @@
 import test_tabs { BrowserTab, css, open_tab, wait }
 import ./blood { BloodType }
-import ./expected { first_ledger, on_shelf }
+import ./expected { first_ledger, on_shelf, text_of }
+import ./ledger { Ledger }
+import ./rescues { rescue }
 
 with test_tabs
 
 fn time_shown(tab: BrowserTab) -> Text { tab.texts(css(".shelf header p")).join("") }
 
-test "the shelf has each unit in the cell for its type and its days left" {
-  set_time_limit(2m)
-  (today, hours) = each((0, 0), (103, 9), (103, 10), (103, 23), (104, 0), (365, 0))
-  tab = open_tab("/")
-  tab.click("All year")
-  tab.type("Cursor", "{today * 24 + hours}")
-  ledger = first_ledger()
+fn check_shelf(tab: BrowserTab, ledger: Ledger, today: Int, hours: Int) {
   fate_of = expected.fate_names(ledger)
   ids = on_shelf(ledger, today * 1440 + hours * 60)
   units = ids.map(id => ledger.year.units[id])
@@ -27,11 +23,35 @@ test "the shelf has each unit in the cell for its type and its days left" {
   expect tab.texts(css(".bags .sr-only")) == cells
   expect tab.texts(css(".shelf .total")) == totals
   expect tab.count(css(".bag")) == units.size > 0
-  for fate in ["issued", "avoidable", "oversupply", "in_stock"] {
+  for fate in ["issued", "saved", "avoidable", "oversupply", "in_stock"] {
     expect tab.count(css(".bag.{fate}")) == ids.count(id => fate_of[id] == fate)
   }
 
   expect tab.texts(css(".shelf h3")) == ["{units.size} on the shelf"]
+}
+
+test "the shelf has each unit in the cell for its type and its days left" {
+  set_time_limit(2m)
+  (today, hours) = each((0, 0), (103, 9), (103, 10), (103, 23), (104, 0), (365, 0))
+  tab = open_tab("/")
+  tab.click("All year")
+  tab.type("Cursor", "{today * 24 + hours}")
+  check_shelf(tab, first_ledger(), today, hours)
+}
+
+// Unit 1104 went to an order on Nov 14, and the swaps keep it until Nov 17.
+test "the shelf follows the swaps, and their Undo" {
+  tab = open_tab("/")
+  expect text_of(tab, ".shelf h3, .shelf header p") == "5 on the shelf | Sun Nov 15, 12:00"
+  tab.click("Make the swaps")
+  expect text_of(tab, ".shelf h3, .shelf header p") == "6 on the shelf | Sun Nov 15, 12:00"
+  ledger = rescue(first_ledger(), [1089])
+  check_shelf(tab, ledger, 318, 12)
+  tab.type("Cursor", "{313 * 24 + 12}")
+  check_shelf(tab, ledger, 313, 12)
+  expect tab.count(css(".bag.saved")) == 1
+  tab.click("Undo")
+  check_shelf(tab, first_ledger(), 313, 12)
 }
 
 test "dragging on the chart moves the cursor, and no further than the chart's end" {

@@ -1,5 +1,5 @@
 import test_tabs { BrowserTab, css, open_tab }
-import ./expected { expired, first_ledger, missed }
+import ./expected { Swaps, expired, is_within, missed }
 import ./waste
 
 with test_tabs
@@ -68,14 +68,23 @@ fn measure(tab: BrowserTab, week: Int, kind: Str, name: Str = "height") -> F64 {
 test "each week's bars are stacked, and in proportion to its counts" {
   set_time_limit(2m)
   tab = open_tab("/")
-  ledger = first_ledger()
+  ledger = expected.set_swaps(tab, each(Swaps.all))
   in_plan = waste.plan(ledger).avoidable
+  saved = expected.saved(ledger, 0, 364)
   var bars = List<(F64, Int)>()
   for week in 0..53 {
     (first, last) = (7 * week - 3, min(7 * week + 3, 364))
     oversupply_base = measure(tab, week, "oversupply", name: "y") + measure(tab, week, "oversupply")
     expect (oversupply_base - measure(tab, week, "avoidable", name: "y")).abs() < 0.001
+    avoidable_base = measure(tab, week, "avoidable", name: "y") + measure(tab, week, "avoidable")
+    expect (avoidable_base - measure(tab, week, "saved", name: "y")).abs() < 0.001
     wasted = expired(ledger, first, last)
+    bars.push(
+      (
+        measure(tab, week, "saved"),
+        saved.count(id => is_within(ledger.year.units[id].expires, first, last)),
+      )
+    )
     bars.push((measure(tab, week, "avoidable"), wasted.count(id => in_plan.has(id))))
     bars.push((measure(tab, week, "oversupply"), wasted.count(id => not in_plan.has(id))))
     bars.push((measure(tab, week, "missed"), missed(ledger, first, last).size))
