@@ -15,6 +15,12 @@ test "more supply adds units, and changes nothing else" {
   expect lean.units.all(unit => ample.units.has(unit))
 }
 
+test "the units delivered are in proportion to the supply" {
+  supply = each(70, 105, 140)
+  typical = invent(6, 100).units.size
+  expect (invent(6, supply).units.size * 100 - typical * supply).abs() < typical * 2
+}
+
 test "every unit and order has a place on the page" {
   year = invent(each(1, 2, 3), each(70, 140))
   expect year.orders.all(order => 0 <= order.time < year_end)

@@ -62,6 +62,49 @@ test "the sliders replay the year, and follow Undo" {
   expect text_of(tab, ".lever b") == "70% | 50%" and tab.value("Hasty issues") == "50"
 }
 
+// A slider sends its change when it's let go, which here is when the focus leaves it.
+fn slide(tab: BrowserTab, label: Str, percent: Int) {
+  tab.type(label, "{percent}")
+  tab.focus("Another year")
+}
+
+test "every step of the haste gives its own year, up to 100%" {
+  set_time_limit(2m)
+  tab = open_tab("/")
+  for haste in 0..=100 by 5 {
+    slide(tab, "Hasty issues", haste)
+    expect totals_shown(tab) == totals(Preset.plasma.substitutions(), haste: haste)
+  }
+
+  expect totals_shown(tab) == ["91", "219", "182"]
+}
+
+test "every step of the supply gives its own year, up to 140%" {
+  set_time_limit(2m)
+  tab = open_tab("/")
+  for supply in 70..=140 by 5 {
+    slide(tab, "Supply", supply)
+    expect totals_shown(tab) == totals(Preset.plasma.substitutions(), supply: supply)
+  }
+}
+
+test "each setting keeps the others, and they all outlast a reload" {
+  tab = open_tab("/")
+  slide(tab, "Hasty issues", 85)
+  tab.click("Another year")
+  tab.click("Any group, Rh kept")
+  slide(tab, "Supply", 120)
+  slide(tab, "Hasty issues", 80)
+  tab.click("Another year")
+  tab.click("Give O+ for O−")
+  var substitutions = Preset.any_group.substitutions()
+  substitutions.set(:o_pos, :o_neg, true)
+  wanted = totals(substitutions, seed: 8, supply: 120, haste: 80)
+  expect totals_shown(tab) == wanted
+  tab.reload()
+  expect totals_shown(tab) == wanted and text_of(tab, ".lever b") == "120% | 80%"
+}
+
 test "a change of setup clears the swaps and says so, and Undo brings them back" {
   tab = open_tab("/")
   tab.click("Make the swaps")
