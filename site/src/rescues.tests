@@ -1,3 +1,4 @@
+import ./calendar { year_end }
 import ./samples { Sketch, staircase }
 import ./waste { plan }
 
@@ -14,11 +15,16 @@ test "saving some avoidable units leaves just the others avoidable" (sketch: Ske
   expect plan(rescue(ledger, chosen)).avoidable == left
 }
 
-test "saving any unit that has a chain leaves one fewer avoidable" (sketch: Sketch) {
+test "saving any unit that has a chain leaves one fewer avoidable, unless it's closing stock" (
+  sketch: Sketch,
+) {
   ledger = sketch.ledger()
   for unit in 0..ledger.order_for.size {
-    if ledger.is_unused(unit) and trace_unit(ledger, unit) is :chain(_) {
+    if not ledger.is_unused(unit) or trace_unit(ledger, unit) is :no_chain(_) { continue }
+    if ledger.year.units[unit].expires < year_end {
       expect plan(rescue(ledger, [unit])).avoidable.size == plan(ledger).avoidable.size - 1
+    } else {
+      expect rescue(ledger, [unit]) == ledger
     }
   }
 }

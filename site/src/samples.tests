@@ -1,6 +1,6 @@
 // Small years for the tests of the rules.
 import ./blood { BloodType, Preset }
-import ./calendar { day, hour }
+import ./calendar { Period, day, hour, whole_year }
 import ./issuing { Haste, issue }
 import ./ledger { Ledger }
 import ./year { Order, Unit, Year }
@@ -29,26 +29,52 @@ pub fn staircase() -> Ledger {
 pub type Few = Int where 0 <= it <= 5
 pub type Kind = Int where 0 <= it <= 3
 
+const half_day = 12 * hour
+
+// These are in half days. At New Year some units arrive before the year does, in the last week a
+// few outlast it, and in the last days most do. The orders are always inside the year.
+pub table Season | units_from: Int | orders_from: Int | extra_life: Int {
+  first_week     | 0               | 0                | 0
+  new_year       | -2              | 0                | 0
+  last_week      | 724             | 724              | 0
+  last_days      | 724             | 724              | 3
+}
+
 pub data Sketch {
   units: List<(Kind, Few, Few)>,
   orders: List<(Kind, Few)>,
   allowed: List<(Kind, Kind)>,
   haste: Haste,
+  season: Season,
 }
 
 pub fn Sketch.ledger(self) -> Ledger {
-  half_day = 12 * hour
   units = @units.map(((kind, start, life)) => Unit {
     type: BloodType.all[kind],
-    arrives: start * half_day,
-    expires: (start + life) * half_day,
+    arrives: (@season.units_from + start) * half_day,
+    expires: (@season.units_from + start + life + @season.extra_life) * half_day,
   })
 
-  orders = @orders.map(((kind, at)) => Order { type: BloodType.all[kind], time: at * half_day })
+  orders = @orders.map(((kind, at)) => Order {
+    type: BloodType.all[kind],
+    time: (@season.orders_from + at) * half_day,
+  })
+
   var substitutions = Preset.same_type.substitutions()
   for (from, to) in @allowed {
     substitutions.set(BloodType.all[from], BloodType.all[to], true)
   }
 
   issue(Year(units, orders), substitutions, @haste)
+}
+
+// The whole year, and every period within the days that the sketch covers.
+pub fn Sketch.periods(self) -> List<Period> {
+  from = @season.orders_from / 2
+  var periods: List<Period> = [whole_year]
+  for first in from..from + 5 {
+    for last in first..from + 5 { periods.push(Period.between(first, last)) }
+  }
+
+  periods
 }

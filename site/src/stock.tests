@@ -1,4 +1,5 @@
-import ./calendar { day, hour, whole_year }
+import ./calendar { day, hour }
+import ./expected
 import ./samples { Sketch, staircase }
 
 fn figures(first: Int, last: Int) -> List<Int> {
@@ -28,7 +29,7 @@ test "the shelf loses a unit when it's issued, and another at midnight" {
 
 test "the units issued in a period are as many as the orders filled in it" (sketch: Sketch) {
   ledger = sketch.ledger()
-  for period in [whole_year, Period.between(0, 0), Period.between(1, 2)] {
+  for period in sketch.periods() {
     var filled = 0
     for id, order in ledger.year.orders {
       if period.has(order.time) and ledger.unit_for[id] is not none { filled += 1 }
@@ -36,4 +37,19 @@ test "the units issued in a period are as many as the orders filled in it" (sket
 
     expect balance(stays(ledger), period).issues == filled
   }
+}
+
+test "each of a period's five figures matches a count from the year's events" (sketch: Sketch) {
+  ledger = sketch.ledger()
+  for period in sketch.periods() {
+    found = balance(stays(ledger), period)
+    expect expected.balance(ledger, period.first, period.last)
+      == "{found.opening} opening + {found.arrivals} arrived = {found.issues} issued + {found.expiries} expired + {found.closing} closing"
+  }
+}
+
+test "the shelf has the units that the year's events leave on it" (sketch: Sketch, hours: u8) {
+  ledger = sketch.ledger()
+  time = sketch.season.units_from * 12 * hour + Int(hours) % 128 * hour
+  expect shelf(stays(ledger), time).map(stay => stay.id) == expected.on_shelf(ledger, time)
 }

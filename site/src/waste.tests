@@ -1,7 +1,8 @@
 import ./blood { Preset }
+import ./expected
 import ./issuing { issue }
 import ./samples { Sketch, order, staircase, unit }
-import ./year { OrderId, Year }
+import ./year { OrderId, Unit, Year }
 
 test "the staircase has one avoidable unit, one of oversupply, and one that outlasts the year" {
   ledger = staircase()
@@ -21,7 +22,20 @@ test "a unit that expires in the year's last minute is wasted, and one a day lat
   expect is_wasted(ledger, 0) and not is_wasted(ledger, 1)
 }
 
-// The most orders that can be filled, by trying every unit for every order.
+// The AB+ unit outlasts the year and goes to the O+ order, so the AB+ order is missed.
+fn last_days_with(spare: Unit) -> Ledger {
+  year = Year([unit(:ab_pos, 360, 365), spare], [order(:o_pos, 362), order(:ab_pos, 364)])
+  var ledger = Ledger(year, Preset.plasma.substitutions())
+  if ledger.is_unused(0) and ledger.can_give(0, 0) { ledger.give(0, 0) }
+  ledger
+}
+
+test "a chain can pass through a unit that outlasts the year, but the plan starts none from one" {
+  expect plan(last_days_with(unit(:a_pos, 361, 364))).best.unit_for == [some(1), some(0)]
+  expect plan(last_days_with(unit(:a_pos, 361, 365))).best.unit_for == [some(0), none]
+}
+
+// The most orders that can be filled, by trying every unit that isn't taken for every order.
 fn most_filled(ledger: Ledger, from: OrderId, taken: [UnitId]) -> Int {
   if from == ledger.unit_for.size { return 0 }
   var most = most_filled(ledger, from + 1, taken)
@@ -38,5 +52,7 @@ test "the plan fills as many orders as the best of all assignments" (sketch: Ske
   units = sketch.units[..min(sketch.units.size, 7)]
   orders = sketch.orders[..min(sketch.orders.size, 7)]
   ledger = Sketch { ..sketch, units, orders }.ledger()
-  expect ledger.filled_count() + plan(ledger).avoidable.size == most_filled(ledger, 0, [])
+  closing_stock = expected.on_shelf(ledger, 365 * 24 * 60)
+  expect ledger.filled_count() + plan(ledger).avoidable.size
+    == most_filled(ledger, 0, closing_stock)
 }
