@@ -28,6 +28,13 @@ pub spec fn is_chain(ledger: Ledger, start: UnitId, swaps: [Swap]) -> Bool {
     and ledger.unit_for[swaps[swaps.size - 1].order] is none
 }
 
+// Some swaps that begin with `start` end by giving a unit to this order.
+pub spec fn can_reach(ledger: Ledger, start: UnitId, order: Int) -> Bool {
+  any swaps: List<Swap> {
+    is_route(ledger, start, swaps) and swaps[swaps.size - 1].order == order
+  }
+}
+
 // Every order that the unit could fill is marked.
 pub spec fn is_confined(ledger: Ledger, unit: UnitId, marked: [Bool]) -> Bool {
   every order in 0..marked.size {
@@ -58,6 +65,10 @@ pub fn search(ledger: Ledger, start: UnitId, edit dead_ends: List<Bool>) -> List
     some(chain) => is_chain(ledger, start, chain)
       and every swap in chain { not dead_ends[swap.order] }
     none => is_confined(ledger, start, dead_ends)
+  }
+
+  claim every order, was_dead in old dead_ends {
+    if dead_ends[order] and not was_dead { can_reach(ledger, start, order) }
   }
 
   var tried = copy dead_ends, routes = List<List<Swap>>(), next: Size = 0
@@ -141,9 +152,31 @@ pub fn trace_unit(ledger: Ledger, start: UnitId) -> Finding {
   // No unit is offered twice.
   claim if result is :chain(swaps) { swaps.all_distinct(swap => swap.unit) }
 
+  // Without a chain, it reports just the orders that swaps could reach, each once. None was missed.
+  claim if result is :no_chain(tried) {
+    tried.all_distinct(order => order)
+      and (every order in tried {
+        order < ledger.unit_for.size and ledger.unit_for[order] is not none
+      })
+      and every order in 0..ledger.unit_for.size {
+        tried.has(order) == can_reach(ledger, start, order)
+      }
+  }
+
+  // There are none only if no order that accepts the unit came while it was in date.
+  claim if result is :no_chain(tried) {
+    tried.is_empty() == every order in ledger.year.orders {
+      order.time < ledger.year.units[start].arrives
+        or order.time > ledger.year.units[start].expires
+        or not ledger.substitutions.allows(ledger.year.units[start].type, order.type)
+    }
+  }
+
   var dead_ends = List.filled(ledger.unit_for.size, false)
   if search(ledger, start, edit dead_ends) is some(swaps) { return :chain(swaps) }
-  prove every swaps: List<Swap> { not is_chain(ledger, start, swaps) } by {
+  prove every swaps: List<Swap> {
+    if is_route(ledger, start, swaps) { dead_ends[swaps[swaps.size - 1].order] }
+  } by {
     stays_in_dead_ends(ledger, start, dead_ends, swaps)
   }
 

@@ -140,6 +140,19 @@ test "a unit with no chain says why" {
   expect tab.count(css(".dead-end")) == 3 and tab.count(css(".stair")) == 0
 }
 
+test "the rings are around the orders that a unit with no chain can reach" {
+  tab = open_tab("/")
+  tab.click("April")
+  select_unit(tab, 365)
+  :no_chain(reached) = trace_unit(first_ledger(), 364) else panic("that unit has no chain")
+  expect tab.count(css(".dead-end")) == reached.size > 0
+  for order in reached {
+    dot = css("[data-order='{order}']")
+    (x, y) = (tab.attribute(dot, "cx") else "", tab.attribute(dot, "cy") else "")
+    expect tab.count(css(".dead-end[cx='{x}'][cy='{y}']")) == 1
+  }
+}
+
 test "the chart widens for a chain that leaves the period, and the figures don't" {
   tab = open_tab("/")
   tab.click("March")

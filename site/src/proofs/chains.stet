@@ -47,9 +47,6 @@ spec fn is_step(
 // A route from a confined unit stays among the dead ends, so it never reaches a missed order.
 proof fn stays_in_dead_ends(ledger: Ledger, start: UnitId, dead_ends: [Bool], swaps: [Swap]) {
   require are_dead_ends(ledger, dead_ends) and is_confined(ledger, start, dead_ends)
-  claim not is_chain(ledger, start, swaps)
-
-  if is_route(ledger, start, swaps) {
-    prove every i in 0..swaps.size { dead_ends[swaps[i].order] }
-  }
+  require is_route(ledger, start, swaps)
+  claim every i in 0..swaps.size { dead_ends[swaps[i].order] }
 }
