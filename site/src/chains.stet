@@ -28,6 +28,13 @@ pub spec fn is_chain(ledger: Ledger, start: UnitId, swaps: [Swap]) -> Bool {
     and ledger.unit_for[swaps[swaps.size - 1].order] is none
 }
 
+// A chain that no other from the same unit is shorter than.
+pub spec fn is_shortest_chain(ledger: Ledger, start: UnitId, swaps: [Swap]) -> Bool {
+  is_chain(ledger, start, swaps) and every other: List<Swap> {
+    if is_chain(ledger, start, other) { swaps.size <= other.size }
+  }
+}
+
 // Some swaps that begin with `start` end by giving a unit to this order.
 pub spec fn can_reach(ledger: Ledger, start: UnitId, order: Int) -> Bool {
   any swaps: List<Swap> {
@@ -62,7 +69,7 @@ pub fn search(ledger: Ledger, start: UnitId, edit dead_ends: List<Bool>) -> List
   }
 
   claim match result {
-    some(chain) => is_chain(ledger, start, chain)
+    some(chain) => is_shortest_chain(ledger, start, chain)
       and every swap in chain { not dead_ends[swap.order] }
     none => is_confined(ledger, start, dead_ends)
   }
@@ -83,8 +90,20 @@ pub fn search(ledger: Ledger, start: UnitId, edit dead_ends: List<Bool>) -> List
         and is_confined(ledger, unit, tried)
     }
 
+    // The routes are in order of length, and no order is reached later than it could have been.
+    invariant is_breadth_first(ledger, start, dead_ends, routes, next)
+
     route = copy routes[next]
-    freed = ledger.unit_for[route[route.size - 1].order] else return route
+    freed = ledger.unit_for[route[route.size - 1].order] else {
+      prove every other: List<Swap> {
+        if is_chain(ledger, start, other) { route.size <= other.size }
+      } by {
+        is_found_in_time(ledger, start, dead_ends, routes, next, other, other.size - 1)
+      }
+
+      return route
+    }
+
     branch(ledger, route, freed, edit tried, edit routes)
     next += 1
   }
@@ -132,7 +151,7 @@ pub type Finding = chain(List<Swap>) | no_chain(tried: List<OrderId>)
 pub fn trace_unit(ledger: Ledger, start: UnitId) -> Finding {
   require ledger.is_unused(start)
   claim match result {
-    :chain(swaps) => is_chain(ledger, start, swaps)
+    :chain(swaps) => is_shortest_chain(ledger, start, swaps)
     :no_chain(_) => every swaps: List<Swap> { not is_chain(ledger, start, swaps) }
   }
 

@@ -50,3 +50,70 @@ proof fn stays_in_dead_ends(ledger: Ledger, start: UnitId, dead_ends: [Bool], sw
   require is_route(ledger, start, swaps)
   claim every i in 0..swaps.size { dead_ends[swaps[i].order] }
 }
+
+// The order is a dead end, or else one of the routes gets to it in this many swaps or fewer.
+spec fn is_reached(dead_ends: [Bool], routes: [List<Swap>], order: Int, within: Int) -> Bool {
+  dead_ends.get(order) == true
+    or any route in routes { ends_at(route, order) and route.size <= within }
+}
+
+spec fn is_explored(
+  ledger: Ledger,
+  unit: UnitId,
+  dead_ends: [Bool],
+  routes: [List<Swap>],
+  within: Int,
+) -> Bool {
+  every order in 0..ledger.unit_for.size {
+    if ledger.can_give(unit, order) { is_reached(dead_ends, routes, order, within) }
+  }
+}
+
+// The routes before `next` have been followed, each by one more swap.
+spec fn is_breadth_first(
+  ledger: Ledger,
+  start: UnitId,
+  dead_ends: [Bool],
+  routes: [List<Swap>],
+  next: Int,
+) -> Bool {
+  0 <= next <= routes.size
+    and (every j in 0..routes.size {
+      every i in 0..j { routes[i].size <= routes[j].size }
+    })
+    and (every j in next..routes.size { routes[j].size <= routes[next].size + 1 })
+    and is_explored(ledger, start, dead_ends, routes, 1)
+    and every i in 0..next {
+      routes[i].size > 0
+        and ledger.unit_for.get(routes[i][routes[i].size - 1].order) is some(some(unit))
+        and is_explored(ledger, unit, dead_ends, routes, routes[i].size + 1)
+    }
+}
+
+// The search has already followed every order that's nearer than its next route's end, and found it
+// filled.
+proof fn is_found_in_time(
+  ledger: Ledger,
+  start: UnitId,
+  dead_ends: [Bool],
+  routes: [List<Swap>],
+  next: Int,
+  other: [Swap],
+  at: Int,
+) {
+  require are_dead_ends(ledger, dead_ends)
+    and is_breadth_first(ledger, start, dead_ends, routes, next)
+  require next < routes.size and is_route(ledger, start, other) and 0 <= at < other.size
+  claim if at + 1 < routes[next].size {
+    ledger.unit_for[other[at].order] is some(unit)
+      and is_explored(ledger, unit, dead_ends, routes, at + 2)
+  }
+
+  decreases at
+
+  if at > 0 {
+    is_found_in_time(ledger, start, dead_ends, routes, next, other, at - 1)
+  }
+
+  prove if at + 1 < routes[next].size { is_reached(dead_ends, routes, other[at].order, at + 1) }
+}
