@@ -1,5 +1,5 @@
 // The year after the swaps that the reader has made.
-import ./chains { make_swaps, trace_unit }
+import ./chains { Swap, make_swaps, trace_unit }
 import ./ledger { Ledger }
 import ./waste { is_wasted }
 import ./year { UnitId }
@@ -19,6 +19,13 @@ pub fn rescue(original: Ledger, units: [UnitId]) -> Ledger {
     order is none or result.order_for[unit] is not none
   }
 
+  // Only a wasted unit that was asked for is put to use.
+  claim every unit in 0..original.order_for.size {
+    if original.is_unused(unit) and not result.is_unused(unit) {
+      units.has(unit) and is_wasted(original, unit)
+    }
+  }
+
   var ledger = copy original
   for unit in units {
     if is_wasted(ledger, unit) and trace_unit(ledger, unit) is :chain(swaps) {
@@ -27,4 +34,33 @@ pub fn rescue(original: Ledger, units: [UnitId]) -> Ledger {
   }
 
   ledger
+}
+
+pub proof fn starts_as_it_happened(original: Ledger) {
+  claim if rescue(original, []) returns ledger { identical(ledger, original) }
+}
+
+// The swaps that are made are the ones that were shown, whatever was saved before. The page shows
+// the chain that's found in the ledger so far, and saves its unit by adding it to the list.
+pub proof fn makes_the_swaps_shown(original: Ledger, units: [UnitId]) {
+  require units.size > 0
+
+  spec unit = units[units.size - 1]
+  claim if rescue(original, units[..units.size - 1]) returns before {
+    if rescue(original, units) returns after {
+      if is_wasted(before, unit) and trace_unit(before, unit) is :chain(shown) {
+        are_made(before, shown, after)
+      } else {
+        identical(after, before)
+      }
+    }
+  }
+}
+
+// Each swap's order has that swap's unit, and every other order is as it was.
+spec fn are_made(before: Ledger, swaps: [Swap], after: Ledger) -> Bool {
+  (every swap in swaps { after.unit_for[swap.order] == swap.unit })
+    and every order, unit in before.unit_for {
+      after.unit_for[order] == unit or any swap in swaps { swap.order == order }
+    }
 }

@@ -1,10 +1,27 @@
+import ./blood { Preset }
 import ./calendar { year_end }
-import ./samples { Sketch, staircase }
+import ./issuing { issue }
+import ./samples { Sketch, last_days_with, order, staircase, unit }
 import ./waste { plan }
+import ./year { Year }
 
 test "only a wasted unit that has a chain is saved, and only once" {
   expect rescue(staircase(), [1, 3, 4, 99]) == staircase()
   expect rescue(staircase(), [0, 0]).unit_for == [some(0), some(1), some(2)]
+}
+
+test "closing stock isn't saved, even if it has a chain" {
+  ledger = last_days_with(unit(:a_pos, 361, 365))
+  expect trace_unit(ledger, 1) is :chain(_)
+  expect rescue(ledger, [1]) == ledger
+}
+
+test "units are saved in the order that's given, each by the chain that's left for it" {
+  units = [unit(:o_pos, 0, 2), unit(:o_pos, 1, 2), unit(:o_pos, 2, 5)]
+  year = Year(units, [order(:o_pos, 2), order(:o_pos, 4)])
+  ledger = issue(year, Preset.plasma.substitutions(), 100)
+  expect rescue(ledger, [0, 1]).unit_for == [some(0), some(2)]
+  expect rescue(ledger, [1, 0]).unit_for == [some(1), some(2)]
 }
 
 test "saving some avoidable units leaves just the others avoidable" (sketch: Sketch, skipped: u8) {
@@ -21,10 +38,9 @@ test "saving any unit that has a chain leaves one fewer avoidable, unless it's c
   ledger = sketch.ledger()
   for unit in 0..ledger.order_for.size {
     if not ledger.is_unused(unit) or trace_unit(ledger, unit) is :no_chain(_) { continue }
-    if ledger.year.units[unit].expires < year_end {
-      expect plan(rescue(ledger, [unit])).avoidable.size == plan(ledger).avoidable.size - 1
-    } else {
-      expect rescue(ledger, [unit]) == ledger
-    }
+    is_closing_stock = ledger.year.units[unit].expires >= year_end
+    after = rescue(ledger, [unit])
+    expect (after == ledger) == is_closing_stock
+    expect plan(after).avoidable.size == plan(ledger).avoidable.size - Int(not is_closing_stock)
   }
 }

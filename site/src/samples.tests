@@ -25,6 +25,14 @@ pub fn staircase() -> Ledger {
   issue(Year(units, orders), Preset.plasma.substitutions(), 0)
 }
 
+// The AB+ unit outlasts the year and goes to the O+ order, so the AB+ order is missed.
+pub fn last_days_with(spare: Unit) -> Ledger {
+  year = Year([unit(:ab_pos, 360, 365), spare], [order(:o_pos, 362), order(:ab_pos, 364)])
+  var ledger = Ledger(year, Preset.plasma.substitutions())
+  if ledger.is_unused(0) and ledger.can_give(0, 0) { ledger.give(0, 0) }
+  ledger
+}
+
 // A generated year has few types and few times, so that its units and orders often meet or tie.
 pub type Few = Int where 0 <= it <= 5
 pub type Kind = Int where 0 <= it <= 3

@@ -1,8 +1,8 @@
 import ./blood { Preset }
 import ./expected
 import ./issuing { issue }
-import ./samples { Sketch, order, staircase, unit }
-import ./year { OrderId, Unit, Year }
+import ./samples { Sketch, last_days_with, order, staircase, unit }
+import ./year { OrderId, Year }
 
 test "the staircase has one avoidable unit, one of oversupply, and one that outlasts the year" {
   ledger = staircase()
@@ -20,14 +20,6 @@ test "a unit that expires in the year's last minute is wasted, and one a day lat
   year = Year([unit(:o_pos, 362, 364), unit(:o_pos, 362, 365)], [])
   ledger = issue(year, Preset.plasma.substitutions(), 0)
   expect is_wasted(ledger, 0) and not is_wasted(ledger, 1)
-}
-
-// The AB+ unit outlasts the year and goes to the O+ order, so the AB+ order is missed.
-fn last_days_with(spare: Unit) -> Ledger {
-  year = Year([unit(:ab_pos, 360, 365), spare], [order(:o_pos, 362), order(:ab_pos, 364)])
-  var ledger = Ledger(year, Preset.plasma.substitutions())
-  if ledger.is_unused(0) and ledger.can_give(0, 0) { ledger.give(0, 0) }
-  ledger
 }
 
 test "a chain can pass through a unit that outlasts the year, but the plan starts none from one" {
