@@ -42,6 +42,16 @@ pub spec fn can_reach(ledger: Ledger, start: UnitId, order: Int) -> Bool {
   }
 }
 
+// The other ledger fills orders of the same year under the same table, and wastes none of the units
+// that this one uses.
+pub spec fn keeps_in_use(ledger: Ledger, other: Ledger) -> Bool {
+  identical(other.year, ledger.year)
+    and identical(other.substitutions, ledger.substitutions)
+    and every unit in 0..ledger.order_for.size {
+      ledger.is_unused(unit) or not other.is_unused(unit)
+    }
+}
+
 // Every order that the unit could fill is marked.
 pub spec fn is_confined(ledger: Ledger, unit: UnitId, marked: [Bool]) -> Bool {
   every order in 0..marked.size {
@@ -182,7 +192,14 @@ pub fn trace_unit(ledger: Ledger, start: UnitId) -> Finding {
       }
   }
 
-  // There are none only if no order that accepts the unit came while it was in date.
+  // However the orders were filled, using it would only have left another unit unused.
+  claim if result is :no_chain(_) {
+    every other: Ledger {
+      if keeps_in_use(ledger, other) { other.is_unused(start) }
+    }
+  }
+
+  // It reaches no order only if no order that accepts the unit came while it was in date.
   claim if result is :no_chain(tried) {
     tried.is_empty() == every order in ledger.year.orders {
       order.time < ledger.year.units[start].arrives
@@ -202,6 +219,12 @@ pub fn trace_unit(ledger: Ledger, start: UnitId) -> Finding {
   var tried = List<OrderId>()
   for order, is_dead_end in dead_ends {
     if is_dead_end { tried.push(order) }
+  }
+
+  prove every other: Ledger {
+    if keeps_in_use(ledger, other) { other.is_unused(start) }
+  } by {
+    leaves_no_room(ledger, other, start, dead_ends, tried)
   }
 
   :no_chain(tried)

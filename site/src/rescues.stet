@@ -1,8 +1,10 @@
 // The year after the swaps that the reader has made.
-import ./chains { Swap, make_swaps, trace_unit }
+import ./chains { Swap, keeps_in_use, make_swaps, trace_unit }
 import ./ledger { Ledger }
-import ./waste { is_wasted }
+import ./waste { is_wasted, plan }
 import ./year { UnitId }
+
+part proofs/rescues
 
 // Saves each of these units in turn, by the chain that the page proposes for it. The list may come
 // from the browser's storage, so a unit that isn't wasted or has no chain is passed over.
@@ -54,6 +56,23 @@ pub proof fn makes_the_swaps_shown(original: Ledger, units: [UnitId]) {
         identical(after, before)
       }
     }
+  }
+}
+
+// Saving any of the avoidable units, such as a period's, saves every one and no others.
+pub proof fn saves_the_avoidable(ledger: Ledger, units: [UnitId]) {
+  claim if plan(ledger) returns planned {
+    if rescue(ledger, units) returns after {
+      if every unit in units { planned.avoidable.has(unit) } {
+        every unit in 0..ledger.order_for.size {
+          is_wasted(after, unit) == (is_wasted(ledger, unit) and not units.has(unit))
+        }
+      }
+    }
+  }
+
+  if plan(ledger) returns planned and (every unit in units { planned.avoidable.has(unit) }) {
+    saves_all_that_fit(ledger, planned.best, units)
   }
 }
 

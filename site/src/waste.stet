@@ -3,7 +3,7 @@
 // Several expired units may each have a chain to the same missed order, and only one of them can
 // fill it. So waste is judged by one plan for the whole year, whose swaps can all be made together.
 import ./calendar { year_end }
-import ./chains { are_dead_ends, is_confined, make_swaps, search }
+import ./chains { are_dead_ends, is_confined, keeps_in_use, make_swaps, search }
 import ./ledger { Ledger }
 import ./year { UnitId }
 
@@ -32,6 +32,8 @@ pub fn plan(ledger: Ledger) -> Plan {
   claim every order, unit in ledger.unit_for {
     unit is none or result.best.unit_for[order] is not none
   }
+
+  claim keeps_in_use(ledger, result.best)
 
   // Each avoidable unit is one that was wasted, and stands for one more order that's filled.
   claim every unit in result.avoidable {

@@ -51,6 +51,34 @@ proof fn stays_in_dead_ends(ledger: Ledger, start: UnitId, dead_ends: [Bool], sw
   claim every i in 0..swaps.size { dead_ends[swaps[i].order] }
 }
 
+// The order that the other ledger gives to the unit which has this order now.
+spec fn moved_to(ledger: Ledger, other: Ledger, order: OrderId) -> OrderId {
+  some(some(unit)) = ledger.unit_for.get(order) else return order
+  some(some(its_order)) = other.order_for.get(unit) else return order
+  its_order
+}
+
+// The dead ends' own units can go nowhere else, so they take up every dead end between them.
+proof fn leaves_no_room(
+  ledger: Ledger,
+  other: Ledger,
+  start: UnitId,
+  dead_ends: [Bool],
+  tried: [OrderId],
+) {
+  require ledger.is_unused(start) and keeps_in_use(ledger, other)
+  require are_dead_ends(ledger, dead_ends) and is_confined(ledger, start, dead_ends)
+  require tried.all_distinct(order => order)
+  require every order in tried { order < dead_ends.size and dead_ends[order] }
+  require every order, is_dead_end in dead_ends {
+    if is_dead_end { tried.has(order) }
+  }
+
+  claim other.is_unused(start)
+
+  pigeonhole(tried, order => moved_to(ledger, other, order), tried)
+}
+
 // The order is a dead end, or else one of the routes gets to it in this many swaps or fewer.
 spec fn is_reached(dead_ends: [Bool], routes: [List<Swap>], order: Int, within: Int) -> Bool {
   dead_ends.get(order) == true
