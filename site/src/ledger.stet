@@ -57,6 +57,9 @@ pub fn Ledger.give(edit self, unit: UnitId, order: OrderId) {
   proved require @is_unused(unit) and @can_give(unit, order)
   claim identical(@year, old @year) and identical(@substitutions, old @substitutions)
   claim @unit_for == (old @unit_for).with_item_at(order, some(unit))
+  claim every other, use in old @order_for {
+    @order_for[other] == if other == unit { some(order) } else if use == order { none } else { use }
+  }
 
   if @unit_for[order] is some(freed) { @order_for[freed] = none }
   @unit_for[order] = unit

@@ -13,11 +13,16 @@ pub type UnitId = Size
 pub type OrderId = Size
 
 pub type Year { pub readonly units: List<Unit>, pub readonly orders: List<Order> }
+  claim every later in 0..@units.size {
+    every earlier in 0..later { @units[earlier].arrives <= @units[later].arrives }
+  }
   claim every later in 0..@orders.size {
     every earlier in 0..later { @orders[earlier].time <= @orders[later].time }
   }
 
 pub fn Year.new(take units: List<Unit>, take orders: List<Order>) -> Year {
+  claim is_permutation(result.units, units) and is_permutation(result.orders, orders)
+
   units.sort_by(unit => unit.arrives)
   orders.sort_by(order => order.time)
   Year { units, orders }
