@@ -218,6 +218,13 @@ pub fn trace_unit(ledger: Ledger, start: UnitId) -> Finding {
 
   var tried = List<OrderId>()
   for order, is_dead_end in dead_ends {
+    // The list has each dead end so far, once.
+    invariant tried.all_distinct(it => it)
+      and (every it in tried { it < order and dead_ends[it] })
+      and every it in 0..order {
+        if dead_ends[it] { tried.has(it) }
+      }
+
     if is_dead_end { tried.push(order) }
   }
 
