@@ -50,14 +50,13 @@ pub fn issue(take year: Year, take substitutions: Substitutions, haste: Haste) -
 
   var ledger = Ledger(year, substitutions), shelf = List<UnitId>(), next_to_arrive: UnitId = 0
   for id in 0..ledger.year.orders.size {
+    // The orders so far have been served, and the rest haven't been touched.
     invariant every earlier in 0..id { is_well_served(ledger, earlier, haste) }
     invariant every later in id..ledger.unit_for.size { ledger.unit_for[later] is none }
     invariant is_stocked(ledger, shelf, next_to_arrive, id)
 
     order = copy ledger.year.orders[id]
     while ledger.year.units.get(next_to_arrive) is some(unit) and unit.arrives <= order.time {
-      invariant is_stocked(ledger, shelf, next_to_arrive, id)
-
       shelf.push(next_to_arrive)
       next_to_arrive += 1
     }
@@ -65,37 +64,11 @@ pub fn issue(take year: Year, take substitutions: Substitutions, haste: Haste) -
     shelf.retain(unit => ledger.is_unused(unit) and order.time <= ledger.year.units[unit].expires)
     acceptable = shelf.filter(unit => ledger.can_give(unit, id))
     prove is_stocked(ledger, shelf, next_to_arrive, id)
-    prove every unit in 0..ledger.order_for.size {
-      if ledger.can_give(unit, id) { unit < next_to_arrive }
-    }
 
-    prove every unit in 0..ledger.order_for.size {
-      if was_on_offer(ledger, unit, id) { ledger.is_unused(unit) }
-    }
-
-    prove every unit in 0..ledger.order_for.size {
-      if was_on_offer(ledger, unit, id) { acceptable.has(unit) }
-    }
-
-    spec before = ledger
     if acceptable.min_by(unit => rank(ledger.year.units[unit], order, is_hasty(id, haste)))
         is some(chosen) {
-      prove every unit in acceptable {
-        is_as_good(ledger.year.units[chosen], ledger.year.units[unit], order, is_hasty(id, haste))
-      }
-
       ledger.give(chosen, id)
-      prove ledger.order_for == before.order_for.with_item_at(chosen, some(id))
-      prove every unit in 0..ledger.order_for.size {
-        every earlier in 0..=id {
-          was_on_offer(ledger, unit, earlier) == was_on_offer(before, unit, earlier)
-        }
-      }
-
-      prove every earlier in 0..id { is_well_served(ledger, earlier, haste) }
     }
-
-    prove is_well_served(ledger, id, haste)
   }
 
   ledger

@@ -142,6 +142,4 @@ proof fn is_found_in_time(
   if at > 0 {
     is_found_in_time(ledger, start, dead_ends, routes, next, other, at - 1)
   }
-
-  prove if at + 1 < routes[next].size { is_reached(dead_ends, routes, other[at].order, at + 1) }
 }
