@@ -85,7 +85,11 @@ pub fn Period.start(self) -> Minute { @first * day }
 // The first minute that's after the period.
 pub fn Period.end(self) -> Minute { (@last + 1) * day }
 
-pub fn Period.has(self, time: Minute) -> Bool { @start() <= time < @end() }
+pub fn Period.has(self, time: Minute) -> Bool {
+  claim result == (@first <= day_of(time) <= @last)
+
+  @start() <= time < @end()
+}
 
 // The shortest period that covers both.
 pub fn Period.joined(self, other: Period) -> Period {

@@ -21,6 +21,12 @@ pub fn fates(original: Ledger, ledger: Ledger) -> List<Fate> {
     (fate == :avoidable) == waste.plan(ledger).avoidable.has(unit)
   }
 
+  // A unit that's in use counts as saved just if it wasn't used in the year as it happened.
+  claim every unit, fate in result {
+    (fate == :issued) == (ledger.order_for[unit] is not none and not original.is_unused(unit))
+      and (fate == :saved) == (ledger.order_for[unit] is not none and original.is_unused(unit))
+  }
+
   avoidable = waste.plan(ledger).avoidable
   List.filled_by(ledger.order_for.size, unit => fate_of(unit, original, ledger, avoidable))
 }

@@ -4,6 +4,8 @@ import ./calendar { Minute, Period, day_of }
 import ./ledger { Ledger }
 import ./year { UnitId }
 
+part proofs/stock
+
 // A unit's time in the bank. It leaves when it's issued, or else when it expires.
 pub data Stay {
   id: UnitId,
@@ -12,7 +14,7 @@ pub data Stay {
   leaves: Minute,
   expires: Minute,
   is_issued: Bool,
-} where arrives <= leaves <= expires
+} where arrives <= leaves <= expires and (is_issued or leaves == expires)
 
 pub fn stays(ledger: Ledger) -> List<Stay> {
   claim result.size == ledger.year.units.size
@@ -74,6 +76,10 @@ pub type Balance {
 pub fn balance(stays: [Stay], period: Period) -> Balance {
   claim result.opening == shelf(stays, period.start()).size
   claim result.closing == shelf(stays, period.end()).size
+  claim result.arrivals == stays.count(stay => period.first <= day_of(stay.arrives) <= period.last)
+  claim result.expiries == stays.count(
+    stay => not stay.is_issued and period.first <= day_of(stay.expires) <= period.last
+  )
 
   Balance {
     opening: stays.count(stay => stay.is_on_shelf(period.start())),
@@ -82,4 +88,20 @@ pub fn balance(stays: [Stay], period: Period) -> Balance {
     expiries: stays.count(stay => not stay.is_issued and period.has(stay.leaves)),
     closing: stays.count(stay => stay.is_on_shelf(period.end())),
   }
+}
+
+spec fn is_filled_in(ledger: Ledger, period: Period, id: Int) -> Bool {
+  ledger.unit_for.get(id) is some(some(_))
+    and ledger.year.orders.get(id) is some(order)
+    and period.has(order.time)
+}
+
+// The units issued in a period are as many as the orders filled in it.
+pub proof fn issues_are_filled_orders(ledger: Ledger, period: Period) {
+  claim if stays(ledger) returns all {
+    balance(all, period).issues
+      == range_list(0, ledger.unit_for.size).count(id => is_filled_in(ledger, period, id))
+  }
+
+  if stays(ledger) returns all { pairs_off(ledger, all, period) }
 }

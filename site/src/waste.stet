@@ -2,7 +2,7 @@
 //
 // Several expired units may each have a chain to the same missed order, and only one of them can
 // fill it. So waste is judged by one plan for the whole year, whose swaps can all be made together.
-import ./calendar { year_end }
+import ./calendar { day_of, days_in_year, year_end }
 import ./chains { are_dead_ends, is_confined, keeps_in_use, make_swaps, search }
 import ./ledger { Ledger }
 import ./year { UnitId }
@@ -11,6 +11,11 @@ part proofs/waste
 
 // An unused unit that outlasts the year is closing stock, and not waste.
 pub fn is_wasted(ledger: Ledger, unit: UnitId) -> Bool {
+  claim result
+    == (unit < ledger.year.units.size
+      and not ledger.unit_for.has(some(unit))
+      and day_of(ledger.year.units[unit].expires) < days_in_year)
+
   ledger.is_unused(unit) and ledger.year.units[unit].expires < year_end
 }
 

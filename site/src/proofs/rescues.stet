@@ -8,19 +8,12 @@ proof fn saves_all_that_fit(original: Ledger, other: Ledger, units: [UnitId]) {
     keeps_in_use(after, other) and every unit in units { not is_wasted(after, unit) }
   }
 
-  if units.size > 0 and rescue(original, units) returns after {
-    (earlier, last) = (units[..units.size - 1], units[units.size - 1])
-    saves_all_that_fit(original, other, earlier)
-    makes_the_swaps_shown(original, units)
-    prove rescue(original, earlier) returns _
-    if rescue(original, earlier) returns before {
-      prove keeps_in_use(before, other)
-      prove every unit in earlier { not is_wasted(before, unit) }
-      prove if is_wasted(before, last) { trace_unit(before, last) returns _ }
-      prove if is_wasted(before, last) { trace_unit(before, last) is :chain(_) }
-      prove not is_wasted(after, last)
-      prove keeps_in_use(before, after)
-      prove every unit in earlier { not is_wasted(after, unit) }
+  if rescue(original, units) returns _ {
+    prove every done in 0..=units.size {
+      keeps_in_use(rescue.given(original, units).after(done).ledger, other)
+        and every unit in units[..done] {
+          not is_wasted(rescue.given(original, units).after(done).ledger, unit)
+        }
     }
   }
 }
