@@ -48,6 +48,28 @@ test "saving a period's waste leaves its oversupply, and the rest of the year's 
   expect tab.is_disabled("Next avoidable unit")
 }
 
+// In March, some of the oversupply has a chain too.
+test "saving a period's waste saves the very units that were marked avoidable" {
+  tab = open_tab("/")
+  tab.click("March")
+  tab.click("Save this period's 2 avoidable units")
+  tab.click("All year")
+  ledger = expected.first_ledger()
+  marked =
+    expected.expired(ledger, 59, 89).filter(id => expected.fate_names(ledger)[id] == "avoidable")
+  expect tab.count(css(".unit.saved")) == marked.size
+  expect marked.all(id => tab.count(css(".saved[data-unit='{id}']")) == 1)
+}
+
+test "the swaps are cleared by any change of setup, and by starting over" {
+  tab = open_tab("/")
+  tab.click("Make the swaps")
+  tab.click(each("Give O+ for AB−", "Start over"))
+  expect tab.count(css(".lede .saved")) == 0
+  tab.click("Undo")
+  expect text_of(tab, ".lede .saved") == "You've saved 1."
+}
+
 test "saving an oversupplied unit costs an avoidable one, as the page warns" {
   tab = open_tab("/")
   tab.click("All year")

@@ -1,4 +1,4 @@
-import test_tabs { css, open_tab }
+import test_tabs { BrowserTab, css, open_tab }
 import ./calendar { day, hour, time_text }
 import ./chains { make_swaps, trace_unit }
 import ./expected { first_ledger, number, select_unit, text_of }
@@ -23,25 +23,57 @@ test "the page opens on a chain, told swap by swap" {
   expect tab.count(css(".rivalry")) == 0
 }
 
+// Whether the halo is over the whole of this unit's line.
+fn is_haloed(tab: BrowserTab, unit: UnitId) -> Bool {
+  life = "[data-unit='{unit}'] .life"
+  ["x1", "x2", "y1", "y2"].all(
+    name => number(tab, ".halo", name) == number(tab, life, name) == number(tab, ".core", name)
+  )
+}
+
+fn check_staircase(tab: BrowserTab, swaps: [Swap]) {
+  expect tab.count(css(".stair")) == swaps.size and tab.count(css(".goal")) == 1
+  expect is_haloed(tab, swaps[0].unit)
+  numerals = List.filled_by(swaps.size, i => "{i + 1}")
+  expect tab.texts(css(".step-number")) == numerals and tab.texts(css(".numeral")) == numerals
+  for i, swap in swaps {
+    (dot, life) = ("[data-order='{swap.order}']", "[data-unit='{swap.unit}'] .life")
+    (x, y) = (number(tab, dot, "cx"), number(tab, life, "y1"))
+    (stair, badge) = (".stair:nth-of-type({i + 2})", ".step-number:nth-of-type({i + 1})")
+    expect number(tab, "{stair} .riser", "x1") == x and number(tab, "{stair} .riser", "y1") == y
+    expect number(tab, "{stair} .riser", "y2") == number(tab, dot, "cy")
+    expect number(tab, badge, "x") == x and number(tab, badge, "y") == y
+    if i > 0 {
+      expect number(tab, "{stair} .tread", "x1") == number(tab, life, "x2")
+      expect number(tab, "{stair} .tread", "x2") == x
+    }
+  }
+}
+
 test "the staircase joins each unit's line to the dot of the order that it takes" {
   tab = open_tab("/")
   ledger = first_ledger()
-  units = [1089, 1088, 1103, 1114, 1124]
+  units: List<UnitId> = [1089, 1088, 1103, 1114, 1124]
   missed_time = 327 * day + 9 * hour + 16
   missed = ledger.year.orders.find_where(order => order.time == missed_time)
-  expect tab.count(css(".stair")) == 5 and tab.count(css(".goal")) == 1
+  var swaps = List<Swap>()
   for i, unit in units {
     order = if i < 4 { ledger.order_for[units[i + 1]] } else { missed }
-    dot = "[data-order='{order else panic("the chain has this order")}']"
-    stair = ".stair:nth-of-type({i + 2})"
-    expect number(tab, "{stair} .riser", "x1") == number(tab, dot, "cx")
-    expect number(tab, "{stair} .riser", "y1") == number(tab, "[data-unit='{unit}'] .life", "y1")
-    expect number(tab, "{stair} .riser", "y2") == number(tab, dot, "cy")
-    if i > 0 {
-      expect number(tab, "{stair} .tread", "x1") == number(tab, "[data-unit='{unit}'] .life", "x2")
-      expect number(tab, "{stair} .tread", "x2") == number(tab, dot, "cx")
-    }
+    swaps.push(Swap { unit, order: order else panic("the chain has this order") })
   }
+
+  check_staircase(tab, swaps)
+}
+
+test "a saved unit can be selected again, and ends where it was issued" {
+  tab = open_tab("/")
+  tab.click("Make the swaps")
+  tab.press("escape")
+  select_unit(tab, 1090)
+  expect text_of(tab, ".verdict, .dates dt, .dates dd")
+    == "Saved by swaps | Arrived | Tue Nov 10, 09:30 | Issued | Tue Nov 10, 18:36"
+  expect is_haloed(tab, 1089) and tab.count(css(".stair")) == 0
+  expect tab.attribute(css("progress"), "max") == "56"
 }
 
 test "a chain grows once the missed order that it led to has been filled" {
@@ -97,7 +129,7 @@ test "when one chain follows another, the swaps that are made are the ones that 
 
     select_unit(tab, unit + 1)
     expect tab.texts(css(".steps p")) == told(ledger, swaps)
-    expect tab.count(css(".stair")) == swaps.size and tab.count(css(".goal")) == 1
+    check_staircase(tab, swaps)
     tab.click("Make the swaps")
     make_swaps(edit ledger, Size(unit), swaps)
     for swap in swaps {
@@ -140,6 +172,20 @@ test "a unit with no chain says why" {
   expect tab.count(css(".dead-end")) == 3 and tab.count(css(".stair")) == 0
 }
 
+test "a unit that can reach just one order isn't said to have had none" {
+  tab = open_tab("/")
+  tab.click("March")
+  select_unit(tab, 316)
+  expect tab.has_text(css(".reason"), "can reach 1 order, but none that was missed")
+}
+
+test "oversupply is explained however short its chain is" {
+  tab = open_tab("/")
+  select_unit(tab, 1060)
+  expect text_of(tab, ".verdict, .trace h3") == "Oversupply | 2 swaps would have saved it"
+  expect tab.count(css(".rivalry")) == 1
+}
+
 test "the rings are around the orders that a unit with no chain can reach" {
   tab = open_tab("/")
   tab.click("April")
@@ -164,6 +210,8 @@ test "the chart widens for a chain that leaves the period, and the figures don't
   expect tab.texts(css(".waste-split p")) == expected.split(first_ledger(), 59, 89)
   expect text_of(tab, ".balance") == expected.balance(first_ledger(), 59, 89)
   expect text_of(tab, ".rescue-all") == "Save this period's 2 avoidable units"
+  expect tab.count(css(".waste-list tbody button")) == expected.expired(first_ledger(), 59, 89).size
+  expect (number(tab, ".margin[x]", "x") - 100.0 * 31.0 / 38.0).abs() < 0.001
   tab.click("Zoom to fit")
   expect text_of(tab, "#period, .trace h2") == "Mar 24 to Apr 7 | Unit 308, A−"
 }
