@@ -1,4 +1,4 @@
-import test_tabs { css, open_tab }
+import test_tabs { css, open_tab, wait }
 import ./expected { first_ledger }
 import ./waste
 
@@ -28,6 +28,14 @@ test "a period's split and balance after swaps" {
   expect expected.text_of(tab, ".outcome dd") == "28 | 219 | 119"
   expect expected.text_of(tab, ".lede b")
     == "275 units | missed 147 orders | saved 56 | You've saved 28."
+}
+
+test "the bar is divided in proportion to the split" {
+  tab = open_tab("/")
+  tab.click("Make the swaps")
+  wait(2s)
+  widths = tab.bounding_boxes(css(".waste-split .bar i")).map(box => box.width)
+  expect widths.map(width => (width / widths.sum() * 11.0).round()) == [1.0, 7.0, 3.0]
 }
 
 test "the headline has the year's totals" {

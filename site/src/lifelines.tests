@@ -23,11 +23,13 @@ test "each of February's units is a line from its arrival to its order's dot, or
     order_id = ledger.unit_for.find(some(id)) else {
       expect is_at(number(tab, line, "x2"), unit.expires)
       expect tab.count(css("[data-unit='{id}'] .expiry")) == 1
+      expect is_at(number(tab, "[data-unit='{id}'] .expiry", "x1"), unit.expires)
       continue
     }
 
     order = ledger.year.orders[order_id]
     expect is_at(number(tab, line, "x2"), order.time)
+    expect is_at(number(tab, "[data-unit='{id}'] .unspent", "x2"), unit.expires)
     if is_within(order.time, 31, 58) {
       dot = "[data-order='{order_id}']"
       expect is_at(number(tab, dot, "cx"), order.time)
@@ -48,6 +50,18 @@ test "each of February's missed orders is marked in the lane of the type that it
   for id in missed(ledger, 31, 58) {
     y = number(tab, ".missed[data-order='{id}']", "cy")
     expect lanes_down.last_where(lane => F64(lane.top) < y)?.type == ledger.year.orders[id].type
+    expect (tab.attribute(css("[data-order='{id}']"), "data-tip") else "").ends_with(". Missed.")
+  }
+}
+
+test "the lanes are named in the order that they're drawn, and each date is at its own day" {
+  tab = open_tab("/")
+  tab.click("February")
+  expect tab.texts(css(".lane-names b")).join(" ") == "O+ O− A+ A− B+ B− AB+ AB−"
+  expect tab.texts(css(".axis span")) == ["Feb 2", "Feb 9", "Feb 16", "Feb 23"]
+  chart = tab.bounding_box(css(".lifelines"))
+  for week, label in tab.bounding_boxes(css(".axis span")) {
+    expect ((label.x - chart.x) / chart.width * 28.0 - F64(1 + 7 * week)).abs() < 0.25
   }
 }
 

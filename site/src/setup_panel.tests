@@ -26,6 +26,23 @@ test "a row is what an order accepts, and its own type can't be unticked" {
   expect BloodType.all.all(type => tab.is_disabled("Give {type.label} for {type.label}"))
 }
 
+test "each box is under its unit's type and beside its order's, and shows what the table allows" {
+  tab = open_tab("/")
+  units = tab.texts(css(".substitutions thead .types th"))
+  orders = tab.texts(css(".substitutions tbody th"))
+  for order in BloodType.all {
+    for unit in BloodType.all {
+      box = css(
+        ".substitutions tbody tr:nth-child({Int(order) + 1}) td:nth-of-type({Int(unit) + 1}) input"
+      )
+      expect tab.name_of(box)
+        == "Give {units[Int(unit)]} for {orders[Int(order)]}"
+        == "Give {unit.label} for {order.label}"
+      expect tab.is_checked(box) == Preset.plasma.substitutions().allows(unit, order)
+    }
+  }
+}
+
 test "ticking a box replays the year, and unticking it restores the preset" {
   tab = open_tab("/")
   var substitutions = Preset.plasma.substitutions()

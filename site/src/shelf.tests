@@ -54,6 +54,13 @@ test "the shelf follows the swaps, and their Undo" {
   check_shelf(tab, first_ledger(), 313, 12)
 }
 
+test "the shelf's headings name its rows and columns" {
+  tab = open_tab("/")
+  tab.resize(390, 800)
+  expect tab.texts(css(".shelf tbody th")).join(" ") == "O+ O− A+ A− B+ B− AB+ AB−"
+  expect tab.texts(css(".shelf thead tr:last-child th")).join(" ") == "0 1 2 3 4 5"
+}
+
 test "dragging on the chart moves the cursor, and no further than the chart's end" {
   tab = open_tab("/")
   tab.click("February")

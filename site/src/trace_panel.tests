@@ -216,6 +216,15 @@ test "the chart widens for a chain that leaves the period, and the figures don't
   expect text_of(tab, "#period, .trace h2") == "Mar 24 to Apr 7 | Unit 308, A−"
 }
 
+// Unit 81 arrived on Jan 19 and expired on Jan 21, and its chain reaches back to Jan 16.
+test "the chart also fits a chain that runs back to before its unit arrived" {
+  tab = open_tab("/")
+  tab.click("January")
+  select_unit(tab, 81)
+  tab.click("Zoom to fit")
+  expect text_of(tab, "#period") == "Jan 16 to Jan 22"
+}
+
 test "the selection goes on Escape, by its button, or with its period" {
   tab = open_tab("/")
   tab.click("All year")

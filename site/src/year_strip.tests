@@ -78,6 +78,10 @@ test "each week's bars are stacked, and in proportion to its counts" {
     expect (oversupply_base - measure(tab, week, "avoidable", name: "y")).abs() < 0.001
     avoidable_base = measure(tab, week, "avoidable", name: "y") + measure(tab, week, "avoidable")
     expect (avoidable_base - measure(tab, week, "saved", name: "y")).abs() < 0.001
+    expect measure(tab, week, "oversupply", name: "y") >= 0.0
+      and measure(tab, week, "missed") <= 46.0
+    left = expected.number(tab, ".week:nth-of-type({week + 1})", "x")
+    expect (left / 100.0 * 365.0 - F64(max(first, 0))).abs() < 0.01
     wasted = expired(ledger, first, last)
     bars.push(
       (
@@ -92,4 +96,11 @@ test "each week's bars are stacked, and in proportion to its counts" {
 
   scale = bars.sum(bar => bar.0) / F64(bars.sum(bar => bar.1))
   expect scale > 0.0 and bars.all(((drawn, count)) => (drawn - scale * F64(count)).abs() < 0.001)
+}
+
+test "a week's tip has its counts" {
+  tab = open_tab("/")
+  counts = expected.split(expected.first_ledger(), 305, 311).join(", ")
+  expect tab.attribute(css(".week:nth-of-type(45)"), "data-tip") == "Nov 2 to Nov 8: {counts}"
+  expect counts.starts_with("2 avoidable, 1 oversupply")
 }
