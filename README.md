@@ -32,6 +32,10 @@ clears the selection.
   to the same missed order, and only one can fill it. The plan saves as many as can be saved
   together, and prefers those that arrived later. The rest are oversupply, even if they have a
   chain, and the page says so when one is selected. That way the periods add up to the year.
+- **A unit is only saved if a missed order gets filled.** Late in December, a wasted unit can
+  sometimes take an order from one that outlasts the year, as unit 1256 could in the opening year.
+  That would turn waste into closing stock and fill nothing, so it counts as oversupply, and the
+  page says that no swaps could have saved it.
 - **A chain may leave the period.** The chart then widens to show it, and the figures don't change.
 - **Changing the rules replays the year,** so the bank's own issues obey the new table too. It
   clears any swaps that were made, and Undo brings them back. A type always accepts itself.
@@ -42,7 +46,8 @@ clears the selection.
 
 ## The rules, and how they're checked
 
-These are proved for every year and table, of calls that return.
+These are proved for every year and table, of calls that return. Nothing proves that a call does
+return, and no claim reaches the state or the views.
 
 | Rule | Where, in site/src |
 |-|-|
@@ -50,27 +55,39 @@ These are proved for every year and table, of calls that return.
 | No unit serves two orders, or comes twice in a chain. | ledger.stet, chains.stet |
 | Every order that was originally filled stays filled, however many chains are made. | chains.stet, rescues.stet |
 | Making a chain's swaps fills exactly one more order, and wastes no other unit in return. | chains.stet |
-| The search says that a unit has no chain only if none exists. | chains.stet |
+| The search says that a unit has no chain only if none exists, and a chain that it finds is as short as any. | chains.stet |
+| With no chain, it reports just the orders that swaps could reach, each once and none of them missed. It reports none only if no order accepted the unit while it was in date. Using the unit would have left another unused. | chains.stet |
+| Saving a unit makes the swaps that the search finds after those already made, and changes no other order. Only wasted units that were asked for are saved. | rescues.stet |
 | The avoidable units can all be saved together, and no reassignment of the units that were used or wasted fills more orders than that. | waste.stet, fates.stet |
-| For any period, opening stock plus arrivals equals issues, expiries and closing stock. Each of the five is counted separately, from the units. | stock.stet |
+| Saving any of the avoidable units one by one, in any order, saves every one of them. | rescues.stet |
+| For any period, opening stock plus arrivals equals issues, expiries and closing stock. Each of the five is counted separately, from the units. The issues are as many as the period's filled orders. | stock.stet |
+| A period's avoidable, oversupplied and saved units are those of each kind that expire in it, and its missed orders those that came in it. Avoidable and oversupply add up to its expiries, and two periods add up to the one that they make together. | tally.stet, fates.stet |
+| The bank misses an order only if no acceptable unit is on the shelf. It takes the order's own type if it can, and then the oldest unit, or for a hasty order the freshest. Which orders are hasty is only tested. | issuing.stet |
 | Ticking a box in the table changes that substitution and no other. | blood.stet |
 
 These are only tested.
 
-- A chain is as short as any, which is compared with a slow search on generated years.
-- Saving some of the avoidable units leaves just the others avoidable.
-- The bank's own choice of unit, the ready-made tables, the calendar and the invented year.
-- The counts of waste and missed orders in a period, and that its issues match its filled orders.
-- All that's drawn, and every control. Page tests read back the lines, chains, bars, shelf and
-  figures, and compare them with answers that are worked out separately, apart from which units are
-  avoidable, which they take from the proved plan.
+- That the page gives those functions the right year, table and swaps, and shows their answers.
+  Page tests read back the lines, chains, rings, bars, shelf, list and figures, both before and
+  after swaps, and try every step of both sliders. They use the opening year for nearly all of it.
+  Their answers are worked out by hand or by separate counts, apart from the year itself, its
+  chains and which units are avoidable, which they take from the code above.
+- Saving some of the avoidable units leaves just the others avoidable, and saving an oversupplied
+  one costs an avoidable one. Both are tried on small generated years, which include opening stock
+  and units that outlast the year.
+- Of two units that need the same missed order, the plan prefers the later.
+- The ready-made tables, the calendar's dates, the invented year, Undo and what the browser keeps.
+
+Indexes, sums and ranges that aren't proved safe are checked as the page runs. So is the rule that a
+search starts from an unused unit, and saved settings that are out of range give way to the
+defaults. Tests read each mark's class, but not the color or the animation that its style gives it.
 
 ## The code
 
-The files in the table above have no vars or views, and nor do calendar, year, invent, issuing,
-tally, lanes, example and words. The state is in choices.stet (what the reader has changed),
-bank.stet (all that follows from it) and focus.stet (what they're looking at). The rest are views,
-each with its style sheet, starting from app.stet.
+The files in the table above have no vars or views, and nor do calendar, year, invent, lanes,
+example and words. Their lemmas are in site/src/proofs. The state is in choices.stet (what the
+reader has changed), bank.stet (all that follows from it) and focus.stet (what they're looking at).
+The rest are views, each with its style sheet, starting from app.stet.
 
 The page uses Stet's look, data_table, range_slider, tooltips, toasts, shortcuts, undo and icons.
 It leaves these parts.

@@ -38,6 +38,10 @@ pub fn rescue(original: Ledger, units: [UnitId]) -> Ledger {
   ledger
 }
 
+// These lemmas follow rescue's loop. Some further claims on rescue itself have stopped the prover
+// from looking inside it, so a new rule is better stated here.
+
+// With no units asked for, the year is as it happened.
 pub proof fn starts_as_it_happened(original: Ledger) {
   claim if rescue(original, []) returns ledger { identical(ledger, original) }
 }
