@@ -87,6 +87,16 @@ test "swaps outlast a reload, and Undo doesn't erase another tab's" {
   expect text_of(tab, ".lede .saved") == "You've saved 8."
 }
 
+// A tab that's frozen, or in the back/forward cache, doesn't hear another tab's save.
+test "making swaps doesn't erase those of another tab that this one hasn't heard from" {
+  tab = open_tab("/")
+  tab.store(:local, "platelet-lifelines", `{"rescued":[130,155]}`, is_heard: false)
+  tab.click("Make the swaps")
+  tab.reload()
+  tab.click("February")
+  expect tab.count(css(".unit.saved")) == 2
+}
+
 test "saved choices that make no sense don't break the page" {
   tab = open_tab("/")
   tab.store(
