@@ -97,6 +97,45 @@ test "making swaps doesn't erase those of another tab that this one hasn't heard
   expect tab.count(css(".unit.saved")) == 2
 }
 
+test "whatever is pressed in a tab that's behind, it catches up, says so and saves nothing" {
+  set_time_limit(2m)
+  tab = open_tab("/")
+  tab.click("Give O+ for AB−")
+  tab.click("Give O+ for B−")
+  tab.click("Undo")
+  newer = `{"setup":{"seed":7,"haste":80}}`
+  tab.store(:local, "platelet-lifelines", newer, is_heard: false)
+  tab.click(
+    each(
+      "Make the swaps",
+      css(".rescue-all"),
+      "Give O+ for A+",
+      "Anything",
+      "Another year",
+      "Start over",
+      "Undo",
+      "Redo",
+    )
+  )
+  expect tab.stored(:local, "platelet-lifelines") == newer
+  expect text_of(tab, ".lever b") == "105% | 80%"
+  expect tab.is_visible("Another tab had changed this year. It's up to date now, so try again.")
+  expect tab.is_disabled("Undo") and tab.is_disabled("Redo")
+}
+
+test "swaps can still be made and undone when the browser won't keep them" {
+  tab = open_tab("/")
+  tab.click("Make the swaps")
+  tab.set_storage_full(true)
+  tab.click("Save this period's 7 avoidable units")
+  tab.click("March")
+  tab.click("Save this period's 2 avoidable units")
+  expect text_of(tab, ".lede .saved") == "You've saved 10."
+  expect tab.has_text(css("body"), "Your changes couldn't be saved on this device.")
+  tab.click("Undo")
+  expect text_of(tab, ".lede .saved") == "You've saved 8."
+}
+
 test "saved choices that make no sense don't break the page" {
   tab = open_tab("/")
   tab.store(
