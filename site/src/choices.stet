@@ -29,10 +29,26 @@ pub live is_untouched = @slot.value == Choices {}
 pub live can_undo = @history.can_undo()
 pub live can_redo = @history.can_redo()
 
-fn choose(next: Choices) {
-  if next == @slot.value { return }
-  @history.record(@slot.value)
+// A tab that was frozen may have missed another's save. Its change was then meant for a year that
+// has moved on, so it catches up instead, and this returns false.
+fn save(next: Choices) -> ignorable Bool {
+  shown = copy @slot.value
+  @slot.read_again()
+  if @slot.value != shown {
+    toasts.show("Another tab had changed this year. It's up to date now, so try again.")
+    return false
+  }
+
   @slot.set(next)
+  true
+}
+
+// Returns whether it made a change, which Undo can then take back.
+fn choose(next: Choices) -> ignorable Bool {
+  before = copy @slot.value
+  if next == before or not save(next) { return false }
+  @history.record(before)
+  true
 }
 
 pub fn rescue(take units: List<UnitId>) {
@@ -42,21 +58,20 @@ pub fn rescue(take units: List<UnitId>) {
 // A new setup plays the year again from the start, so the swaps that were made no longer apply.
 pub fn set_up(next: Setup) {
   if next == @setup { return }
-  if not @rescued.is_empty() {
+  had_swaps = not @rescued.is_empty()
+  if choose(Choices { setup: next }) and had_swaps {
     toasts.show("The year was replayed without your swaps. Undo brings them back.")
   }
-
-  choose(Choices { setup: next })
 }
 
 pub fn start_over() { choose(Choices {}) }
 
 pub fn undo_last() {
   var choices = copy @slot.value
-  if @history.undo(edit choices) { @slot.set(choices) }
+  if @history.undo(edit choices) { save(choices) }
 }
 
 pub fn redo_last() {
   var choices = copy @slot.value
-  if @history.redo(edit choices) { @slot.set(choices) }
+  if @history.redo(edit choices) { save(choices) }
 }
