@@ -156,8 +156,9 @@ test "a unit loses its chain when others have filled the missed orders within it
   }
 
   select_unit(tab, 163)
-  expect text_of(tab, ".verdict, .trace h3") == "Oversupply | No swaps could have saved it"
-  expect tab.has_text(css(".reason"), "can reach 22 orders, but none that was missed")
+  expect text_of(tab, ".verdict, .trace h3") == "Oversupply | Your swaps have left it no chain"
+  expect text_of(tab, ".reason")
+    == "It could have been saved in the year as it happened. Swaps that start from it now reach 22 orders, but none that's still missed. Those in view are ringed."
   expect tab.count(css(".dead-end")) == 22 and not tab.is_visible("Make the swaps")
 }
 
