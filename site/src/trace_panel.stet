@@ -2,7 +2,7 @@
 import icons { Icon }
 import ./bank
 import ./calendar { time_text }
-import ./chains { Swap }
+import ./chains { Swap, trace_unit }
 import ./choices
 import ./focus
 import ./words
@@ -15,6 +15,7 @@ pub view TracePanel() {
         <Heading unit={unit}/>
         match focus.finding {
           some(:chain(swaps)) => <Chain unit={unit} swaps={swaps}/>
+          some(:no_chain(tried)) if had_chain(unit) => <LostChain tried={tried.size}/>
           some(:no_chain(tried)) => <NoChain unit={unit} tried={tried.size}/>
           none => <Saved unit={unit}/>
         }
@@ -141,6 +142,16 @@ view Step(number: Int, swap: Swap) {
       }
     </p>
   </li>
+}
+
+// Swaps never waste a unit, so one that's unused now was unused in the year as it happened.
+fn had_chain(unit: UnitId) -> Bool { trace_unit(bank.original, unit) is :chain(_) }
+
+view LostChain(tried: Int) {
+  <h3>"Your swaps have left it no chain"</h3>
+  <p class="reason">
+    "It could have been saved in the year as it happened. Swaps that start from it now reach {tried.with_noun("order", "orders")}, but none that's still missed. Those in view are ringed."
+  </p>
 }
 
 view NoChain(unit: UnitId, tried: Int) {
