@@ -76,3 +76,10 @@ test "a line's tip tells its story" {
   expect tab.attribute(css("[data-order='{order}']"), "data-tip")
     == "Order {order + 1}, for A+, Tue Nov 10, 18:36. Filled by unit 1089."
 }
+
+test "a unit that outlasts the year isn't said to have expired unused" {
+  tab = open_tab("/")
+  tab.click("December")
+  expect tab.attribute(css("[data-unit='1268']"), "data-tip")
+    == "Unit 1269, O+. Arrived Thu Dec 31, 09:30. In stock at year's end, and in date until Mon Jan 4, 23:59."
+}
