@@ -83,3 +83,14 @@ test "a unit that outlasts the year isn't said to have expired unused" {
   expect tab.attribute(css("[data-unit='1268']"), "data-tip")
     == "Unit 1269, O+. Arrived Thu Dec 31, 09:30. In stock at year's end, and in date until Mon Jan 4, 23:59."
 }
+
+test "the tips tell of as many issues, expiries and closing units as the year's balance does" {
+  set_time_limit(2m)
+  tab = open_tab("/")
+  _ = expected.set_swaps(tab, each(Swaps.all))
+  tab.click("All year")
+  told = ["Issued", "Unused at its expiry", "In stock"].map(
+    ending => tab.count(css(".unit[data-tip*='{ending}']")).with_commas()
+  )
+  expect told == tab.texts(css(".balance b"))[2..]
+}
