@@ -117,7 +117,7 @@ view Lifeline(stay: Stay) {
   live fate = bank.unit_fates[stay.id]
   live y = bank.layout.unit_y[stay.id]
 
-  <g class="unit {@fate.name}" data-unit={stay.id} data-tip={words.describe_unit(stay)}>
+  <g class="unit {@fate.name}" data-unit={stay.id} data-tip={words.describe_unit(stay, @fate)}>
     if stay.is_issued {
       <line class="unspent" x1="{x_of(stay.leaves)}%" x2="{x_of(stay.expires)}%" y1={@y} y2={@y}/>
     }

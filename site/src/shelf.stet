@@ -71,10 +71,10 @@ view Bag(stay: Stay) {
       class="plain bag {@fate.name}"
       aria-label="Trace unit {stay.id + 1} from the shelf"
       aria-pressed={focus.selected == stay.id}
-      data-tip={words.describe_unit(stay)}
+      data-tip={words.describe_unit(stay, @fate)}
       on.click={focus.select(stay.id)}
     ></button>
   } else {
-    <i class="bag {@fate.name}" data-tip={words.describe_unit(stay)}></i>
+    <i class="bag {@fate.name}" data-tip={words.describe_unit(stay, @fate)}></i>
   }
 }

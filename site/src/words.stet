@@ -1,5 +1,6 @@
 // How the page names and describes units and orders.
 import ./calendar { Period, time_text }
+import ./fates { Fate }
 import ./stock { Stay }
 import ./tally { Tally }
 import ./year { Order, OrderId, UnitId }
@@ -7,8 +8,13 @@ import ./year { Order, OrderId, UnitId }
 // People count from one.
 pub fn unit_name(id: UnitId) -> Text { "Unit {id + 1}" }
 
-pub fn describe_unit(stay: Stay) -> Text {
-  ending = if stay.is_issued { "Issued" } else { "Unused at its expiry," }
+pub fn describe_unit(stay: Stay, fate: Fate) -> Text {
+  ending = match fate {
+    :issued | :saved => "Issued"
+    :avoidable | :oversupply => "Unused at its expiry,"
+    :in_stock => "In stock at year's end, and in date until"
+  }
+
   "{unit_name(stay.id)}, {stay.type.label}. Arrived {time_text(stay.arrives)}. {ending} {time_text(stay.leaves)}."
 }
 
