@@ -41,6 +41,14 @@ test "a touch that the browser cancels leaves the period as it was" {
   expect period_shown(tab) == "June"
 }
 
+test "a scroll that begins on the strip keeps the selected unit" {
+  tab = open_tab("/")
+  tab.finger_down(css(".weeks"), 20.0, 5.0)
+  tab.finger_move(css(".weeks"), 26.0, 9.0)
+  tab.cancel_touch()
+  expect tab.texts(css(".trace h2")) == ["Unit 1090, AB+"]
+}
+
 test "a second finger doesn't take over a drag" {
   tab = open_tab("/")
   tab.finger_down(css(".weeks"), 20.0, 5.0)
