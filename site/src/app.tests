@@ -21,13 +21,16 @@ test "a click selects a line without moving the cursor, and the cursor's slider 
   expect text_of(tab, ".shelf header p") == "Wed Dec 16, 13:00"
 }
 
+// The browser gives a touch at the very top of the chart to the cursor's slider.
 test "a touch that turns into a scroll changes nothing, on either picture" {
-  (picture, stray) = (css(each(".weeks", ".lifelines")), each(0.0, 8.0))
+  set_time_limit(2m)
+  (picture, y) = each((css(".weeks"), 2.0), (css(".lifelines"), 2.0), (css(".lifelines"), 40.0))
+  stray = each(0.0, 8.0)
   tab = open_tab("/")
   tab.type("Cursor", "{313 * 24 + 12}")
   before = tab.screen()
-  tab.finger_down(picture, 20.0, 2.0)
-  tab.finger_move(picture, 20.0 + stray, 4.0)
+  tab.finger_down(picture, 20.0, y)
+  tab.finger_move(picture, 20.0 + stray, y + 2.0)
   tab.cancel_touch()
   expect tab.screen() == before
 }

@@ -66,6 +66,21 @@ pub fn show(chosen: Period) {
   if not (@selected is some(unit) and bank.stays[unit].overlaps(chosen)) { @pick = none }
 }
 
+// All that a drag can change. The browser cancels a touch that turns out to be a scroll, and by
+// then the drag has begun.
+pub type Bookmark { pick: Pick?, period: Period, cursor_time: Minute, is_playing: Bool }
+
+pub fn bookmark() -> Bookmark {
+  Bookmark { pick: @pick, period: @period, cursor_time: @cursor_time, is_playing: @is_playing }
+}
+
+pub fn return_to(earlier: Bookmark) {
+  @pick = earlier.pick
+  @period = earlier.period
+  @cursor_time = earlier.cursor_time
+  @is_playing = earlier.is_playing
+}
+
 pub fn select(unit: UnitId?) { @pick = pick_of(unit) }
 
 // Selects the avoidable unit that expires next, starting over at the year's end, and goes to its

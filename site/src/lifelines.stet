@@ -2,7 +2,7 @@
 import ./bank
 import ./calendar { Minute, day, hour, is_weekend, time_text }
 import ./chain_marks { ChainMarks }
-import ./focus
+import ./focus { Bookmark }
 import ./lanes { percent_across }
 import ./stock { Stay }
 import ./words
@@ -20,11 +20,11 @@ pub fn y_of_order(id: OrderId) -> Int {
 }
 
 pub view Lifelines() {
-  var is_scrubbing = false
+  var before_drag: Bookmark? = none
   live in_sight = bank.stays.filter(stay => stay.overlaps(focus.window))
 
   fn scrub(event: PointerEvent) {
-    if @is_scrubbing {
+    if @before_drag is not none {
       focus.move_cursor(lanes.hour_at(focus.window, event.x / event.width))
     }
   }
@@ -48,12 +48,12 @@ pub view Lifelines() {
     role="img"
     aria-label="The lifelines of {@in_sight.size.with_noun("unit", "units")}"
     on.pointerdown={
-      @is_scrubbing = event.button == 0
+      @before_drag = if event.button == 0 { focus.bookmark() } else { none }
       scrub(event)
     }
     on.pointermove={scrub(event)}
-    on.pointerup={@is_scrubbing = false}
-    on.pointercancel={@is_scrubbing = false}
+    on.pointerup={@before_drag = none}
+    on.pointercancel={if @before_drag.take() is some(before) { focus.return_to(before) }}
   >
     <Backdrop/>
     <g class="marks" class.dimmed={focus.finding is not none}>
@@ -69,6 +69,8 @@ pub view Lifelines() {
 }
 
 view CursorSlider() {
+  var before_drag: Bookmark? = none
+
   <input
     class="cursor-slider"
     type="range"
@@ -78,6 +80,8 @@ view CursorSlider() {
     max={focus.window.end() / hour}
     value={focus.cursor / hour}
     on.input={focus.move_cursor(value * hour)}
+    on.pointerdown={@before_drag = focus.bookmark()}
+    on.pointercancel={if @before_drag.take() is some(before) { focus.return_to(before) }}
   />
 }
 

@@ -75,6 +75,19 @@ test "dragging on the chart moves the cursor, and no further than the chart's en
   expect time_shown(tab) == "Sun Mar 1, 00:00"
 }
 
+test "a finger drags the cursor, by the chart or by its slider" {
+  tab = open_tab("/")
+  tab.click("February")
+  target = css(each(".lifelines", ".cursor-slider"))
+  box = tab.bounding_box(target)
+  y = box.height - 2.0
+  tab.finger_down(target, box.width / 2.0, y)
+  tab.finger_move(target, box.width * 0.75, y)
+  tab.finger_move(target, box.width + 30.0, y)
+  tab.finger_up()
+  expect time_shown(tab) == "Sun Mar 1, 00:00"
+}
+
 test "the shelf's rows line up with the chart's lanes" {
   tab = open_tab("/")
   tab.resize(1380, 860)

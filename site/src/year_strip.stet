@@ -3,7 +3,7 @@
 import widgets/range_slider { Range }
 import ./bank
 import ./calendar { Month, Period, days_in_year, whole_year }
-import ./focus
+import ./focus { Bookmark }
 import ./lanes { percent_across }
 import ./tally { Tally }
 import ./words
@@ -44,7 +44,7 @@ pub view YearStrip() {
   </section>
 }
 
-data Drag { pointer: Int, from_x: F64, before: Period, has_moved: Bool = false }
+data Drag { pointer: Int, from_x: F64, before: Bookmark, has_moved: Bool = false }
 
 fn day_at(x: F64, width: F64) -> Int {
   (x / width * F64(days_in_year)).floor().to_int_clamped(0, days_in_year - 1)
@@ -59,7 +59,7 @@ view Weeks() {
   fn press(event: PointerEvent) {
     is_second_finger = @drag is some(held) and held.pointer != event.id
     if event.button == 0 and not is_second_finger {
-      @drag = Drag { pointer: event.id, from_x: event.x, before: focus.period }
+      @drag = Drag { pointer: event.id, from_x: event.x, before: focus.bookmark() }
     }
   }
 
@@ -77,9 +77,8 @@ view Weeks() {
     if not held.has_moved { focus.show(tally.week_of(day_at(event.x, event.width))) }
   }
 
-  // The browser cancels a touch that turns out to be a scroll.
   fn cancel() {
-    if @drag.take() is some(held) { focus.show(held.before) }
+    if @drag.take() is some(held) { focus.return_to(held.before) }
   }
 
   <svg
