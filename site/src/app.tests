@@ -1,4 +1,4 @@
-import test_tabs { css, open_tab }
+import test_tabs { css, open_tab, wait }
 import ./expected { text_of }
 
 with test_tabs
@@ -33,6 +33,16 @@ test "a touch that turns into a scroll changes nothing, on either picture" {
   tab.finger_move(picture, 20.0 + stray, y + 2.0)
   tab.cancel_touch()
   expect tab.screen() == before
+}
+
+// A line's, a dot's and a bag's tips are in the transcript, and a week's are its period's figures.
+test "every other tip is on something that the keyboard can reach" {
+  tab = open_tab("/")
+  tab.click("Make the swaps")
+  expect text_of(tab, "[data-tip]:not(.unit, .order, .bag, .week, button, [tabindex='0'])") == ""
+  tab.press_in("Later", "tab")
+  wait(1s)
+  expect tab.is_visible("These would have expired, but your swaps put them to use.")
 }
 
 test "the page opens on a year that has nothing avoidable" {
