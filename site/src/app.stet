@@ -10,6 +10,7 @@ import ./masthead { Masthead }
 import ./setup_panel { SetupPanel }
 import ./shelf { Shelf }
 import ./trace_panel { TracePanel }
+import ./transcript { Transcript }
 import ./waste_list { WasteList }
 import ./year_strip { YearStrip }
 
@@ -54,6 +55,7 @@ view Page() {
       <SetupPanel/>
       <WasteList/>
     </div>
+    <Transcript/>
     <footer class="fine-print">
       "Every unit and order here is made up, and the tables are simplified. None of this is clinical guidance."
     </footer>

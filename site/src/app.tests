@@ -7,6 +7,7 @@ test "the page fits the width of a phone, a tablet and a laptop" {
   tab = open_tab("/")
   tab.resize(each(360, 800, 1120), 800)
   tab.click("Make the swaps")
+  tab.click("The chart in words")
   expect not tab.overflows_horizontally(css("html"))
 }
 

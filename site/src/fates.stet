@@ -13,6 +13,9 @@ pub table Fate | label: Str {
 
 pub fn Fate.is_waste(self) -> Bool { self is :avoidable | :oversupply }
 
+// The page can tell the story of any unit that was wasted in the year as it happened.
+pub fn Fate.is_traceable(self) -> Bool { @is_waste() or self == :saved }
+
 // `original` is the year as it happened, and `ledger` has the swaps that have been made since.
 pub fn fates(original: Ledger, ledger: Ledger) -> List<Fate> {
   claim result.size == ledger.order_for.size

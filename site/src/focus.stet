@@ -33,7 +33,7 @@ fn pick_of(id: UnitId?) -> Pick? { id.map(it => Pick { id: it, unit: bank.year.u
 
 fn is_traceable(picked: Pick) -> Bool {
   bank.year.units.get(picked.id) == picked.unit
-    and bank.unit_fates[picked.id] is :avoidable | :oversupply | :saved
+    and bank.unit_fates[picked.id].is_traceable()
 }
 
 fn find(unit: UnitId?) -> Finding? {

@@ -135,7 +135,7 @@ view Lifeline(stay: Stay) {
         y2={@y + 3}
       />
     }
-    if @fate.is_waste() or @fate == :saved {
+    if @fate.is_traceable() {
       <rect
         class="target"
         role="presentation"

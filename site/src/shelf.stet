@@ -34,7 +34,7 @@ pub view Shelf() {
         </tr>
         <tr>
           for days in 0..=most_days_left {
-            <th scope="col" data-tip={words.describe_days_left(days)}>{days}</th>
+            <th scope="col" tabindex="0" data-tip={words.describe_days_left(days)}>{days}</th>
           }
         </tr>
       </thead>

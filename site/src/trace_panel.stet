@@ -8,6 +8,13 @@ import ./focus
 import ./words
 import ./year { UnitId }
 
+// Selects a unit from a list, which may be far from this panel.
+pub fn go_to_trace(unit: UnitId) {
+  focus.select(unit)
+  Window.focus("trace")
+  Window.scroll_into_view("trace")
+}
+
 pub view TracePanel() {
   <section id="trace" class="panel trace" aria-label="The selected unit" tabindex="-1">
     <div class="story" aria-live="polite">

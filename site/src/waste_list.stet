@@ -4,6 +4,7 @@ import extra/data_table
 import ./bank
 import ./calendar { Minute, date_text, day_of }
 import ./focus
+import ./trace_panel { go_to_trace }
 import ./words
 import ./year { UnitId }
 
@@ -27,12 +28,6 @@ fn row_of(unit: UnitId) -> Row {
     verdict: bank.unit_fates[unit].label,
     swaps: bank.chain_lengths[unit],
   }
-}
-
-fn trace_row(unit: UnitId) {
-  focus.select(unit)
-  Window.focus("trace")
-  Window.scroll_into_view("trace")
 }
 
 pub view WasteList() {
@@ -59,7 +54,7 @@ pub view WasteList() {
           "unit" => <button
             class="link"
             aria-current={focus.selected == row.unit}
-            on.click={trace_row(row.unit)}
+            on.click={go_to_trace(row.unit)}
           >
             {words.unit_name(row.unit)}
           </button>
