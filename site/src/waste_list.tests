@@ -43,3 +43,12 @@ test "a period with no waste says so" {
   tab.type("Last day", "95")
   expect tab.is_visible("Nothing expired in this period.")
 }
+
+test "no heading is cut short, whichever column the list is sorted by" {
+  tab = open_tab("/")
+  tab.resize(each(390, 1400), 900)
+  for column in columns {
+    tab.click(css(".waste-list th button", text: column.label))
+    expect not tab.overflows_horizontally(css(".waste-list th span"))
+  }
+}
