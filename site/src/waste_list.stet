@@ -13,10 +13,10 @@ Row is fields.Fields
 
 const columns = [
   data_table.column("unit", "Unit", width: 84),
-  data_table.column("type", "Type", width: 60),
-  data_table.column("expired", "Expired", width: 84),
+  data_table.column("type", "Type", width: 76),
+  data_table.column("expired", "Expired", width: 92),
   data_table.column("verdict", "Verdict", width: 124),
-  data_table.column("swaps", "Swaps", width: 80, numeric: true),
+  data_table.column("swaps", "Swaps", width: 88, numeric: true),
 ]
 
 fn row_of(unit: UnitId) -> Row {
