@@ -56,7 +56,7 @@ test "the shelf follows the swaps, and their Undo" {
 
 test "the shelf's headings name its rows and columns" {
   tab = open_tab("/")
-  tab.resize(390, 800)
+  tab.resize(each(390, 800, 1400), 800)
   expect tab.texts(css(".shelf tbody th")).join(" ") == "O+ O− A+ A− B+ B− AB+ AB−"
   expect tab.texts(css(".shelf thead tr:last-child th")).join(" ") == "0 1 2 3 4 5"
 }
