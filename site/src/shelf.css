@@ -23,7 +23,9 @@ thead th {
 }
 
 tbody :is(th, td) { height: var(--lane-height); border-top: 1px solid var(--border); }
-.type { display: none; }
+
+/* The chart's lanes name the rows, but a screen reader still needs these. */
+th.type { width: 0; overflow: hidden; white-space: nowrap; }
 
 .bags div { display: flex; flex-wrap: wrap; justify-content: center; gap: 2px; }
 .last-day { background: color-mix(in srgb, var(--avoidable) 8%, transparent); }
@@ -45,6 +47,6 @@ tbody :is(th, td) { height: var(--lane-height); border-top: 1px solid var(--bord
 /* On a narrow screen the shelf goes below the chart, and needs its own row names. */
 @media (width < 760px) {
   .shelf { margin: 0.6rem 0 0; }
-  .type { display: table-cell; text-align: start; }
+  th.type { width: auto; text-align: start; }
   tbody :is(th, td) { height: 2rem; }
 }
