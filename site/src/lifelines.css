@@ -92,48 +92,7 @@
 .order.missed { r: 4px; fill: var(--missed); stroke: var(--card); stroke-width: 1; }
 
 .crowded .life { stroke-width: 1; }
-.crowded .cursor { stroke: var(--foreground); opacity: 0.7; pointer-events: none; }
-
-/* The slider's track is invisible, and its thumb is the handle at the top of the cursor. */
-.cursor-slider {
-  --primary: var(--foreground);
-  grid-area: axis;
-  z-index: 1;
-  align-self: end;
-  width: calc(100% + 12px);
-  max-width: none;
-  height: 14px;
-  min-height: 0;
-  margin: 0 -6px -1px;
-  padding: 0;
-  background: none;
-  appearance: none;
-  cursor: col-resize;
-}
-
-.cursor-slider::-webkit-slider-runnable-track { height: 12px; background: none; }
-.cursor-slider::-moz-range-track { background: none; }
-
-.cursor-slider::-webkit-slider-thumb {
-  width: 12px;
-  height: 12px;
-  margin: 0;
-  border: 0;
-  border-radius: 50%;
-  background: var(--foreground);
-  box-shadow: none;
-  appearance: none;
-}
-
-.cursor-slider::-moz-range-thumb {
-  width: 12px;
-  height: 12px;
-  border: 0;
-  border-radius: 50%;
-  background: var(--foreground);
-}
-
-.unit { stroke-linecap: butt; }
+.crowded .unit { stroke-linecap: butt; }
 .crowded .unit:is(.avoidable, .oversupply, .saved) .life { stroke-width: 4; }
 .crowded :is(.unspent, .expiry) { display: none; }
 .crowded .order { r: 1px; stroke-width: 0.6; }
