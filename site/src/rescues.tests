@@ -1,7 +1,9 @@
 import ./blood { Preset }
 import ./calendar { year_end }
+import ./invent { invent }
 import ./issuing { issue }
 import ./samples { Sketch, last_days_with, order, staircase, unit }
+import ./stock
 import ./waste { plan }
 import ./year { Year }
 
@@ -42,5 +44,19 @@ test "saving any unit that has a chain leaves one fewer avoidable, unless it's c
     after = rescue(ledger, [unit])
     expect (after == ledger) == is_closing_stock
     expect plan(after).avoidable.size == plan(ledger).avoidable.size - Int(not is_closing_stock)
+  }
+}
+
+// A swap can keep a unit on the shelf for longer, and a shortest chain could keep it there past a
+// missed order for the sake of a later one. The page says that this never happens.
+test "after swaps too, an order is missed only if nothing acceptable is on the shelf" {
+  set_time_limit(2m)
+  original = issue(invent(each(6, 7, 8), 105), each(Preset.all).substitutions(), 50)
+  ledger = rescue(original, plan(original).avoidable)
+  stays = stock.stays(ledger)
+  for id, wanted in ledger.year.orders {
+    if ledger.unit_for[id] is not none { continue }
+    on_shelf = stays.filter(stay => stay.arrives <= wanted.time < stay.leaves)
+    expect not on_shelf.any(stay => ledger.substitutions.allows(stay.type, wanted.type))
   }
 }
