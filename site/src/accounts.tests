@@ -1,5 +1,9 @@
 import test_tabs { css, open_tab, wait }
+import ./blood { Preset }
 import ./expected { first_ledger }
+import ./invent { invent }
+import ./issuing { issue }
+import ./rescues { rescue }
 import ./waste
 
 with test_tabs
@@ -28,6 +32,33 @@ test "a period's split and balance after swaps" {
   expect expected.text_of(tab, ".outcome dd") == "28 | 219 | 119"
   expect expected.text_of(tab, ".lede b")
     == "275 units | missed 147 orders | saved 56 | You've saved 28."
+}
+
+test "the split and the balance under other rules, after a whole year's swaps" {
+  set_time_limit(3m)
+  (seed, supply, haste, preset) = each(
+    (7, 70, 100, Preset.same_type),
+    (8, 140, 100, Preset.any_group),
+    (9, 100, 0, Preset.anything),
+  )
+  tab = open_tab("/")
+  tab.store(
+    :local,
+    "platelet-lifelines",
+    "\{\"setup\":\{\"seed\":{seed},\"supply\":{supply},\"haste\":{haste}\}\}",
+  )
+  tab.click(preset.label)
+  tab.click("All year")
+  original = issue(invent(seed, supply), preset.substitutions(), haste)
+  expect tab.texts(css(".waste-split p")) == expected.split(original, 0, 364)
+  tab.click(css(".rescue-all"))
+  units = waste.plan(original).avoidable.sorted_by(id => (original.year.units[id].expires, id))
+  ledger = rescue(original, units)
+  for (button, first, last) in [("January", 0, 30), ("December", 334, 364), ("All year", 0, 364)] {
+    tab.click(button)
+    expect tab.texts(css(".waste-split p:not(.saved)")) == expected.split(ledger, first, last)
+    expect tab.texts(css(".balance")) == [expected.balance(ledger, first, last)]
+  }
 }
 
 test "the bar is divided in proportion to the split" {
