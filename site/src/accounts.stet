@@ -37,20 +37,33 @@ pub view WasteSplit() {
       <i class="oversupply" style.flex-grow={@counts.oversupply}></i>
     </div>
     if @counts.saved > 0 {
-      <p class="saved" tabindex="0" data-tip="These would have expired, but your swaps put them to use.">
+      <p
+        class="saved"
+        tabindex="0"
+        data-tip="These would have expired, but your swaps put them to use."
+      >
         <b>{@counts.saved}</b>" saved"
       </p>
     }
     <p
       class="avoidable"
-      tabindex="0" data-tip="With hindsight, every one of these could have filled a missed order."
+      tabindex="0"
+      data-tip="With hindsight, every one of these could have filled a missed order."
     >
       <b>{@counts.avoidable}</b>" avoidable"
     </p>
-    <p class="oversupply" tabindex="0" data-tip="Even the best plan for the year leaves these to expire.">
+    <p
+      class="oversupply"
+      tabindex="0"
+      data-tip="Even the best plan for the year leaves these to expire."
+    >
       <b>{@counts.oversupply}</b>" oversupply"
     </p>
-    <p class="missed" tabindex="0" data-tip="Nothing acceptable was on the shelf when these orders came.">
+    <p
+      class="missed"
+      tabindex="0"
+      data-tip="Nothing acceptable was on the shelf when these orders came."
+    >
       <b>{@counts.missed}</b>" missed"
     </p>
   </div>

@@ -32,8 +32,7 @@ fn midday_of(days: Period) -> Minute { (days.first + days.last) / 2 * day + 12 *
 fn pick_of(id: UnitId?) -> Pick? { id.map(it => Pick { id: it, unit: bank.year.units[it] }) }
 
 fn is_traceable(picked: Pick) -> Bool {
-  bank.year.units.get(picked.id) == picked.unit
-    and bank.unit_fates[picked.id].is_traceable()
+  bank.year.units.get(picked.id) == picked.unit and bank.unit_fates[picked.id].is_traceable()
 }
 
 fn find(unit: UnitId?) -> Finding? {
