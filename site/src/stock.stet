@@ -54,7 +54,11 @@ pub fn Stay.overlaps(self, period: Period) -> Bool {
 }
 
 // This is 0 for a unit that expires at the end of that day.
-pub fn Stay.days_left(self, time: Minute) -> Int { day_of(@expires) - day_of(time) }
+pub fn Stay.days_left(self, time: Minute) -> Int {
+  claim 0 <= @expires - (day_of(time) + result) * calendar.day < calendar.day
+
+  day_of(@expires) - day_of(time)
+}
 
 pub fn shelf(stays: [Stay], time: Minute) -> List<Stay> {
   claim result == stays.filter(stay => stay.arrives < time and stay.leaves >= time)
