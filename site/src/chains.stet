@@ -73,6 +73,7 @@ pub spec fn are_dead_ends(ledger: Ledger, marked: [Bool]) -> Bool {
 // tried joins the dead ends, which later searches can skip.
 pub fn search(ledger: Ledger, start: UnitId, edit dead_ends: List<Bool>) -> List<Swap>? {
   proved require ledger.is_unused(start) and are_dead_ends(ledger, dead_ends)
+  claim terminates
   claim are_dead_ends(ledger, dead_ends)
   claim every order, was_dead in old dead_ends {
     if was_dead { dead_ends[order] }
@@ -102,6 +103,9 @@ pub fn search(ledger: Ledger, start: UnitId, edit dead_ends: List<Bool>) -> List
 
     // The routes are in order of length, and no order is reached later than it could have been.
     invariant is_breadth_first(ledger, start, dead_ends, routes, next)
+
+    // Each new route uses up an untried order.
+    decreases tried.count(it => not it) + routes.size - next
 
     route = copy routes[next]
     freed = ledger.unit_for[route[route.size - 1].order] else {
@@ -136,6 +140,7 @@ fn branch(
     tried[order] == ((old tried)[order] or ledger.can_give(unit, order))
   }
 
+  claim routes.size + tried.count(it => not it) == old routes.size + (old tried).count(it => not it)
   claim every i in 0..old routes.size { routes[i] == (old routes)[i] }
   claim every i in old routes.size..routes.size {
     is_step(ledger, route, unit, old tried, routes[i])

@@ -45,6 +45,7 @@ spec fn is_well_served(ledger: Ledger, order: OrderId, haste: Haste) -> Bool {
 
 // Plays the year through. An order is missed only if nothing on the shelf is acceptable.
 pub fn issue(take year: Year, take substitutions: Substitutions, haste: Haste) -> Ledger {
+  claim terminates
   claim identical(result.year, year) and identical(result.substitutions, substitutions)
   claim every order in 0..year.orders.size { is_well_served(result, order, haste) }
 

@@ -9,6 +9,7 @@ part proofs/rescues
 // Saves each of these units in turn, by the chain that the page proposes for it. The list may come
 // from the browser's storage, so a unit that isn't wasted or has no chain is passed over.
 pub fn rescue(original: Ledger, units: [UnitId]) -> Ledger {
+  claim terminates
   claim identical(result.year, original.year)
   claim identical(result.substitutions, original.substitutions)
 

@@ -33,6 +33,7 @@ pub spec fn is_reassignment(ledger: Ledger, other: Ledger) -> Bool {
 pub data Plan { best: Ledger, avoidable: List<UnitId> }
 
 pub fn plan(ledger: Ledger) -> Plan {
+  claim terminates
   claim is_reassignment(ledger, result.best)
   claim every order, unit in ledger.unit_for {
     unit is none or result.best.unit_for[order] is not none
