@@ -22,20 +22,37 @@ Chromium.
 - **Make the swaps** for one unit, or for all of a period's avoidable waste.
 - **Change the rules:** the table of substitutions, the supply, how often the bank hands out its
   freshest unit, or the year itself.
+- **Open "The chart in words"** to read or search the tip of every line and dot, or to select a
+  saved unit, without a pointer.
 
 Swaps and rules are kept in the browser. Ctrl+Z and Ctrl+Shift+Z undo and redo them, and Escape
-clears the selection.
+clears the selection. A tab that has missed another's changes refuses its next one, catches up and
+says so.
 
-## What the brief left open
+## Questions for the owner
+
+1. **Should a period's waste be judged by itself?** It's judged by one plan for the year, as below,
+   so 116 of the opening year's 219 oversupplied units have a chain. March shows 2 avoidable, though
+   4 of its units could be saved together, and two years on July shows none, though 3 could. Judged
+   by itself a period would show those, but the periods would no longer add up to the year.
+2. **Is a unit saved if no missed order gets filled?** Here it isn't. Unit 1256 of the opening year
+   could be used in place of one that outlasts the year, which would turn waste into closing stock.
+   It counts as oversupply, and the page says that no swaps could have saved it. The alternative is
+   to let a chain end at closing stock.
+3. **Should the wards draw on the stock before the year begins?** The opening stock is five days of
+   deliveries with no orders against them. So the opening year starts with 17 units, where its other
+   months start with 0 to 8, and wastes 11 in four days. Removing some would renumber the units,
+   and so spoil the swaps that readers have kept.
+4. **Should Undo outlast a reload?** It doesn't, nor a change in another tab. After either, swaps
+   that a change of rules cleared are gone, and so is a hand-made table that a ready-made one
+   replaced. The alternatives are to keep the history in the browser, or to ask first.
+
+## What else the brief left open
 
 - **Avoidable waste comes from one plan for the whole year.** Several expired units may have chains
   to the same missed order, and only one can fill it. The plan saves as many as can be saved
   together, and prefers those that arrived later. The rest are oversupply, even if they have a
   chain, and the page says so when one is selected. That way the periods add up to the year.
-- **A unit is only saved if a missed order gets filled.** Late in December, a wasted unit can
-  sometimes take an order from one that outlasts the year, as unit 1256 could in the opening year.
-  That would turn waste into closing stock and fill nothing, so it counts as oversupply, and the
-  page says that no swaps could have saved it.
 - **A chain may leave the period.** The chart then widens to show it, and the figures don't change.
 - **Changing the rules replays the year,** so the bank's own issues obey the new table too. It
   clears any swaps that were made, and Undo brings them back. A type always accepts itself.
@@ -46,8 +63,8 @@ clears the selection.
 
 ## The rules, and how they're checked
 
-These are proved for every year and table, of calls that return. Nothing proves that a call does
-return, and no claim reaches the state or the views.
+These are proved for every year and table, of calls that return. Nothing proves that a call won't
+panic, and no claim reaches the state or the views.
 
 | Rule | Where, in site/src |
 |-|-|
@@ -62,16 +79,21 @@ return, and no claim reaches the state or the views.
 | Saving any of the avoidable units one by one, in any order, saves every one of them. | rescues.stet |
 | For any period, opening stock plus arrivals equals issues, expiries and closing stock. Each of the five is counted separately, from the units. The issues are as many as the period's filled orders. | stock.stet |
 | A period's avoidable, oversupplied and saved units are those of each kind that expire in it, and its missed orders those that came in it. Avoidable and oversupply add up to its expiries, and two periods add up to the one that they make together. | tally.stet, fates.stet |
-| The bank misses an order only if no acceptable unit is on the shelf. It takes the order's own type if it can, and then the oldest unit, or for a hasty order the freshest. Which orders are hasty is only tested. | issuing.stet |
+| The shelf has just the units that have arrived and haven't left, and a unit's days left run to the day that it expires. | stock.stet |
+| In the year as it happened, the bank misses an order only if no acceptable unit is on the shelf. It takes the order's own type if it can, and then the oldest unit, or for a hasty order the freshest. Which orders are hasty is only tested. | issuing.stet |
 | Ticking a box in the table changes that substitution and no other. | blood.stet |
+| Playing the year, searching for a chain, making the plan and making swaps never go on forever. How long they take isn't proved. | issuing.stet, chains.stet, waste.stet, rescues.stet |
 
 These are only tested.
 
 - That the page gives those functions the right year, table and swaps, and shows their answers.
   Page tests read back the lines, chains, rings, bars, shelf, list and figures, both before and
-  after swaps, and try every step of both sliders. They use the opening year for nearly all of it.
-  Their answers are worked out by hand or by separate counts, apart from the year itself, its
-  chains and which units are avoidable, which they take from the code above.
+  after swaps, and try every step of both sliders. The figures are also read back for a few other
+  years and tables, and the rest nearly always for the opening year. Their answers are worked out
+  by hand or by separate counts, apart from the year itself, its chains and which units are
+  avoidable, which they take from the code above.
+- After swaps too, an order is missed only if nothing acceptable is on the shelf.
+- That the keyboard can read the tips, and that a touch that turns into a scroll changes nothing.
 - Saving some of the avoidable units leaves just the others avoidable, and saving an oversupplied
   one costs an avoidable one. Both are tried on small generated years, which include opening stock
   and units that outlast the year.
