@@ -159,3 +159,20 @@ test "the year can shrink while its last units are on the screen" {
   expect tab.count(css(".unit .expiry")) == expected.expired(ledger, 334, 364).size
   expect tab.count(css(".order.missed")) == expected.missed(ledger, 334, 364).size
 }
+
+fn table_pressed(tab: BrowserTab) -> Text { text_of(tab, ".presets [aria-pressed='true']") }
+
+test "a hand-made table outlasts a ready-made one, a reload and another change of rules" {
+  tab = open_tab("/")
+  expect tab.is_disabled("Your table")
+  tab.click("Give O+ for A+")
+  tab.click("Give A+ for AB+")
+  expect totals_shown(tab) == ["53", "198", "123"] and table_pressed(tab) == "Your table"
+  tab.click("Anything")
+  expect totals_shown(tab) == ["41", "154", "67"] and table_pressed(tab) == "Anything"
+  tab.reload()
+  slide(tab, "Hasty issues", 0)
+  tab.click("Your table")
+  expect tab.is_checked("Give O+ for A+") and tab.is_checked("Give A+ for AB+")
+  expect totals_shown(tab) == ["32", "198", "102"]
+}
