@@ -22,6 +22,7 @@ Chromium.
 - **Make the swaps** for one unit, or for all of a period's avoidable waste.
 - **Change the rules:** the table of substitutions, the supply, how often the bank hands out its
   freshest unit, or the year itself.
+- **Press "Your table"** to bring back the latest table that you made by hand.
 - **Open "The chart in words"** to read or search the tip of every line and dot, or to select a
   saved unit, without a pointer.
 
@@ -56,6 +57,11 @@ says so.
 - **A chain may leave the period.** The chart then widens to show it, and the figures don't change.
 - **Changing the rules replays the year,** so the bank's own issues obey the new table too. It
   clears any swaps that were made, and Undo brings them back. A type always accepts itself.
+- **A hand-made table is lost only to a newer one or to "Start over".** Whenever ticking or clearing
+  a box gives a table that's none of the ready-made four, that becomes "Your table". It outlasts a
+  reload and every other change of rules. Undo and Redo take it back and forth with the rest, so
+  undoing the tick that made the first one leaves none. A hand-made table that's in use in choices
+  that an earlier version kept counts too.
 - **An order is for one unit, at once.** The bank prefers the order's own type, and misses an order
   only if nothing acceptable is on the shelf.
 - **A unit expires at 23:59,** and counts as waste on that day. One that's unused but outlasts the
@@ -82,6 +88,7 @@ panic, and no claim reaches the state or the views.
 | The shelf has just the units that have arrived and haven't left, and a unit's days left run to the day that it expires. | stock.stet |
 | In the year as it happened, the bank misses an order only if no acceptable unit is on the shelf. It takes the order's own type if it can, and then the oldest unit, or for a hasty order the freshest. Which orders are hasty is only tested. | issuing.stet |
 | Ticking a box in the table changes that substitution and no other. | blood.stet |
+| A change of rules to a hand-made table makes that your table. Every other change of rules, and making swaps, leaves your table as it was. | kept.stet, blood.stet |
 | Playing the year, searching for a chain, making the plan and making swaps never go on forever. How long they take isn't proved. | issuing.stet, chains.stet, waste.stet, rescues.stet |
 
 These are only tested.
@@ -98,6 +105,8 @@ These are only tested.
   one costs an avoidable one. Both are tried on small generated years, which include opening stock
   and units that outlast the year.
 - Of two units that need the same missed order, the plan prefers the later.
+- That "Your table" outlasts a reload, that "Start over" forgets it, and that Undo and Redo cover
+  it. A model follows the page through shuffled runs of every kind of step.
 - The ready-made tables, the calendar's dates, the invented year, Undo and what the browser keeps.
 
 Indexes, sums and ranges that aren't proved safe are checked as the page runs. So is the rule that a

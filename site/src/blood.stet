@@ -66,3 +66,9 @@ pub fn Preset.substitutions(self) -> Substitutions {
 
   substitutions
 }
+
+pub fn Substitutions.is_ready_made(self) -> Bool {
+  claim result == any preset: Preset { self == preset.substitutions() }
+
+  Preset.all.any(preset => self == preset.substitutions())
+}

@@ -1,31 +1,17 @@
 // All that the reader can change, which is kept in the browser, with Undo and Redo.
-import json { Json }
 import storage
 import extra/undo
 import widgets/toasts
-import ./blood { Preset, Substitutions }
-import ./invent { Supply }
-import ./issuing { Haste }
+import ./kept { Choices, Setup }
 import ./year { UnitId }
 
-// What the year is made from.
-pub data Setup {
-  seed: u32 = 6,
-  supply: Supply = 105,
-  haste: Haste = 50,
-  substitutions: Substitutions = Preset.plasma.substitutions(),
-}
-
-// `rescued` has the units that the reader has saved, in the order that it was done.
-data Choices { setup: Setup = Setup {}, rescued: List<UnitId> = [] }
-Choices is Json
-
 var history = undo.History<Choices>.new()
-live slot = storage.slot("platelet-lifelines", Choices {}, on.outside_change: @history.clear())
+live slot = storage.slot("platelet-lifelines", Choices(), on.outside_change: @history.clear())
 
 pub live setup = @slot.value.setup
 pub live rescued = @slot.value.rescued
-pub live is_untouched = @slot.value == Choices {}
+pub live own_table = @slot.value.own_table()
+pub live is_untouched = @slot.value == Choices()
 pub live can_undo = @history.can_undo()
 pub live can_redo = @history.can_redo()
 
@@ -51,20 +37,17 @@ fn choose(next: Choices) -> ignorable Bool {
   true
 }
 
-pub fn rescue(take units: List<UnitId>) {
-  choose(Choices { setup: @setup, rescued: @rescued + units })
-}
+pub fn rescue(units: [UnitId]) { choose(@slot.value.with_rescued(units)) }
 
-// A new setup plays the year again from the start, so the swaps that were made no longer apply.
 pub fn set_up(next: Setup) {
   if next == @setup { return }
   had_swaps = not @rescued.is_empty()
-  if choose(Choices { setup: next }) and had_swaps {
+  if choose(@slot.value.with_setup(next)) and had_swaps {
     toasts.show("The year was replayed without your swaps. Undo brings them back.")
   }
 }
 
-pub fn start_over() { choose(Choices {}) }
+pub fn start_over() { choose(Choices()) }
 
 pub fn undo_last() {
   var choices = copy @slot.value

@@ -87,6 +87,15 @@ test "swaps outlast a reload, and Undo doesn't erase another tab's" {
   expect text_of(tab, ".lede .saved") == "You've saved 8."
 }
 
+test "a table that's made in one tab is yours in another, whose changes don't lose it" {
+  (tab, other) = (open_tab("/"), open_tab("/"))
+  tab.click("Give O+ for A+")
+  other.click("Anything")
+  tab.click(css(".rescue-all"))
+  other.click("Your table")
+  expect text_of(tab, ".outcome dd") == "50 | 213 | 135"
+}
+
 // A tab that's frozen, or in the back/forward cache, doesn't hear another tab's save.
 test "making swaps doesn't erase those of another tab that this one hasn't heard from" {
   tab = open_tab("/")
@@ -101,6 +110,7 @@ test "whatever is pressed in a tab that's behind, it catches up, says so and sav
   set_time_limit(2m)
   tab = open_tab("/")
   tab.click("Give O+ for AB−")
+  tab.click("Plasma-compatible")
   tab.click("Give O+ for B−")
   tab.click("Undo")
   newer = `{"setup":{"seed":7,"haste":80}}`
@@ -111,6 +121,7 @@ test "whatever is pressed in a tab that's behind, it catches up, says so and sav
       css(".rescue-all"),
       "Give O+ for A+",
       "Anything",
+      "Your table",
       "Another year",
       "Start over",
       "Undo",

@@ -1,8 +1,9 @@
 // The settings that the year is played under, beside the totals that they lead to.
 import icons { Icon }
 import ./bank
-import ./choices { Setup }
+import ./choices
 import ./invent { least_supply, most_supply }
+import ./kept { Setup }
 import ./substitution_table { SubstitutionTable }
 
 pub view SetupPanel() {
@@ -16,6 +17,7 @@ pub view SetupPanel() {
     <div class="stack">
       <SubstitutionTable
         substitutions={@setup.substitutions}
+        own_table={choices.own_table}
         on.change={choices.set_up(Setup { ..@setup, substitutions: value })}
       />
     </div>

@@ -18,6 +18,8 @@ fn totals(
 
 fn totals_shown(tab: BrowserTab) -> List<Text> { tab.texts(css(".outcome dd")) }
 
+fn table_pressed(tab: BrowserTab) -> Text { text_of(tab, ".presets [aria-pressed='true']") }
+
 test "a row is what an order accepts, and its own type can't be unticked" {
   tab = open_tab("/")
   expect tab.count(css(".substitutions tbody tr:nth-child(1) input:checked")) == 8
@@ -51,10 +53,10 @@ test "ticking a box replays the year, and unticking it restores the preset" {
   tab.click("Give O+ for A+")
   substitutions.set(:o_pos, :a_pos, true)
   expect totals_shown(tab) == totals(substitutions) and totals_shown(tab) != before
-  expect tab.count(css(".presets [aria-pressed='true']")) == 0
+  expect table_pressed(tab) == "Your table"
   tab.click("Give O+ for A+")
   expect totals_shown(tab) == before
-  expect text_of(tab, ".presets [aria-pressed='true']") == "Plasma-compatible"
+  expect table_pressed(tab) == "Plasma-compatible"
 }
 
 test "a chain stops using a substitution once it's forbidden" {
@@ -160,8 +162,6 @@ test "the year can shrink while its last units are on the screen" {
   expect tab.count(css(".order.missed")) == expected.missed(ledger, 334, 364).size
 }
 
-fn table_pressed(tab: BrowserTab) -> Text { text_of(tab, ".presets [aria-pressed='true']") }
-
 test "a hand-made table outlasts a ready-made one, a reload and another change of rules" {
   tab = open_tab("/")
   expect tab.is_disabled("Your table")
@@ -175,4 +175,43 @@ test "a hand-made table outlasts a ready-made one, a reload and another change o
   tab.click("Your table")
   expect tab.is_checked("Give O+ for A+") and tab.is_checked("Give A+ for AB+")
   expect totals_shown(tab) == ["32", "198", "102"]
+}
+
+test "a newer hand-made table replaces yours, but a box that gives a ready-made one doesn't" {
+  tab = open_tab("/")
+  tab.click("Give O+ for A+")
+  expect totals_shown(tab) == ["50", "213", "135"]
+  tab.click("Same type only")
+  expect totals_shown(tab) == ["31", "446", "350"]
+  tab.click("Give O− for O+")
+  expect totals_shown(tab) == ["30", "424", "327"]
+  tab.click("Give O− for O+")
+  expect table_pressed(tab) == "Same type only"
+  tab.click("Your table")
+  expect totals_shown(tab) == ["30", "424", "327"]
+}
+
+test "starting over forgets your table, and Undo brings it back" {
+  tab = open_tab("/")
+  tab.click("Give O+ for A+")
+  tab.click("Anything")
+  tab.click("Start over")
+  expect totals_shown(tab) == ["56", "219", "147"] and tab.is_disabled("Your table")
+  tab.click("Undo")
+  tab.click("Your table")
+  expect totals_shown(tab) == ["50", "213", "135"]
+}
+
+test "your table clears the swaps and says so, unless it's in use already" {
+  tab = open_tab("/")
+  tab.click("Give O+ for A+")
+  tab.click(css(".rescue-all"))
+  tab.click("Your table")
+  expect tab.count(css(".lede .saved")) == 1
+  tab.click("Anything")
+  tab.click(css(".rescue-all"))
+  tab.reload()
+  tab.click("Your table")
+  expect tab.count(css(".lede .saved")) == 0
+  expect tab.is_visible("The year was replayed without your swaps. Undo brings them back.")
 }

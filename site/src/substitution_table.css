@@ -35,4 +35,5 @@ label:has(:disabled) { background: var(--secondary); cursor: default; }
 input { align-self: center; margin: 0; }
 
 .presets { display: grid; grid-template-columns: 1fr 1fr; gap: 0.3rem; }
+.presets .own { grid-column: 1 / -1; }
 .presets [aria-pressed="true"] { background: var(--selected); color: var(--primary-text); }

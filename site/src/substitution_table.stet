@@ -1,7 +1,11 @@
 // The table of acceptable substitutions, with a box to tick for each pair of types.
 import ./blood { BloodType, Preset, Substitutions }
 
-pub view SubstitutionTable(substitutions: Substitutions, on.change: Substitutions) {
+pub view SubstitutionTable(
+  substitutions: Substitutions,
+  own_table: Substitutions?,
+  on.change: Substitutions,
+) {
   fn set(unit: BloodType, order: BloodType, is_allowed: Bool) {
     var changed = copy substitutions
     changed.set(unit, order, is_allowed)
@@ -39,7 +43,7 @@ pub view SubstitutionTable(substitutions: Substitutions, on.change: Substitution
       }
     </tbody>
   </table>
-  <div class="presets" role="group" aria-label="Ready-made tables">
+  <div class="presets" role="group" aria-label="Ready-made tables, and yours">
     for preset in Preset.all {
       <button
         class="small"
@@ -49,5 +53,13 @@ pub view SubstitutionTable(substitutions: Substitutions, on.change: Substitution
         {preset.label}
       </button>
     }
+    <button
+      class="small own"
+      disabled={own_table is none}
+      aria-pressed={own_table == substitutions}
+      on.click={if own_table is some(own) { on.change(own) }}
+    >
+      "Your table"
+    </button>
   </div>
 }

@@ -1,4 +1,5 @@
 import json
+import random
 import test_tabs { BrowserTab, css, open_tab }
 import ./expected { text_of }
 
@@ -22,7 +23,16 @@ type Step =
   | redo
   | reload
 
-type Steps = List<Step> where it.size <= 12
+// Every kind of step, in an order that the seed chooses.
+fn draw_steps(seed: u32) -> List<Step> {
+  var kinds: List<Step> = [:your_table, :another_year, :slide_supply, :make_swaps, :start_over]
+  kinds.extend([:undo, :undo, :redo, :redo, :reload])
+  for preset in Preset.all { kinds.push(:ready_made(preset)) }
+  for cell in Cell.all { kinds.extend([:toggle(cell), :toggle(cell)]) }
+  var rng = random.new(seed)
+  rng.shuffle(edit kinds)
+  kinds
+}
 
 // `years`, `supply` and `rescues` only tell whether a step changed anything for Undo to take back.
 data State {
@@ -136,12 +146,11 @@ fn check_steps(has_kept_table: Bool, steps: [Step]) {
   }
 }
 
-test "whatever is pressed, your table is the latest that was made by hand" (
-  has_kept_table: Bool,
-  steps: Steps,
-) {
+// A step takes half a second in Chromium, which is too slow for a test with generated parameters.
+test "whatever is pressed, your table is the latest that was made by hand" {
   set_time_limit(3m)
-  check_steps(has_kept_table, steps)
+  seed = each(0..6)
+  check_steps(seed % 2 == 0, draw_steps(u32(seed)))
 }
 
 // Drawn steps are few, and seldom have a table set aside for a later one to lose.

@@ -1,0 +1,53 @@
+// What the browser keeps: the setup, the swaps and the reader's own table.
+import json { Json }
+import ./blood { Preset, Substitutions }
+import ./invent { Supply }
+import ./issuing { Haste }
+import ./year { UnitId }
+
+// What the year is made from.
+pub data Setup {
+  seed: u32 = 6,
+  supply: Supply = 105,
+  haste: Haste = 50,
+  substitutions: Substitutions = Preset.plasma.substitutions(),
+}
+
+// `rescued` has the units that the reader has saved, in the order that it was done. `set_aside` is
+// what their own table was before the latest change of setup.
+pub type Choices {
+  pub readonly setup: Setup = Setup {},
+  pub readonly rescued: List<UnitId> = [],
+  set_aside: Substitutions? = none,
+}
+
+pub Choices is Json
+
+pub fn Choices.new() -> Choices { Choices {} }
+
+// The latest table that the reader made by hand, whether or not it's in use.
+pub fn Choices.own_table(self) -> Substitutions? {
+  if @setup.substitutions.is_ready_made() { @set_aside } else { @setup.substitutions }
+}
+
+pub fn Choices.with_rescued(self, units: [UnitId]) -> Choices {
+  claim result.setup == @setup and result.rescued == @rescued + units
+  claim result.own_table() == @own_table()
+
+  Choices { ..self, rescued: @rescued + units }
+}
+
+// A new setup plays the year again from the start, so the swaps that were made no longer apply.
+pub fn Choices.with_setup(self, setup: Setup) -> Choices {
+  claim result.setup == setup and result.rescued.is_empty()
+
+  // A table that's none of the ready-made ones becomes the reader's own.
+  claim if not setup.substitutions.is_ready_made() { result.own_table() == setup.substitutions }
+
+  // Nobody has to copy in their table again because they tried a ready-made one or another rule.
+  claim if setup.substitutions.is_ready_made() or setup.substitutions == @setup.substitutions {
+    result.own_table() == @own_table()
+  }
+
+  Choices { setup, set_aside: @own_table() }
+}
