@@ -278,3 +278,15 @@ test "Next goes through every avoidable unit once, and then starts over" {
 
   expect seen.size == count and text_of(tab, "#period, .trace h2") == "November | Unit 1090, AB+"
 }
+
+// It could take an order from unit 1253, which outlasts the year, and then neither would be wasted.
+test "a unit that could only stand in for closing stock isn't said to be past saving" {
+  tab = open_tab("/")
+  tab.click("December")
+  select_unit(tab, 1256)
+  expect text_of(tab, ".verdict, .trace h3")
+    == "Oversupply | No swaps lead from it to a missed order"
+  expect text_of(tab, ".reason")
+    == "Swaps that start from it can reach 9 orders, but none that was missed. Those in view are ringed. Using it would only have left another unit unused."
+  expect text_of(tab, ".waste-split p") == "2 avoidable | 14 oversupply | 18 missed"
+}
