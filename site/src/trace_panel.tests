@@ -1,7 +1,10 @@
 import test_tabs { BrowserTab, css, open_tab }
+import ./blood { Preset }
 import ./calendar { day, hour, time_text }
 import ./chains { make_swaps, trace_unit }
 import ./expected { first_ledger, number, select_unit, text_of }
+import ./invent { invent }
+import ./issuing { issue }
 import ./ledger { Ledger }
 import ./waste
 
@@ -289,4 +292,45 @@ test "a unit that could only stand in for closing stock isn't said to be past sa
   expect text_of(tab, ".reason")
     == "Swaps that start from it can reach 9 orders, but none that was missed. Those in view are ringed. Using it would only have left another unit unused."
   expect text_of(tab, ".waste-split p") == "2 avoidable | 14 oversupply | 18 missed"
+}
+
+// The orders that swaps from a unit can reach, found without the page's search.
+fn orders_reached(ledger: Ledger, start: UnitId) -> List<Size> {
+  var free: List<UnitId> = [start], reached = List<Size>()
+  while free.pop() is some(unit) {
+    for order in 0..ledger.unit_for.size {
+      if reached.has(order) or not ledger.can_give(unit, order) { continue }
+      reached.push(order)
+      if ledger.unit_for[order] is some(freed) { free.push(freed) }
+    }
+  }
+
+  reached
+}
+
+// It's at the year's end that swaps can use a unit, and waste no other, without a missed order.
+test "a heading says that a unit could be saved, or just that it leads to no missed order" {
+  set_time_limit(2m)
+  seed = each(6, 7, 15)
+  tab = open_tab("/")
+  tab.store(:local, "platelet-lifelines", "\{\"setup\":\{\"seed\":{seed}}}")
+  tab.click("December")
+  ledger = issue(invent(seed, 105), Preset.plasma.substitutions(), 50)
+  var stand_ins = 0
+  for unit in expected.expired(ledger, 334, 364) {
+    select_unit(tab, unit + 1)
+    fillers = orders_reached(ledger, unit).map(order => ledger.unit_for[order])
+    if fillers.has(none) {
+      expect text_of(tab, ".trace h3").ends_with(" would have saved it")
+      continue
+    }
+
+    expect text_of(tab, ".verdict, .trace h3")
+      == "Oversupply | No swaps lead from it to a missed order"
+    stand_ins += Int(
+      fillers.any(it => it is some(id) and ledger.year.units[id].expires >= 365 * day)
+    )
+  }
+
+  expect stand_ins > 0
 }
