@@ -161,8 +161,10 @@ view LostChain(tried: Int) {
   </p>
 }
 
+// The unit might still stand in for one that outlasts the year, so this says no more than the
+// search has shown.
 view NoChain(unit: UnitId, tried: Int) {
-  <h3>"No swaps could have saved it"</h3>
+  <h3>"No swaps lead from it to a missed order"</h3>
   if tried == 0 {
     <p class="reason">
       "No order that accepts {bank.year.units[unit].type.label} came while it was in date."

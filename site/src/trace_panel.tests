@@ -165,31 +165,32 @@ test "a unit loses its chain when others have filled the missed orders within it
   expect tab.count(css(".dead-end")) == 22 and not tab.is_visible("Make the swaps")
 }
 
-fn is_called_hopeless(tab: BrowserTab, unit: UnitId) -> Bool {
+fn is_called_chainless(tab: BrowserTab, unit: UnitId) -> Bool {
   select_unit(tab, unit + 1)
-  tab.is_visible("No swaps could have saved it")
+  tab.is_visible("No swaps lead from it to a missed order")
 }
 
-test "whether a unit could have been saved doesn't change with the swaps that are made" {
+test "whether a unit ever had a chain doesn't change with the swaps that are made" {
   set_time_limit(2m)
   tab = open_tab("/")
   tab.click("April")
   wasted = expected.expired(first_ledger(), 90, 119)
-  hopeless = wasted.filter(unit => is_called_hopeless(tab, unit))
+  chainless = wasted.filter(unit => is_called_chainless(tab, unit))
   tab.click("All year")
   tab.click(css(".rescue-all"))
   tab.click("April")
-  expect wasted.filter(unit => is_called_hopeless(tab, unit)) == hopeless
+  expect wasted.filter(unit => is_called_chainless(tab, unit)) == chainless
 
   // Some never had a chain, and some of those that did are still wasted.
-  expect 0 < hopeless.size < wasted.size - tab.count(css(".unit.saved"))
+  expect 0 < chainless.size < wasted.size - tab.count(css(".unit.saved"))
 }
 
 test "a unit with no chain says why" {
   tab = open_tab("/")
   tab.click("April")
   select_unit(tab, 412)
-  expect text_of(tab, ".verdict, .trace h3") == "Oversupply | No swaps could have saved it"
+  expect text_of(tab, ".verdict, .trace h3")
+    == "Oversupply | No swaps lead from it to a missed order"
   expect text_of(tab, ".reason") == "No order that accepts O+ came while it was in date."
   select_unit(tab, 365)
   expect tab.has_text(css(".reason"), "can reach 3 orders, but none that was missed")
