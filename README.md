@@ -30,30 +30,17 @@ Swaps and rules are kept in the browser. Ctrl+Z and Ctrl+Shift+Z undo and redo t
 clears the selection. A tab that has missed another's changes refuses its next one, catches up and
 says so.
 
-## Questions for the owner
-
-1. **Should a period's waste be judged by itself?** It's judged by one plan for the year, as below,
-   so 116 of the opening year's 219 oversupplied units have a chain. March shows 2 avoidable, though
-   4 of its units could be saved together, and two years on July shows none, though 3 could. Judged
-   by itself a period would show those, but the periods would no longer add up to the year.
-2. **Is a unit saved if no missed order gets filled?** Here it isn't. Unit 1256 of the opening year
-   could be used in place of one that outlasts the year, which would turn waste into closing stock.
-   It counts as oversupply, and the page says that no swaps could have saved it. The alternative is
-   to let a chain end at closing stock.
-3. **Should the wards draw on the stock before the year begins?** The opening stock is five days of
-   deliveries with no orders against them. So the opening year starts with 17 units, where its other
-   months start with 0 to 8, and wastes 11 in four days. Removing some would renumber the units,
-   and so spoil the swaps that readers have kept.
-4. **Should Undo outlast a reload?** It doesn't, nor a change in another tab. After either, swaps
-   that a change of rules cleared are gone, and so is a hand-made table that a ready-made one
-   replaced. The alternatives are to keep the history in the browser, or to ask first.
-
-## What else the brief left open
+## Rules and limits that the brief left open
 
 - **Avoidable waste comes from one plan for the whole year.** Several expired units may have chains
   to the same missed order, and only one can fill it. The plan saves as many as can be saved
   together, and prefers those that arrived later. The rest are oversupply, even if they have a
-  chain, and the page says so when one is selected. That way the periods add up to the year.
+  chain, and the page says so when one is selected. That way the periods add up to the year. A
+  period is never judged by itself, so March shows 2 avoidable, though 4 of its units could be saved
+  together.
+- **A chain must end at a missed order.** Unit 1256 of the opening year could be used in place of
+  one that outlasts the year, which would turn waste into closing stock. That fills no missed order,
+  so it's oversupply, and the page says "No swaps lead from it to a missed order".
 - **A chain may leave the period.** The chart then widens to show it, and the figures don't change.
 - **Changing the rules replays the year,** so the bank's own issues obey the new table too. It
   clears any swaps that were made, and Undo brings them back. A type always accepts itself.
@@ -66,6 +53,12 @@ says so.
   only if nothing acceptable is on the shelf.
 - **A unit expires at 23:59,** and counts as waste on that day. One that's unused but outlasts the
   year is closing stock. The shelf is counted as each hour begins.
+- **No orders came before the year,** so early January's waste runs high. The opening stock is five
+  days of deliveries that nobody drew on. The opening year starts with 17 units, where its other
+  months start with 0 to 8, and wastes 11 in four days.
+- **Undo doesn't outlast a reload,** nor a change in another tab. After either, swaps that a change
+  of rules cleared are gone, and so is a hand-made table that a newer one replaced or "Start over"
+  forgot.
 
 ## The rules, and how they're checked
 
