@@ -52,3 +52,17 @@ test "no heading is cut short, whichever column the list is sorted by" {
     expect not tab.overflows_horizontally(css(".waste-list th span"))
   }
 }
+
+test "on a phone, a row shows all five of its values" {
+  tab = open_tab("/")
+  tab.resize(390, 800)
+  cells = css(".waste-list tr:has([aria-current='true']) td")
+  expect tab.texts(cells) == ["Unit 1090", "AB+", "Nov 13", "Avoidable waste", "5"]
+  rows = tab.bounding_box(css(".waste-list .rows"))
+  for cell in tab.bounding_boxes(cells) {
+    expect rows.x <= cell.x and cell.x + cell.width <= rows.x + rows.width
+  }
+
+  expect not tab.overflows_horizontally(cells)
+  expect not tab.overflows_horizontally(css("html, .waste-list .rows"))
+}
