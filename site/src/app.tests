@@ -11,6 +11,18 @@ test "the page fits the width of a phone, a tablet and a laptop" {
   expect not tab.overflows_horizontally(css("html"))
 }
 
+test "no table has to be scrolled sideways or cuts a value short, at any width" {
+  set_time_limit(2m)
+  tab = open_tab("/")
+  tab.resize(each(expected.widths), 800)
+  tab.click("The chart in words")
+  for month in ["April", "November", "December"] {
+    tab.click(month)
+    expect not tab.overflows_horizontally(css(":has(> table)"))
+    expect not tab.overflows_horizontally(css("td"))
+  }
+}
+
 test "a click selects a line without moving the cursor, and the cursor's slider follows the period" {
   tab = open_tab("/")
   expected.select_unit(tab, 1094)

@@ -112,3 +112,6 @@ pub fn select_unit(tab: BrowserTab, unit_number: Int) {
 }
 
 pub fn text_of(tab: BrowserTab, selector: Str) -> Text { tab.texts(css(selector)).join(" | ") }
+
+// Three phones, the narrowest window of each wider layout, and a laptop.
+pub const widths = [320, 360, 390, 760, 1100, 1400]

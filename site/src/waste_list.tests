@@ -46,7 +46,7 @@ test "a period with no waste says so" {
 
 test "no heading is cut short, whichever column the list is sorted by" {
   tab = open_tab("/")
-  tab.resize(each(390, 1400), 900)
+  tab.resize(each(expected.widths), 900)
   for column in columns {
     tab.click(css(".waste-list th button", text: column.label))
     expect not tab.overflows_horizontally(css(".waste-list th span"))
