@@ -45,11 +45,13 @@ test "a period with no waste says so" {
 }
 
 test "no heading is cut short, whichever column the list is sorted by" {
+  set_time_limit(2m)
   tab = open_tab("/")
   tab.resize(each(expected.widths), 900)
   for column in columns {
     tab.click(css(".waste-list th button", text: column.label))
     expect not tab.overflows_horizontally(css(".waste-list th span"))
+    expect not tab.overflows_horizontally(css(".waste-list .rows"))
   }
 }
 
