@@ -1,4 +1,4 @@
-import test_tabs { BrowserTab, css, open_tab }
+import test_tabs { BoundingBox, BrowserTab, css, open_tab }
 import ./expected { Swaps, expired, is_within, missed }
 import ./waste
 
@@ -111,4 +111,15 @@ test "a week's tip has its counts" {
   counts = expected.split(expected.first_ledger(), 305, 311).join(", ")
   expect tab.attribute(css(".week:nth-of-type(45)"), "data-tip") == "Nov 2 to Nov 8: {counts}"
   expect counts.starts_with("2 avoidable, 1 oversupply")
+}
+
+fn middle_of(box: BoundingBox) -> F64 { box.x + box.width / 2.0 }
+
+test "on a phone, the months are in one row, with November under its shaded part of the strip" {
+  tab = open_tab("/")
+  tab.resize(390, 800)
+  buttons = tab.bounding_boxes(css(".months button"))
+  expect buttons.size == 12 and buttons.all(button => button.y == buttons[0].y)
+  shaded = tab.bounding_box(css(".chosen"))
+  expect shaded.x < middle_of(tab.bounding_box("November")) < shaded.x + shaded.width
 }
