@@ -1,4 +1,4 @@
-import test_tabs { BoundingBox, BrowserTab, css, open_tab }
+import test_tabs { BoundingBox, BrowserTab, css, open_tab, role }
 import ./expected { Swaps, expired, is_within, missed }
 import ./waste
 
@@ -122,4 +122,22 @@ test "on a phone, the months are in one row, with November under its shaded part
   expect buttons.size == 12 and buttons.all(button => button.y == buttons[0].y)
   shaded = tab.bounding_box(css(".chosen"))
   expect shaded.x < middle_of(tab.bounding_box("November")) < shaded.x + shaded.width
+}
+
+test "each month's button has its whole name, and spans its own days of the strip, at any width" {
+  set_time_limit(2m)
+  tab = open_tab("/")
+  tab.resize(each(expected.widths), 800)
+  strip = tab.bounding_box(css(".weeks"))
+  per_day = strip.width / 365.0
+  for month in Month.all {
+    button = tab.bounding_box(role(:button, month.label))
+    expect (button.x - strip.x - F64(month.first_day) * per_day).abs() < per_day
+    expect (button.width - F64(month.days) * per_day).abs() < per_day
+    expect 0.0 <= button.y - (strip.y + strip.height) < button.height
+    shown = tab.texts(role(:button, month.label))[0]
+    expect not shown.is_empty() and month.label.starts_with(shown)
+  }
+
+  expect not tab.overflows_horizontally(css(".months button"))
 }
