@@ -43,10 +43,9 @@
 .months button { flex-basis: 0; min-width: 0; padding-inline: 0; }
 button[aria-pressed="true"] { background: var(--selected); color: var(--primary-text); }
 
-/* On a phone the strip takes the whole width, and the months go in two rows. */
+/* On a phone the strip takes the whole width. */
 @media (width < 760px) {
   .year { grid-template-columns: minmax(0, 1fr); padding: 0.5rem 1.2rem; }
   .year-key { display: flex; justify-content: space-between; }
   .year > button { order: 1; }
-  .months { display: grid; grid-template-columns: repeat(6, 1fr); }
 }

@@ -37,7 +37,8 @@ pub view YearStrip() {
           aria-pressed={focus.period == month.period()}
           on.click={focus.show(month.period())}
         >
-          {month.short}
+          <span class="wide-only">{month.short}</span>
+          <span class="narrow-only">{month.short.first_bytes(1)}</span>
         </button>
       }
     </div>
