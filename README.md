@@ -93,6 +93,9 @@ These are only tested.
   by hand or by separate counts, apart from the year itself, its chains and which units are
   avoidable, which they take from the code above.
 - After swaps too, an order is missed only if nothing acceptable is on the shelf.
+- That each line has its verdict's color in the legend, in light and dark, and that the thick ones
+  are just the units that expired or were saved. A page test can't read a style, so
+  test/line_styles.py does that on the built site. It needs Python 3.10 or later.
 - That the keyboard can read the tips, and that a touch that turns into a scroll changes nothing.
 - Saving some of the avoidable units leaves just the others avoidable, and saving an oversupplied
   one costs an avoidable one. Both are tried on small generated years, which include opening stock
@@ -104,7 +107,8 @@ These are only tested.
 
 Indexes, sums and ranges that aren't proved safe are checked as the page runs. So is the rule that a
 search starts from an unused unit, and saved settings that are out of range give way to the
-defaults. Tests read each mark's class, but not the color or the animation that its style gives it.
+defaults. Apart from the chart's lines, tests read a mark's class but not the color that its style
+gives it. None reads an animation.
 
 ## The code
 
