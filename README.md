@@ -96,6 +96,8 @@ These are only tested.
 - That each line has its verdict's color in the legend, in light and dark, and that the thick ones
   are just the units that expired or were saved. A page test can't read a style, so
   test/line_styles.py does that on the built site. It needs Python 3.10 or later.
+- That no table scrolls sideways or cuts a value short, and that each month is under its own part
+  of the strip, at six widths from 320 to 1,400 pixels.
 - That the keyboard can read the tips, and that a touch that turns into a scroll changes nothing.
 - Saving some of the avoidable units leaves just the others avoidable, and saving an oversupplied
   one costs an avoidable one. Both are tried on small generated years, which include opening stock
@@ -122,5 +124,7 @@ It leaves these parts.
 
 - **extra/data_table, for the shelf and the substitutions.** Both are fixed grids with headings on
   two sides and nothing to sort, and the shelf's rows have to line up with the chart's lanes.
+- **data_table's cards, on a phone.** They'd show two units at a time, with no headings for their
+  values. The list narrows its five columns instead.
 - **extra/zoomable and extra/gestures.** They scale a picture both ways. Here only time zooms, by
   whole days, and a drag on the chart moves the cursor.
