@@ -22,6 +22,9 @@ Chromium.
 - **Make the swaps** for one unit, or for all of a period's avoidable waste.
 - **Change the rules:** the table of substitutions, the supply, how often the bank hands out its
   freshest unit, or the year itself.
+- **Set stock levels,** a minimum and a maximum for each type, and compare the year with one that
+  has none. "Suggest a level" finds the best change to one type. It's fitted to this year with
+  hindsight, and may do worse in another.
 - **Press "Your table"** to bring back the latest table that you made by hand.
 - **Open "The chart in words"** to read or search the tip of every line and dot, or to select a
   saved unit, without a pointer.
@@ -29,6 +32,34 @@ Chromium.
 Swaps and rules are kept in the browser. Ctrl+Z and Ctrl+Shift+Z undo and redo them, and Escape
 clears the selection. A tab that has missed another's changes refuses its next one, catches up and
 says so.
+
+## Stock levels
+
+Each type has a minimum, 0 to 4, and a maximum, 0 to 6 or none. They start at 0 and none, under
+which the bank takes all that it's offered. Setting one past the other moves both, as one change.
+Levels are rules like the others, so a change replays the year and clears the swaps.
+
+The supplier delivers at 09:30, except on Sundays and holidays. At each of the year's deliveries,
+and on no other day, the bank does this for each type.
+
+1. It counts the shelf, including units on their last day. An order at 09:30 comes afterward.
+2. It takes offered units until it has its maximum, freshest first, and the earlier in the delivery
+   on a tie. It declines the rest, which never arrive.
+3. If it's still under its minimum, it's topped up to that with units that have 3 days left.
+
+- **The opening stock ignores the levels,** and nothing is thrown out for being over a maximum.
+- **Units are numbered as they arrive,** without gaps. A delivery's taken units keep their order,
+  and its top-ups follow, in the shelf's order of types. A top-up's tip says "top-up".
+- **Swaps never change a delivery.** So after swaps, the shelf may be outside its levels.
+- **"By type" is for the chosen period, and follows the swaps.** Arrived (with top-ups), declined,
+  topped up and expired go by the unit's type. Missed and substituted go by the order's.
+- **The comparison and the suggestion are for the whole year, and ignore the swaps.**
+- **"Suggest a level" tries every level for one type at a time.** Of those that raise neither the
+  year's expired nor its missed, it picks the one with the lowest sum of the two. Ties go to the
+  earlier type, then the lower minimum, then the higher maximum, with none highest. A change helps
+  only if it lowers that sum. Nothing changes until "Apply", which is one step to undo.
+- **A suggestion goes as soon as the rules change,** and doesn't come back if they change back.
+  Making or undoing swaps leaves it, and a reload doesn't.
 
 ## Rules and limits that the brief left open
 
