@@ -55,7 +55,7 @@ pub view WasteSplit() {
     <p
       class="oversupply"
       tabindex="0"
-      data-tip="Even the best plan for the year leaves these to expire."
+      data-tip="The best plan for filling missed orders has no use for these."
     >
       <b>{@counts.oversupply}</b>" oversupply"
     </p>

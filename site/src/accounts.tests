@@ -69,6 +69,11 @@ test "the bar is divided in proportion to the split" {
   expect widths.map(width => (width / widths.sum() * 11.0).round()) == [1.0, 7.0, 3.0]
 }
 
+test "the oversupply's tip speaks only of filling missed orders" {
+  expect open_tab("/").attribute(css(".waste-split p.oversupply"), "data-tip")
+    == "The best plan for filling missed orders has no use for these."
+}
+
 test "the headline has the year's totals" {
   tab = open_tab("/")
   ledger = first_ledger()
