@@ -2,8 +2,10 @@
 import ./blood { BloodType, Substitutions }
 import ./calendar { Minute }
 
-// A unit can be used from the minute that it arrives through the minute that it expires.
-pub data Unit { type: BloodType, arrives: Minute, expires: Minute } where arrives <= expires
+// A unit can be used from the minute that it arrives through the minute that it expires. A top-up
+// wasn't offered, and came because its type was under its minimum.
+pub data Unit { type: BloodType, arrives: Minute, expires: Minute, is_top_up: Bool = false }
+  where arrives <= expires
 
 // An order is for one unit, at once. It has no patient, ward or other name.
 pub data Order { type: BloodType, time: Minute }
