@@ -1,6 +1,10 @@
-// How the bank picks a unit for each order as it comes, with no idea of what will come next.
+// How the bank takes each delivery and picks a unit for each order, with no idea of what will come
+// next.
 import ./blood { Substitutions }
+import ./calendar { Minute }
+import ./deliveries
 import ./ledger { Ledger }
+import ./levels { Levels, no_levels }
 import ./year { Order, OrderId, Unit, UnitId, Year }
 
 part proofs/issuing
@@ -43,34 +47,64 @@ spec fn is_well_served(ledger: Ledger, order: OrderId, haste: Haste) -> Bool {
   }
 }
 
-// Plays the year through. An order is missed only if nothing on the shelf is acceptable.
-pub fn issue(take year: Year, take substitutions: Substitutions, haste: Haste) -> Ledger {
+// Plays the year through, from what the supplier offers. The units that are offered at one time are
+// a delivery. An order is missed only if nothing on the shelf is acceptable.
+pub fn issue(
+  offer: Year,
+  take substitutions: Substitutions,
+  haste: Haste,
+  levels: Levels = no_levels,
+) -> Ledger {
   claim terminates
-  claim identical(result.year, year) and identical(result.substitutions, substitutions)
-  claim every order in 0..year.orders.size { is_well_served(result, order, haste) }
+  claim result.year.orders == offer.orders and identical(result.substitutions, substitutions)
+  claim if levels == no_levels { result.year.units == offer.units }
+  claim every order in 0..offer.orders.size { is_well_served(result, order, haste) }
 
-  var ledger = Ledger(year, substitutions), shelf = List<UnitId>(), next_to_arrive: UnitId = 0
-  for id in 0..ledger.year.orders.size {
-    // The orders so far have been served, and the rest haven't been touched.
-    invariant every earlier in 0..id { is_well_served(ledger, earlier, haste) }
-    invariant every later in id..ledger.unit_for.size { ledger.unit_for[later] is none }
-    invariant is_stocked(ledger, shelf, next_to_arrive, id)
+  var bank = Bank { ledger: Ledger(offer.without_units(), substitutions), haste }
+  var next_offered: Size = 0
+  while offer.units.get(next_offered) is some(first) {
+    time = first.arrives
+    end = offer.units.partition_point(unit => unit.arrives <= time)
+    bank.serve_up_to(offer.orders.partition_point(order => order.time < time))
 
-    order = copy ledger.year.orders[id]
-    while ledger.year.units.get(next_to_arrive) is some(unit) and unit.arrives <= order.time {
-      shelf.push(next_to_arrive)
-      next_to_arrive += 1
-    }
-
-    shelf.retain(unit => ledger.is_unused(unit) and order.time <= ledger.year.units[unit].expires)
-    acceptable = shelf.filter(unit => ledger.can_give(unit, id))
-    prove is_stocked(ledger, shelf, next_to_arrive, id)
-
-    if acceptable.min_by(unit => rank(ledger.year.units[unit], order, is_hasty(id, haste)))
-        is some(chosen) {
-      ledger.give(chosen, id)
-    }
+    // What comes before the year is its opening stock, which the levels leave alone.
+    bank.receive(offer.units[next_offered..end], time, if time < 0 { no_levels } else { levels })
+    next_offered = end
   }
 
-  ledger
+  bank.serve_up_to(offer.orders.size)
+  bank.ledger
+}
+
+// The bank partway through its year.
+type Bank { ledger: Ledger, haste: Haste, shelf: List<UnitId> = [], next_order: OrderId = 0 }
+
+// Takes the units that have been issued or have expired off the shelf.
+fn Bank.clear_shelf(edit self, time: Minute) {
+  @shelf.retain(unit => @ledger.is_unused(unit) and time <= @ledger.year.units[unit].expires)
+}
+
+fn Bank.receive(edit self, offered: [Unit], time: Minute, levels: Levels) {
+  @clear_shelf(time)
+  receipt = deliveries.receive(offered, time, @shelf.map(unit => @ledger.year.units[unit]), levels)
+  first = @ledger.year.units.size
+  @ledger.add_delivery(time, receipt.arrived, receipt.declined)
+  for unit in first..@ledger.year.units.size { @shelf.push(unit) }
+}
+
+fn Bank.serve_up_to(edit self, end: OrderId) {
+  while @next_order < end { @serve_next() }
+}
+
+fn Bank.serve_next(edit self) {
+  id = @next_order
+  order = copy @ledger.year.orders[id]
+  @clear_shelf(order.time)
+  acceptable = @shelf.filter(unit => @ledger.can_give(unit, id))
+  if acceptable.min_by(unit => rank(@ledger.year.units[unit], order, is_hasty(id, @haste)))
+      is some(chosen) {
+    @ledger.give(chosen, id)
+  }
+
+  @next_order += 1
 }

@@ -1,4 +1,8 @@
 import ./blood { Preset }
+import ./calendar { day, hour }
+import ./invent { invent }
+import ./levels { Level }
+import ./model
 import ./samples { Sketch, order, staircase, unit }
 
 test "the bank takes the oldest unit of the order's own type, or in haste the freshest" {
@@ -30,4 +34,41 @@ test "an order is missed only when nothing acceptable is on the shelf" (sketch: 
       if ledger.can_give(unit_id, order_id) { expect use is some(earlier) and earlier < order_id }
     }
   }
+}
+
+test "an order at the minute of a delivery comes after it, and a unit on its last day is counted" {
+  (minute, arrived) = each((29, 2), (30, 1))
+  ordered = Order { type: :a_pos, time: 2 * day + 9 * hour + minute }
+  offer = Year([unit(:a_pos, 0, 2), unit(:a_pos, 2, 5)], [ordered])
+  levels = no_levels.with_level(:a_pos, Level { maximum: 1 })
+  year = issue(offer, Preset.same_type.substitutions(), 0, levels: levels).year
+  expect year.units.size == arrived and year.declined.size == 2 - arrived
+}
+
+test "the opening stock is neither cut nor topped up, and nothing is thrown out" {
+  opening: List<Unit> = [unit(:a_pos, -1, 2), unit(:a_pos, -1, 3), unit(:a_pos, -1, 3)]
+  levels =
+    no_levels.with_level(:a_pos, Level { maximum: 1 }).with_level(:b_pos, Level { minimum: 1 })
+  offer = Year(opening + [unit(:a_pos, 1, 5)], [order(:a_pos, 3), order(:a_pos, 3)])
+  ledger = issue(offer, Preset.same_type.substitutions(), 0, levels: levels)
+  expect ledger.year.units == opening + [Unit { ..unit(:b_pos, 1, 4), is_top_up: true }]
+  expect ledger.unit_for == [some(1), some(2)]
+}
+
+test "with no levels, the year is just what was offered" {
+  offer = invent(each(6, 7), each(70, 140))
+  expect issue(offer, Preset.plasma.substitutions(), 50).year == offer
+}
+
+// The model has its own calendar of deliveries, so this also shows that none is passed over.
+test "a year under any levels plays as a slow model does" {
+  set_time_limit(2m)
+  seed = each(0..12)
+  offer = invent(seed, [70, 105, 140][seed % 3])
+  (substitutions, haste) = (Preset.all[seed % 4].substitutions(), seed * 9)
+  levels = model.draw_levels(seed)
+  ledger = issue(offer, substitutions, haste, levels: levels)
+  played = model.play(offer, substitutions, haste, levels)
+  expect ledger.year.units == played.units and ledger.unit_for == played.unit_for
+  expect model.in_order(ledger.year.declined) == model.in_order(played.declined)
 }

@@ -1,7 +1,8 @@
 // Who got what. Both the year as it happened and the year after any swaps are Ledgers, so the
 // claims on this type hold for whatever the page shows.
 import ./blood { Substitutions }
-import ./year { OrderId, UnitId, Year, can_fill }
+import ./calendar { Minute }
+import ./year { OrderId, Unit, UnitId, Year, can_fill }
 
 pub type Ledger {
   pub readonly year: Year,
@@ -51,6 +52,15 @@ pub fn Ledger.can_give(self, unit: UnitId, order: OrderId) -> Bool {
 }
 
 pub fn Ledger.filled_count(self) -> Int { @unit_for.count(unit => unit is not none) }
+
+// Adds a delivery that comes after all those so far, whose units are still unused.
+pub fn Ledger.add_delivery(edit self, time: Minute, arrived: [Unit], declined: [Unit]) {
+  proved require every unit in @year.units { unit.arrives <= time }
+  proved require every unit in arrived { unit.arrives == time }
+
+  @year.add_delivery(time, arrived, declined)
+  @order_for.grow_by(arrived.size, none)
+}
 
 // Gives an unused unit to an order. Any unit that the order had goes back on the shelf.
 pub fn Ledger.give(edit self, unit: UnitId, order: OrderId) {

@@ -14,7 +14,12 @@ pub data Order { type: BloodType, time: Minute }
 pub type UnitId = Size
 pub type OrderId = Size
 
-pub type Year { pub readonly units: List<Unit>, pub readonly orders: List<Order> }
+// `units` are the ones that arrived. A declined unit has the time when it would have.
+pub type Year {
+  pub readonly units: List<Unit>,
+  pub readonly declined: List<Unit> = [],
+  pub readonly orders: List<Order>,
+}
   claim every later in 0..@units.size {
     every earlier in 0..later { @units[earlier].arrives <= @units[later].arrives }
   }
@@ -28,6 +33,18 @@ pub fn Year.new(take units: List<Unit>, take orders: List<Order>) -> Year {
   units.sort_by(unit => unit.arrives)
   orders.sort_by(order => order.time)
   Year { units, orders }
+}
+
+// The same orders, before anything has been delivered.
+pub fn Year.without_units(self) -> Year { Year { units: [], orders: @orders } }
+
+// Adds a delivery that comes after all those so far.
+pub fn Year.add_delivery(edit self, time: Minute, arrived: [Unit], declined: [Unit]) {
+  proved require every unit in @units { unit.arrives <= time }
+  proved require every unit in arrived { unit.arrives == time }
+
+  @units.extend(arrived)
+  @declined.extend(declined)
 }
 
 // The orders that come while a unit is in date are those from the first id up to the second.
