@@ -42,7 +42,7 @@ pub view WasteSplit() {
         tabindex="0"
         data-tip="These would have expired, but your swaps put them to use."
       >
-        <b>{@counts.saved}</b>" saved"
+        <b>{@counts.saved.with_commas()}</b>" saved"
       </p>
     }
     <p
@@ -50,21 +50,21 @@ pub view WasteSplit() {
       tabindex="0"
       data-tip="With hindsight, every one of these could have filled a missed order."
     >
-      <b>{@counts.avoidable}</b>" avoidable"
+      <b>{@counts.avoidable.with_commas()}</b>" avoidable"
     </p>
     <p
       class="oversupply"
       tabindex="0"
       data-tip="The best plan for filling missed orders has no use for these."
     >
-      <b>{@counts.oversupply}</b>" oversupply"
+      <b>{@counts.oversupply.with_commas()}</b>" oversupply"
     </p>
     <p
       class="missed"
       tabindex="0"
       data-tip="Nothing acceptable was on the shelf when these orders came."
     >
-      <b>{@counts.missed}</b>" missed"
+      <b>{@counts.missed.with_commas()}</b>" missed"
     </p>
   </div>
 }

@@ -5,6 +5,7 @@ import widgets/tooltips
 import ./accounts { PeriodHeading, StockBalance, WasteSplit }
 import ./choices
 import ./focus
+import ./levels_panel { LevelsPanel }
 import ./lifelines { Legend, Lifelines }
 import ./masthead { Masthead }
 import ./setup_panel { SetupPanel }
@@ -55,6 +56,7 @@ view Page() {
       <SetupPanel/>
       <WasteList/>
     </div>
+    <LevelsPanel/>
     <Transcript/>
     <footer class="fine-print">
       "Every unit and order here is made up, and the tables are simplified. None of this is clinical guidance."

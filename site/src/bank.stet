@@ -6,19 +6,27 @@ import ./fates
 import ./invent
 import ./issuing
 import ./lanes
+import ./ledger { Ledger }
+import ./levels { Levels }
 import ./rescues
 import ./stock
 import ./tally { Tally, tally }
 import ./year { UnitId }
 
-pub live year = invent.invent(choices.setup.seed, choices.setup.supply)
-pub live original = issuing.issue(@year, choices.setup.substitutions, choices.setup.haste)
+pub live offer = invent.invent(choices.setup.seed, choices.setup.supply)
+pub live original = play(choices.setup.levels)
+pub live year = @original.year
 pub live ledger = rescues.rescue(@original, choices.rescued)
 pub live stays = stock.stays(@ledger)
 pub live unit_fates = fates.fates(@original, @ledger)
 pub live chain_lengths = @stays.map(stay => chain_length(stay.id))
 pub live layout = lanes.lay_out(@year.units)
 pub live year_tally = tally_of(calendar.whole_year)
+
+// The year under these levels, and the other rules as they stand.
+fn play(levels: Levels) -> Ledger {
+  issuing.issue(@offer, choices.setup.substitutions, choices.setup.haste, levels: levels)
+}
 
 pub fn tally_of(period: Period) -> Tally { tally(@ledger, @unit_fates, period) }
 

@@ -2,7 +2,9 @@
 import storage
 import extra/undo
 import widgets/toasts
+import ./blood { BloodType }
 import ./kept { Choices, Setup }
+import ./levels { Level }
 import ./year { UnitId }
 
 var history = undo.History<Choices>.new()
@@ -45,6 +47,10 @@ pub fn set_up(next: Setup) {
   if choose(@slot.value.with_setup(next)) and had_swaps {
     toasts.show("The year was replayed without your swaps. Undo brings them back.")
   }
+}
+
+pub fn set_level(type: BloodType, level: Level) {
+  set_up(Setup { ..@setup, levels: @setup.levels.with_level(type, level) })
 }
 
 pub fn start_over() { choose(Choices()) }

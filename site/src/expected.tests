@@ -113,5 +113,14 @@ pub fn select_unit(tab: BrowserTab, unit_number: Int) {
 
 pub fn text_of(tab: BrowserTab, selector: Str) -> Text { tab.texts(css(selector)).join(" | ") }
 
+// A select sends its change at once.
+pub fn set_level(tab: BrowserTab, type: Str, minimum: Int, maximum: Int) {
+  tab.type("Minimum for {type}", "{minimum}")
+  tab.type("Maximum for {type}", "{maximum}")
+}
+
+// The year's avoidable, oversupply and missed.
+pub fn totals(tab: BrowserTab) -> Text { text_of(tab, ".outcome dd") }
+
 // Three phones, the narrowest window of each wider layout, and a laptop.
 pub const widths = [320, 360, 390, 760, 1100, 1400]

@@ -3,6 +3,7 @@ import json { Json }
 import ./blood { Preset, Substitutions }
 import ./invent { Supply }
 import ./issuing { Haste }
+import ./levels { Levels, no_levels }
 import ./year { UnitId }
 
 // What the year is made from.
@@ -11,6 +12,7 @@ pub data Setup {
   supply: Supply = 105,
   haste: Haste = 50,
   substitutions: Substitutions = Preset.plasma.substitutions(),
+  levels: Levels = no_levels,
 }
 
 // `rescued` has the units that the reader has saved, in the order that it was done. `set_aside` is

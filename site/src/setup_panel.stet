@@ -55,9 +55,9 @@ view Outcome() {
   live counts = bank.year_tally
 
   <dl class="outcome" aria-label="The whole year" aria-live="polite">
-    <div class="avoidable"><dt>"Avoidable"</dt><dd>{@counts.avoidable}</dd></div>
-    <div class="oversupply"><dt>"Oversupply"</dt><dd>{@counts.oversupply}</dd></div>
-    <div class="missed"><dt>"Missed"</dt><dd>{@counts.missed}</dd></div>
+    <div class="avoidable"><dt>"Avoidable"</dt><dd>{@counts.avoidable.with_commas()}</dd></div>
+    <div class="oversupply"><dt>"Oversupply"</dt><dd>{@counts.oversupply.with_commas()}</dd></div>
+    <div class="missed"><dt>"Missed"</dt><dd>{@counts.missed.with_commas()}</dd></div>
   </dl>
 }
 
