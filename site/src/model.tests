@@ -48,7 +48,8 @@ fn Played.shelf(self, time: Int) -> List<Size> {
 fn Played.deliver(edit self, offered: [Unit], today: Int, levels: Levels) {
   time = today * 1440 + 570
   shelf = @shelf(time)
-  freshest_first = List.filled_by(offered.size, at => at).sorted_by(at => (-offered[at].expires, at))
+  freshest_first =
+    List.filled_by(offered.size, at => at).sorted_by(at => (-offered[at].expires, at))
   var taken = Set<Int>(), top_ups = List<Unit>()
   for type in BloodType.all {
     level = levels.of(type)
@@ -61,7 +62,12 @@ fn Played.deliver(edit self, offered: [Unit], today: Int, levels: Levels) {
     }
 
     for _ in stock..level.minimum {
-      top_ups.push(Unit { type, arrives: time, expires: (today + 3) * 1440 + 1439, is_top_up: true })
+      top_ups.push(Unit {
+        type,
+        arrives: time,
+        expires: (today + 3) * 1440 + 1439,
+        is_top_up: true,
+      })
     }
   }
 
@@ -72,7 +78,13 @@ fn Played.deliver(edit self, offered: [Unit], today: Int, levels: Levels) {
   for unit in top_ups { @add(unit) }
 }
 
-fn Played.serve_before(edit self, time: Int, offer: Year, substitutions: Substitutions, haste: Int) {
+fn Played.serve_before(
+  edit self,
+  time: Int,
+  offer: Year,
+  substitutions: Substitutions,
+  haste: Int,
+) {
   while offer.orders.get(@unit_for.size) is some(order) and order.time < time {
     direction = if @unit_for.size * 61 % 100 < haste { -1 } else { 1 }
     acceptable = @shelf(order.time).filter(id => substitutions.allows(@units[id].type, order.type))
@@ -93,7 +105,8 @@ pub fn draw_levels(seed: Int) -> Levels {
   for type in BloodType.all {
     minimum = rng.below(5)
     maximum = minimum + rng.below(8 - minimum)
-    levels = levels.with_level(type, Level { minimum, maximum: if maximum < 7 { maximum } else { none } })
+    levels =
+      levels.with_level(type, Level { minimum, maximum: if maximum < 7 { maximum } else { none } })
   }
 
   levels

@@ -123,3 +123,25 @@ test "the whole year plays half a day at a step" {
   wait(110ms)
   expect time_shown(tab) == "Fri Jan 2, 00:00"
 }
+
+// The A+ row's units with 0 to 5 days left, at 10:00 on a day of January.
+fn a_positive_on(tab: BrowserTab, date: Int) -> Text {
+  tab.type("Cursor", "{(date - 1) * 24 + 10}")
+  tab.texts(css(".shelf tbody tr:nth-child(3) .sr-only")).join(" ")
+}
+
+test "the shelf shows what the levels took and topped up, and only a top-up's tip says so" {
+  tab = open_tab("/")
+  expected.set_level(tab, "A+", 2, 3)
+  tab.click("January")
+  expect a_positive_on(tab, 2) == "2 0 2 0 0 0"
+  expect a_positive_on(tab, 6) == "0 0 0 2 0 0"
+  for number in [32, 33] {
+    told = "Unit {number}, A+, top-up. Arrived Tue Jan 6, 09:30."
+    expect tab.count(css(".bag[data-tip^='{told}']")) == 1
+  }
+
+  expect a_positive_on(tab, 9) == "0 0 1 0 2 0"
+  tab.click("All year")
+  expect tab.count(css(".unit[data-tip*='top-up']")) == 94
+}

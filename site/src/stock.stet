@@ -14,6 +14,7 @@ pub data Stay {
   leaves: Minute,
   expires: Minute,
   is_issued: Bool,
+  is_top_up: Bool,
 } where arrives <= leaves <= expires and (is_issued or leaves == expires)
 
 pub fn stays(ledger: Ledger) -> List<Stay> {
@@ -22,6 +23,7 @@ pub fn stays(ledger: Ledger) -> List<Stay> {
     result[id].id == id
       and (result[id].type, result[id].arrives, result[id].expires)
         == (unit.type, unit.arrives, unit.expires)
+      and result[id].is_top_up == unit.is_top_up
       and match ledger.order_for[id] {
         some(order) => result[id].is_issued and result[id].leaves == ledger.year.orders[order].time
         none => not result[id].is_issued and result[id].leaves == unit.expires
@@ -42,6 +44,7 @@ fn stay_of(ledger: Ledger, id: UnitId) -> Stay {
     leaves,
     expires: unit.expires,
     is_issued: use is not none,
+    is_top_up: unit.is_top_up,
   }
 }
 

@@ -15,7 +15,8 @@ pub fn describe_unit(stay: Stay, fate: Fate) -> Text {
     :in_stock => "In stock at year's end, and in date until"
   }
 
-  "{unit_name(stay.id)}, {stay.type.label}. Arrived {time_text(stay.arrives)}. {ending} {time_text(stay.leaves)}."
+  origin = if stay.is_top_up { ", top-up" } else { "" }
+  "{unit_name(stay.id)}, {stay.type.label}{origin}. Arrived {time_text(stay.arrives)}. {ending} {time_text(stay.leaves)}."
 }
 
 pub fn describe_order(id: OrderId, order: Order, filler: UnitId?) -> Text {
