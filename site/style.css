@@ -57,7 +57,7 @@ h2 { font-family: var(--font-heading); font-size: 1.3rem; line-height: 1.25; }
 .fine-print { font-size: 0.82rem; color: var(--muted-foreground); text-align: center; }
 
 /* The small data tables of the stock levels, whose columns take what their words need. */
-.figures { margin-inline: 0; }
+.figures { margin-inline: -0.4rem; padding-inline: 0; }
 .figures table { width: 100%; min-width: 0; margin: 0; table-layout: auto; }
 .figures tr { --row-background: var(--card); }
 .figures :is(th, td) { width: auto; max-width: none; height: 2.3rem; padding: 0 0.4rem; }

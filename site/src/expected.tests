@@ -1,6 +1,6 @@
 // The page's first year, and answers about it that are worked out without the page's own sums.
 import test_tabs { BrowserTab, css }
-import ./blood { Preset }
+import ./blood { BloodType, Preset }
 import ./calendar { day }
 import ./invent { invent }
 import ./issuing { issue }
@@ -119,8 +119,22 @@ pub fn set_level(tab: BrowserTab, type: Str, minimum: Int, maximum: Int) {
   tab.type("Maximum for {type}", "{maximum}")
 }
 
+// Opens the page again, with the same kept level for every type.
+pub fn keep_for_every_type(tab: BrowserTab, level: Str, supply: Int = 105) {
+  levels = "\{\"by_type\":[{BloodType.all.map(_ => "{level}").join(",")}]}"
+  tab.store(:local, "platelet-lifelines", "\{\"setup\":\{\"supply\":{supply},\"levels\":{levels}}}")
+  tab.reload()
+}
+
 // The year's avoidable, oversupply and missed.
 pub fn totals(tab: BrowserTab) -> Text { text_of(tab, ".outcome dd") }
+
+// The six figures in a row of "By type".
+pub fn row(tab: BrowserTab, name: Str) -> Text {
+  rows = tab.texts(css(".by-type tbody td")).chunks(7)
+  cells = rows.first_where(it => it[0] == name) else panic("there's no row for {name}")
+  cells[1..].join(" ")
+}
 
 // Three phones, the narrowest window of each wider layout, and a laptop.
 pub const widths = [320, 360, 390, 760, 1100, 1400]

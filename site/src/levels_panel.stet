@@ -2,6 +2,7 @@
 import fields
 import extra/data_table
 import ./blood { BloodType }
+import ./by_type { ByType }
 import ./choices
 import ./levels { highest_maximum, highest_minimum }
 
@@ -17,6 +18,7 @@ pub view LevelsPanel() {
       <h3>"Levels"</h3>
       <LevelTable/>
     </div>
+    <ByType/>
   </section>
 }
 

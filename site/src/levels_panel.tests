@@ -1,7 +1,7 @@
 import json
 import test_tabs { BrowserTab, css, open_tab }
 import ./blood { Preset }
-import ./expected { set_level, text_of, totals }
+import ./expected { keep_for_every_type, set_level, text_of, totals }
 
 with test_tabs
 
@@ -106,12 +106,6 @@ test "kept levels that are out of range, or crossed, give way to the defaults" {
   expect level_shown(tab, "AB−") == ("1", "2")
   keep_for_every_type(tab, level)
   expect totals(tab) == untouched and has_no_levels(tab)
-}
-
-fn keep_for_every_type(tab: BrowserTab, level: Str) {
-  by_type = BloodType.all.map(_ => "{level}").join(",")
-  tab.store(:local, "platelet-lifelines", "\{\"setup\":\{\"levels\":\{\"by_type\":[{by_type}]}}}")
-  tab.reload()
 }
 
 test "a tab that's behind refuses a level, and shows the one that's in force" {

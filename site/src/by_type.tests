@@ -1,0 +1,94 @@
+import json
+import test_tabs { BrowserTab, css, open_tab }
+import ./blood { Preset }
+import ./expected { is_within, row, set_level, text_of, totals }
+import ./invent { invent }
+import ./issuing { issue }
+import ./ledger { Ledger }
+import ./model
+import ./rescues { rescue }
+import ./waste
+
+with test_tabs
+
+test "with no levels, nothing is declined or topped up" {
+  tab = open_tab("/")
+  expect text_of(tab, ".by-type th")
+    == "Type | Arrived | Declined | Topped up | Expired | Missed | Substituted"
+  expect text_of(tab, ".by-type h3") == "By type: November"
+  expect row(tab, "Total") == "106 0 0 11 17 35"
+  tab.click("All year")
+  expect row(tab, "A+") == "432 0 0 89 27 55" and row(tab, "Total") == "1,253 0 0 275 147 241"
+}
+
+test "the rows follow the levels, the period and the swaps" {
+  tab = open_tab("/")
+  set_level(tab, "A+", 2, 3)
+  expect row(tab, "A+") == "38 6 9 2 3 3"
+  tab.click("All year")
+  expect row(tab, "A+") == "408 118 94 45 13 33"
+  tab.click("Save this period's 46 avoidable units")
+  expect totals(tab) == "0 | 193 | 89" and row(tab, "Total") == "1,229 118 94 193 89 247"
+}
+
+// Arrivals are worked out from the offer here, and not counted, so that the two have to balance.
+fn counted(ledger: Ledger, type: BloodType, first: Int, last: Int) -> List<Int> {
+  (units, orders) = (ledger.year.units, ledger.year.orders)
+  [offered, declined, topped_up] = [
+    invent(6, 105).units,
+    ledger.year.declined,
+    units.filter(unit => unit.is_top_up),
+  ].map(
+    some_units => some_units.count(it => it.type == type and is_within(it.arrives, first, last))
+  ) else panic("there are three lists")
+  [
+    offered - declined + topped_up,
+    declined,
+    topped_up,
+    expected.expired(ledger, first, last).count(id => units[id].type == type),
+    expected.missed(ledger, first, last).count(id => orders[id].type == type),
+    expected.orders_in(ledger, first, last).count(
+      id => orders[id].type == type
+        and ledger.unit_for[id] is some(unit)
+        and units[unit].type != type
+    ),
+  ]
+}
+
+fn check_rows(tab: BrowserTab, ledger: Ledger, first: Int, last: Int) {
+  var total = [0; 6]
+  for type in BloodType.all {
+    counts = counted(ledger, type, first, last)
+    expect row(tab, type.label) == counts.map(count => count.with_commas()).join(" ")
+    for column, count in counts { total[column] += count }
+  }
+
+  expect row(tab, "Total") == total.map(count => count.with_commas()).join(" ")
+}
+
+test "every row matches a separate count, under levels for every type and after swaps" {
+  set_time_limit(2m)
+  levels = model.draw_levels(each(1, 2))
+  original = issue(invent(6, 105), Preset.plasma.substitutions(), 50, levels: levels)
+  saved = waste.plan(original).avoidable
+  expect saved.size > 0 and original.year.declined.size > 0
+  tab = open_tab("/")
+  kept = "\{\"setup\":\{\"levels\":{json.encode(levels)}},\"rescued\":{json.encode(saved)}}"
+  tab.store(:local, "platelet-lifelines", kept)
+  for (button, first, last) in [("January", 0, 30), ("December", 334, 364), ("All year", 0, 364)] {
+    tab.click(button)
+    check_rows(tab, rescue(original, saved), first, last)
+  }
+}
+
+test "the widest figures and their headings fit, at any width" {
+  set_time_limit(2m)
+  tab = open_tab("/")
+  expected.keep_for_every_type(tab, `{"minimum":4}`, supply: 140)
+  tab.click("All year")
+  expect row(tab, "Total") == "3,487 0 1,810 2,359 2 31"
+  for width in expected.widths {
+    tab.resize(width, 900)
+    expect not tab.overflows_horizontally(css("html, .levels :is(.figures, th, th span, td)"))
+  }
+}
