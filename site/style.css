@@ -54,6 +54,7 @@ h2 { font-family: var(--font-heading); font-size: 1.3rem; line-height: 1.25; }
 .stage { display: grid; grid-template-columns: minmax(0, 1fr) 21.5rem; gap: 0.9rem; }
 
 .workbench { display: grid; grid-template-columns: minmax(0, 6fr) minmax(0, 5fr); gap: 0.9rem; }
+.levels h3 { font-size: 0.95rem; }
 .fine-print { font-size: 0.82rem; color: var(--muted-foreground); text-align: center; }
 
 /* The small data tables of the stock levels, whose columns take what their words need. */

@@ -7,7 +7,8 @@ import ./invent
 import ./issuing
 import ./lanes
 import ./ledger { Ledger }
-import ./levels { Levels }
+import ./levels { Levels, no_levels }
+import ./outlook { outlook_of }
 import ./rescues
 import ./stock
 import ./tally { Tally, tally }
@@ -22,6 +23,8 @@ pub live unit_fates = fates.fates(@original, @ledger)
 pub live chain_lengths = @stays.map(stay => chain_length(stay.id))
 pub live layout = lanes.lay_out(@year.units)
 pub live year_tally = tally_of(calendar.whole_year)
+pub live with_levels = outlook_of(@original)
+pub live without_levels = outlook_of(play(no_levels))
 
 // The year under these levels, and the other rules as they stand.
 fn play(levels: Levels) -> Ledger {

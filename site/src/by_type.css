@@ -1,5 +1,4 @@
-.by-type { container-type: inline-size; }
-h3 { font-size: 0.95rem; }
+.by-type { grid-area: by-type; container-type: inline-size; }
 p { margin-top: 0.4rem; font-size: 0.82rem; color: var(--muted-foreground); }
 .figures :global(tbody tr:last-child) { --row-background: var(--muted); font-weight: 600; }
 

@@ -136,5 +136,8 @@ pub fn row(tab: BrowserTab, name: Str) -> Text {
   cells[1..].join(" ")
 }
 
+// The year's expired, missed and substituted, with the levels and with none.
+pub fn comparison(tab: BrowserTab) -> Text { tab.texts(css(".comparison td")).join(" ") }
+
 // Three phones, the narrowest window of each wider layout, and a laptop.
 pub const widths = [320, 360, 390, 760, 1100, 1400]

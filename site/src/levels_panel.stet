@@ -4,6 +4,7 @@ import extra/data_table
 import ./blood { BloodType }
 import ./by_type { ByType }
 import ./choices
+import ./comparison { Comparison }
 import ./levels { highest_maximum, highest_minimum }
 
 pub view LevelsPanel() {
@@ -19,6 +20,9 @@ pub view LevelsPanel() {
       <LevelTable/>
     </div>
     <ByType/>
+    <div class="stack advice">
+      <Comparison/>
+    </div>
   </section>
 }
 
