@@ -1,6 +1,7 @@
 // The stock levels, beside what they lead to.
 import fields
 import extra/data_table
+import ./advice { Advice }
 import ./blood { BloodType }
 import ./by_type { ByType }
 import ./choices
@@ -20,8 +21,9 @@ pub view LevelsPanel() {
       <LevelTable/>
     </div>
     <ByType/>
-    <div class="stack advice">
+    <div class="stack whole-year">
       <Comparison/>
+      <Advice/>
     </div>
   </section>
 }

@@ -1,6 +1,8 @@
 // How the page names and describes units and orders.
+import ./blood { BloodType }
 import ./calendar { Period, time_text }
 import ./fates { Fate }
+import ./levels { Level }
 import ./stock { Stay }
 import ./tally { Tally }
 import ./year { Order, OrderId, UnitId }
@@ -31,4 +33,9 @@ pub fn describe_period(period: Period, counts: Tally) -> Text {
 pub fn describe_days_left(days: Int) -> Text {
   if days == 0 { return "Expires at midnight tonight" }
   "{days.with_noun("day", "days")} left after today"
+}
+
+pub fn describe_level(type: BloodType, level: Level) -> Text {
+  maximum = if level.maximum is some(most) { "maximum {most}" } else { "no maximum" }
+  "{type.label}, minimum {level.minimum}, {maximum}"
 }
