@@ -32,13 +32,15 @@ test "each suggestion changes nothing until it's applied, and then gives the fig
   expect ask(tab) == first and text_of(tab, ".answer dt") == "Expired | Missed | Substituted"
   expect totals(tab) == "56 | 219 | 147" and tab.is_disabled("Undo")
   tab.click("Apply")
-  expect comparison(tab) == "These 239 135 218 None 275 147 241" and has_nothing_to_apply(tab)
+  expect comparison(tab) == "These levels 239 135 218 No levels 275 147 241"
+    and has_nothing_to_apply(tab)
   expect ask(tab) == second
   tab.click("Apply")
-  expect comparison(tab) == "These 196 134 235 None 275 147 241"
+  expect comparison(tab) == "These levels 196 134 235 No levels 275 147 241"
   expect ask(tab) == "O−, minimum 0, maximum 3 | 188 | 134 | 236"
   tab.click("Apply")
-  expect comparison(tab) == "These 188 134 236 None 275 147 241" and totals(tab) == "48 | 140 | 134"
+  expect comparison(tab) == "These levels 188 134 236 No levels 275 147 241"
+    and totals(tab) == "48 | 140 | 134"
   expect ask(tab) == "No change to one type helps." and not tab.is_visible("Apply")
   tab.click("Undo")
   expect has_nothing_to_apply(tab) and ask(tab).starts_with("O−")

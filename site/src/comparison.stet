@@ -8,7 +8,7 @@ data Row { levels: Text, expired: Text, missed: Text, substituted: Text }
 Row is fields.Fields
 
 const columns = [
-  data_table.column("levels", "Levels", sortable: false),
+  data_table.column("levels", "With", sortable: false),
   data_table.column("expired", "Expired", sortable: false, numeric: true),
   data_table.column("missed", "Missed", sortable: false, numeric: true),
   data_table.column("substituted", "Substituted", sortable: false, numeric: true),
@@ -24,7 +24,10 @@ fn row_of(levels: Str, outlook: Outlook) -> Row {
 }
 
 pub view Comparison() {
-  live rows: List<Row> = [row_of("These", bank.with_levels), row_of("None", bank.without_levels)]
+  live rows: List<Row> = [
+    row_of("These levels", bank.with_levels),
+    row_of("No levels", bank.without_levels),
+  ]
   live table = data_table.table(@rows, row => row.levels, columns)
 
   <div class="comparison">

@@ -5,22 +5,22 @@ with test_tabs
 
 test "the comparison follows the levels, and neither the period nor the swaps" {
   tab = open_tab("/")
-  expect text_of(tab, ".comparison th") == "Levels | Expired | Missed | Substituted"
-  expect comparison(tab) == "These 275 147 241 None 275 147 241"
+  expect text_of(tab, ".comparison th") == "With | Expired | Missed | Substituted"
+  expect comparison(tab) == "These levels 275 147 241 No levels 275 147 241"
   set_level(tab, "A+", 2, 3)
-  expect comparison(tab) == "These 239 135 218 None 275 147 241"
+  expect comparison(tab) == "These levels 239 135 218 No levels 275 147 241"
   tab.click("All year")
   tab.click(css(".rescue-all"))
-  expect comparison(tab) == "These 239 135 218 None 275 147 241"
+  expect comparison(tab) == "These levels 239 135 218 No levels 275 147 241"
 }
 
 test "both sides use the other rules as they stand" {
   tab = open_tab("/")
   tab.click("Same type only")
-  expect comparison(tab) == "These 477 350 0 None 477 350 0"
+  expect comparison(tab) == "These levels 477 350 0 No levels 477 350 0"
   tab.click("Plasma-compatible")
   set_level(tab, "A+", 2, 3)
   tab.click("Another year")
   tab.reload()
-  expect comparison(tab) == "These 218 170 243 None 239 163 269"
+  expect comparison(tab) == "These levels 218 170 243 No levels 239 163 269"
 }
