@@ -145,3 +145,22 @@ test "the shelf shows what the levels took and topped up, and only a top-up's ti
   tab.click("All year")
   expect tab.count(css(".unit[data-tip*='top-up']")) == 94
 }
+
+// This is the most that the rules can bring in.
+test "with the most supply and every minimum at 4, the bags fit their cells and the rows their lanes" {
+  set_time_limit(3m)
+  tab = open_tab("/")
+  tab.resize(1380, 860)
+  tab.type("Supply", "140")
+  for type in BloodType.all { tab.type("Minimum for {type.label}", "4") }
+  expect expected.totals(tab) == "2 | 2,357 | 2"
+  tab.click("January")
+  for date in 2..=10 {
+    tab.type("Cursor", "{(date - 1) * 24 + 10}")
+    expect not tab.overflows_horizontally(css(".bags"))
+    names = tab.bounding_boxes(css(".lane-names b"))
+    for i, row in tab.bounding_boxes(css(".shelf tbody tr")) {
+      expect (names[i].y - row.y).abs() < 1.0
+    }
+  }
+}
