@@ -20,7 +20,11 @@ const holidays = [0, 46, 92, 95, 137, 181, 214, 249, 284, 358, 359]
 
 // The year's orders, and the units that the supplier offers. The orders don't depend on the supply,
 // and more supply only adds units to the same deliveries, none of which is ever empty.
-pub fn invent(seed: Int, supply: Supply) -> Year { Year(deliveries(seed, supply), orders(seed)) }
+pub fn invent(seed: Int, supply: Supply) -> Year {
+  claim every unit in result.units { not unit.is_top_up }
+
+  Year(deliveries(seed, supply), orders(seed))
+}
 
 // The days just before the year provide its opening stock.
 fn deliveries(seed: Int, supply: Supply) -> List<Unit> {
