@@ -94,10 +94,7 @@ pub fn issue(
   var bank = Bank { ledger: Ledger(offer.without_units(), substitutions), haste }
   var next_offered: Size = 0
   while offer.units.get(next_offered) is some(first) {
-    invariant bank.haste == haste and bank.ledger.year.orders == offer.orders
-    invariant identical(bank.ledger.substitutions, substitutions)
-    invariant next_offered <= offer.units.size
-    invariant if levels == no_levels { bank.ledger.year.units == offer.units[..next_offered] }
+    // All that has been offered so far has either arrived or been declined.
     invariant accounts_for(
       offer.units[..next_offered],
       bank.ledger.year.units,

@@ -96,11 +96,4 @@ pub proof fn balances_the_offer(offer: Year, ledger: Ledger, period: Period, onl
     offer.units,
     unit => comes_in(unit, period, only),
   )
-  prove every count in 0..=ledger.year.units.size {
-    ledger.year.units[..count].count(unit => comes_in(unit, period, only))
-      == ledger.year.units[..count]
-          .filter(unit => not unit.is_top_up)
-          .count(unit => comes_in(unit, period, only))
-        + ledger.year.units[..count].count(unit => comes_in(unit, period, only) and unit.is_top_up)
-  }
 }

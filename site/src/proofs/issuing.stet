@@ -47,8 +47,6 @@ proof fn counts_the_shelf(ledger: Ledger, shelf: [UnitId], time: Minute, type: B
   spec held = range_list(0, ledger.year.units.size).filter(id => is_held(ledger, id, time, type))
   prove every id in 0..ledger.year.units.size {
     if is_held(ledger, id, time, type) { held.has(id) }
-  } by {
-    prove range_list(0, ledger.year.units.size)[id] == id
   }
 
   pigeonhole(stocked, id => id, held)
