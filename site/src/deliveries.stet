@@ -53,6 +53,10 @@ pub fn receive(offered: [Unit], time: Minute, shelf: [Unit], levels: Levels) -> 
   proved require every unit in offered { unit.arrives == time }
   claim terminates
   claim every unit in result.arrived { unit.arrives == time }
+  claim every unit in result.arrived {
+    offered.has(unit) or (unit.is_top_up and day_of(unit.expires) == day_of(time) + 3)
+  }
+
   claim if levels == no_levels { result.arrived == offered and result.declined.is_empty() }
   claim every type: BloodType { follows_level(result, offered, shelf, type, levels.of(type)) }
   claim accounts_for(offered, result.arrived, result.declined)
