@@ -59,7 +59,8 @@ and on no other day, the bank does this for each type.
   earlier type, then the lower minimum, then the higher maximum, with none highest. A change helps
   only if it lowers that sum. Nothing changes until "Apply", which is one step to undo.
 - **A suggestion goes as soon as the rules change,** and doesn't come back if they change back.
-  Making or undoing swaps leaves it, and a reload doesn't.
+  Making or undoing swaps leaves it, and a reload doesn't. The search holds up the page while it
+  runs, which took under a second in the fullest years that were tried.
 
 ## Rules and limits that the brief left open
 
@@ -111,9 +112,14 @@ panic, and no claim reaches the state or the views.
 | A period's avoidable, oversupplied and saved units are those of each kind that expire in it, and its missed orders those that came in it. Avoidable and oversupply add up to its expiries, and two periods add up to the one that they make together. | tally.stet, fates.stet |
 | The shelf has just the units that have arrived and haven't left, and a unit's days left run to the day that it expires. | stock.stet |
 | In the year as it happened, the bank misses an order only if no acceptable unit is on the shelf. It takes the order's own type if it can, and then the oldest unit, or for a hasty order the freshest. Which orders are hasty is only tested. | issuing.stet |
+| In the year as it happened, every delivery leaves each type at or above its minimum, and adds no unit that puts it over its maximum. With no levels, just the offered units arrive, in the same order. Swaps change no delivery. | issuing.stet, rescues.stet |
+| Given a shelf, a delivery declines units only for want of room, never declines a fresher unit than one of its type that it takes, and tops up no further than the minimum, with units that have 3 days left. | deliveries.stet |
+| For any period, by type and in total, offered less declined plus topped up equals arrived. Each of the six figures of "By type" counts just the units or orders that it names. | issuing.stet, movements.stet |
+| A suggestion's figures are those of the year played under its level. It lowers the expired or the missed, and raises neither. It's the best such change to one type, ties included, and there's none only if no change helps. | suggest.stet |
+| Setting a minimum or a maximum moves the other only if it's passed, and changes no other type's level. | levels.stet |
 | Ticking a box in the table changes that substitution and no other. | blood.stet |
 | A change of rules to a hand-made table makes that your table. Every other change of rules, and making swaps, leaves your table as it was. | kept.stet, blood.stet |
-| Playing the year, searching for a chain, making the plan and making swaps never go on forever. How long they take isn't proved. | issuing.stet, chains.stet, waste.stet, rescues.stet |
+| Playing the year, searching for a chain, making the plan, making swaps and suggesting a level never go on forever. How long they take isn't proved. | issuing.stet, chains.stet, waste.stet, rescues.stet, suggest.stet |
 
 These are only tested.
 
@@ -123,6 +129,11 @@ These are only tested.
   years and tables, and the rest nearly always for the opening year. Their answers are worked out
   by hand or by separate counts, apart from the year itself, its chains and which units are
   avoidable, which they take from the code above.
+- Which days have a delivery, which of two equally fresh units is taken, the order in which units
+  are numbered, and that the opening stock ignores the levels. Twelve years under drawn levels are
+  compared, unit by unit, with a slow model in model.tests, and four suggestions with its trials.
+- That the comparison and the suggestion count the whole year's totals, that "Apply" sets the level
+  that was shown, and that a suggestion goes when the rules change.
 - After swaps too, an order is missed only if nothing acceptable is on the shelf.
 - That each line has its verdict's color in the legend, in light and dark, and that the thick ones
   are just the units that expired or were saved. A page test can't read a style, so
@@ -146,7 +157,7 @@ gives it. None reads an animation.
 ## The code
 
 The files in the table above have no vars or views, and nor do calendar, year, invent, lanes,
-example and words. Their lemmas are in site/src/proofs. The state is in choices.stet (what the
+example, outlook and words. Their lemmas are in site/src/proofs. The state is in choices.stet (what the
 reader has changed), bank.stet (all that follows from it) and focus.stet (what they're looking at).
 The rest are views, each with its style sheet, starting from app.stet.
 
@@ -157,5 +168,7 @@ It leaves these parts.
   two sides and nothing to sort, and the shelf's rows have to line up with the chart's lanes.
 - **data_table's cards, on a phone.** They'd show two units at a time, with no headings for their
   values. The list narrows its five columns instead.
+- **data_table's cards, for the stock levels' three tables,** for the same reason. On the smallest
+  phones, "By type" turns its headings on their sides.
 - **extra/zoomable and extra/gestures.** They scale a picture both ways. Here only time zooms, by
   whole days, and a drag on the chart moves the cursor.
