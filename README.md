@@ -20,6 +20,7 @@ Chromium.
 - **Select a thick line,** a bag on the shelf or a row in the list. The page draws the shortest
   chain that would have saved that unit, or says why there's none.
 - **Make the swaps** for one unit, or for all of a period's avoidable waste.
+- **Select a saved unit and press "Take back its swaps"** to drop just that one.
 - **Change the rules:** the table of substitutions, the supply, how often the bank hands out its
   freshest unit, or the year itself.
 - **Set stock levels,** a minimum and a maximum for each type, and compare the year with one that
@@ -32,6 +33,24 @@ Chromium.
 Swaps and rules are kept in the browser. Ctrl+Z and Ctrl+Shift+Z undo and redo them, and Escape
 clears the selection. A tab that has missed another's changes refuses its next one, catches up and
 says so.
+
+## Taking back a unit's swaps
+
+Each order in the unit's chain gets back the unit that it had before, the order at the chain's end
+is missed again, and the unit is expired again. The other saved units stay saved, and their swaps
+aren't worked out afresh. It's one step to undo, and outlasts a reload. Once every saved unit has
+been taken back, the page is as if no swaps had been made.
+
+- **Where chains have shared an order, it follows the swaps as they now stand.** The ticket leaves
+  this open. A later chain may have moved a unit on, and reversing the first chain as it was made
+  would then put that unit on two orders, or waste another. So the order that the saved unit fills
+  now gets back the unit that it last had, and so does the order which that unit leaves, and so on
+  to one that was missed. That can reverse part of the later chain and miss its order, while the
+  later unit stays saved by what's left of the two. With all 56 of the opening year's avoidable
+  units saved, this applies to six.
+- **An order can be missed again while an acceptable unit is on the shelf,** since another unit's
+  swaps may be holding that one for a later order. So once a unit has been taken back, the tip on
+  "missed" speaks of the year as it happened.
 
 ## Stock levels
 
