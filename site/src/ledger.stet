@@ -75,3 +75,16 @@ pub fn Ledger.give(edit self, unit: UnitId, order: OrderId) {
   @unit_for[order] = unit
   @order_for[unit] = order
 }
+
+// Leaves an order missed. The unit that it had goes back on the shelf.
+pub fn Ledger.release(edit self, order: OrderId) {
+  proved require order < @unit_for.size
+  claim identical(@year, old @year) and identical(@substitutions, old @substitutions)
+  claim @unit_for == (old @unit_for).with_item_at(order, none)
+  claim every unit, use in old @order_for {
+    @order_for[unit] == if use == order { none } else { use }
+  }
+
+  if @unit_for[order] is some(freed) { @order_for[freed] = none }
+  @unit_for[order] = none
+}
