@@ -3,7 +3,7 @@ import ./blood { Preset }
 import ./expected { first_ledger }
 import ./invent { invent }
 import ./issuing { issue }
-import ./rescues { rescue }
+import ./rescues { rescue, saves }
 import ./waste
 
 with test_tabs
@@ -53,7 +53,7 @@ test "the split and the balance under other rules, after a whole year's swaps" {
   expect tab.texts(css(".waste-split p")) == expected.split(original, 0, 364)
   tab.click(css(".rescue-all"))
   units = waste.plan(original).avoidable.sorted_by(id => (original.year.units[id].expires, id))
-  ledger = rescue(original, units)
+  ledger = rescue(original, saves(units))
   for (button, first, last) in [("January", 0, 30), ("December", 334, 364), ("All year", 0, 364)] {
     tab.click(button)
     expect tab.texts(css(".waste-split p:not(.saved)")) == expected.split(ledger, first, last)

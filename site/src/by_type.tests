@@ -6,7 +6,7 @@ import ./invent { invent }
 import ./issuing { issue }
 import ./ledger { Ledger }
 import ./model
-import ./rescues { rescue }
+import ./rescues { rescue, saves }
 import ./waste
 
 with test_tabs
@@ -77,7 +77,7 @@ test "every row matches a separate count, under levels for every type and after 
   tab.store(:local, "platelet-lifelines", kept)
   for (button, first, last) in [("January", 0, 30), ("December", 334, 364), ("All year", 0, 364)] {
     tab.click(button)
-    check_rows(tab, rescue(original, saved), first, last)
+    check_rows(tab, rescue(original, saves(saved)), first, last)
   }
 }
 

@@ -11,7 +11,7 @@ var history = undo.History<Choices>.new()
 live slot = storage.slot("platelet-lifelines", Choices(), on.outside_change: @history.clear())
 
 pub live setup = @slot.value.setup
-pub live rescued = @slot.value.rescued
+pub live steps = @slot.value.steps()
 pub live own_table = @slot.value.own_table()
 pub live is_untouched = @slot.value == Choices()
 pub live can_undo = @history.can_undo()
@@ -43,7 +43,7 @@ pub fn rescue(units: [UnitId]) { choose(@slot.value.with_rescued(units)) }
 
 pub fn set_up(next: Setup) {
   if next == @setup { return }
-  had_swaps = not @rescued.is_empty()
+  had_swaps = not @steps.is_empty()
   if choose(@slot.value.with_setup(next)) and had_swaps {
     toasts.show("The year was replayed without your swaps. Undo brings them back.")
   }

@@ -5,7 +5,7 @@ import ./calendar { day }
 import ./invent { invent }
 import ./issuing { issue }
 import ./ledger { Ledger }
-import ./rescues { rescue }
+import ./rescues { rescue, saves }
 import ./waste
 
 pub fn first_ledger() -> Ledger { issue(invent(6, 105), Preset.plasma.substitutions(), 50) }
@@ -18,7 +18,7 @@ pub fn set_swaps(tab: BrowserTab, swaps: Swaps) -> Ledger {
   if swaps == :untouched { return first_ledger() }
   units = waste.plan(first_ledger()).avoidable.chunks(2).map(pair => pair[0])
   tab.store(:local, "platelet-lifelines", "\{\"rescued\":[{units.map(id => "{id}").join(",")}]}")
-  rescue(first_ledger(), units)
+  rescue(first_ledger(), saves(units))
 }
 
 pub fn is_within(time: Int, first_day: Int, last_day: Int) -> Bool {

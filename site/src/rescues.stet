@@ -1,14 +1,22 @@
 // The year after the swaps that the reader has made.
-import ./chains { Swap, keeps_in_use, make_swaps, trace_unit }
+import json { Json }
+import ./chains { Swap, keeps_in_use, trace_unit }
 import ./ledger { Ledger }
+import ./swapped { Swapped }
 import ./waste { is_wasted, plan }
 import ./year { UnitId }
 
 part proofs/rescues
 
-// Saves each of these units in turn, by the chain that the page proposes for it. The list may come
-// from the browser's storage, so a unit that isn't wasted or has no chain is passed over.
-pub fn rescue(original: Ledger, units: [UnitId]) -> Ledger {
+pub type Step = save(UnitId) | take_back(UnitId)
+pub Step is Json
+
+pub fn saves(units: [UnitId]) -> List<Step> { units.map(unit => :save(unit)) }
+
+// Takes each step in turn, and saves a unit by the chain that the page proposes for it. The list
+// may come from the browser's storage, so a step that the page wouldn't have offered is passed
+// over.
+pub fn rescue(original: Ledger, steps: [Step]) -> Ledger {
   claim terminates
   claim identical(result.year, original.year)
   claim identical(result.substitutions, original.substitutions)
@@ -25,36 +33,39 @@ pub fn rescue(original: Ledger, units: [UnitId]) -> Ledger {
   // Only a wasted unit that was asked for is put to use.
   claim every unit in 0..original.order_for.size {
     if original.is_unused(unit) and not result.is_unused(unit) {
-      units.has(unit) and is_wasted(original, unit)
+      steps.has(:save(unit)) and is_wasted(original, unit)
     }
   }
 
-  var ledger = copy original
-  for unit in units {
-    if is_wasted(ledger, unit) and trace_unit(ledger, unit) is :chain(swaps) {
-      make_swaps(edit ledger, unit, swaps)
+  var swapped = Swapped(original)
+  for step in steps {
+    match step {
+      :save(unit) => if is_wasted(swapped.ledger, unit)
+          and trace_unit(swapped.ledger, unit) is :chain(swaps) {
+        swapped.save(unit, swaps)
+      }
+      :take_back(unit) => if swapped.is_saved(unit) { swapped.take_back(unit) }
     }
   }
 
-  ledger
+  swapped.ledger
 }
 
 // These lemmas follow rescue's loop. Some further claims on rescue itself have stopped the prover
 // from looking inside it, so a new rule is better stated here.
 
-// With no units asked for, the year is as it happened.
+// With no steps, the year is as it happened.
 pub proof fn starts_as_it_happened(original: Ledger) {
   claim if rescue(original, []) returns ledger { identical(ledger, original) }
 }
 
-// The swaps that are made are the ones that were shown, whatever was saved before. The page shows
-// the chain that's found in the ledger so far, and saves its unit by adding it to the list.
-pub proof fn makes_the_swaps_shown(original: Ledger, units: [UnitId]) {
-  require units.size > 0
+// The swaps that are made are the ones that were shown, whatever was done before. The page shows
+// the chain that's found in the ledger so far, and saves its unit by adding a step to the list.
+pub proof fn makes_the_swaps_shown(original: Ledger, steps: [Step], unit: UnitId) {
+  require steps.last() == some(:save(unit))
 
-  spec unit = units[units.size - 1]
-  claim if rescue(original, units[..units.size - 1]) returns before {
-    if rescue(original, units) returns after {
+  claim if rescue(original, steps[..steps.size - 1]) returns before {
+    if rescue(original, steps) returns after {
       if is_wasted(before, unit) and trace_unit(before, unit) is :chain(shown) {
         are_made(before, shown, after)
       } else {
@@ -64,20 +75,28 @@ pub proof fn makes_the_swaps_shown(original: Ledger, units: [UnitId]) {
   }
 }
 
-// Saving any of the avoidable units, such as a period's, saves every one and no others.
-pub proof fn saves_the_avoidable(ledger: Ledger, units: [UnitId]) {
-  claim if plan(ledger) returns planned {
-    if rescue(ledger, units) returns after {
-      if every unit in units { planned.avoidable.has(unit) } {
-        every unit in 0..ledger.order_for.size {
-          is_wasted(after, unit) == (is_wasted(ledger, unit) and not units.has(unit))
+// Saving any of the avoidable units, such as a period's, saves every one and no others, whatever
+// steps came before `from`.
+pub proof fn saves_the_avoidable(original: Ledger, steps: [Step], from: Size) {
+  require from <= steps.size
+
+  claim if rescue(original, steps[..from]) returns before {
+    if plan(before) returns planned {
+      if rescue(original, steps) returns after {
+        if every step in steps[from..] { step is :save(unit) and planned.avoidable.has(unit) } {
+          every unit in 0..before.order_for.size {
+            is_wasted(after, unit)
+              == (is_wasted(before, unit) and not steps[from..].has(:save(unit)))
+          }
         }
       }
     }
   }
 
-  if plan(ledger) returns planned and (every unit in units { planned.avoidable.has(unit) }) {
-    saves_all_that_fit(ledger, planned.best, units)
+  if rescue(original, steps[..from]) returns before
+      and plan(before) returns planned
+      and (every step in steps[from..] { step is :save(unit) and planned.avoidable.has(unit) }) {
+    saves_all_that_fit(original, planned.best, steps, from)
   }
 }
 

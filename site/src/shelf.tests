@@ -2,7 +2,7 @@ import test_tabs { BrowserTab, css, open_tab, wait }
 import ./blood { BloodType }
 import ./expected { first_ledger, on_shelf, text_of }
 import ./ledger { Ledger }
-import ./rescues { rescue }
+import ./rescues { rescue, saves }
 
 with test_tabs
 
@@ -45,7 +45,7 @@ test "the shelf follows the swaps, and their Undo" {
   expect text_of(tab, ".shelf h3, .shelf header p") == "5 on the shelf | Sun Nov 15, 12:00"
   tab.click("Make the swaps")
   expect text_of(tab, ".shelf h3, .shelf header p") == "6 on the shelf | Sun Nov 15, 12:00"
-  ledger = rescue(first_ledger(), [1089])
+  ledger = rescue(first_ledger(), saves([1089]))
   check_shelf(tab, ledger, 318, 12)
   tab.type("Cursor", "{313 * 24 + 12}")
   check_shelf(tab, ledger, 313, 12)
