@@ -41,6 +41,8 @@ fn choose(next: Choices) -> ignorable Bool {
 
 pub fn rescue(units: [UnitId]) { choose(@slot.value.with_rescued(units)) }
 
+pub fn take_back(unit: UnitId) { choose(@slot.value.with_taken_back(unit)) }
+
 pub fn set_up(next: Setup) {
   if next == @setup { return }
   had_swaps = not @steps.is_empty()

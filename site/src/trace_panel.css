@@ -4,7 +4,7 @@
 
 header { display: flex; align-items: center; gap: 0.6rem; }
 header h2 { white-space: nowrap; }
-header button { margin: 0 -0.4rem 0 auto; }
+header button { flex: none; margin: 0 -0.4rem 0 auto; }
 
 footer {
   display: flex;
@@ -26,7 +26,7 @@ h3 { padding-top: 0.7rem; border-top: 1px solid var(--border); font-size: 1rem; 
   color: var(--fate-text);
   font-size: 0.78rem;
   font-weight: 600;
-  white-space: nowrap;
+  text-align: center;
 }
 
 .dates { display: grid; grid-template-columns: auto 1fr; gap: 0.1rem 0.8rem; margin: 0; }

@@ -120,6 +120,7 @@ view Saved(unit: UnitId) {
       "It now fills the {order.type.label} order of {time_text(order.time)}. One order fewer is missed, and every order that was filled still is."
     </p>
     <Progress/>
+    <button on.click={choices.take_back(unit)}>"Take back its swaps"</button>
   }
 }
 
@@ -151,7 +152,8 @@ view Step(number: Int, swap: Swap) {
   </li>
 }
 
-// Swaps never waste a unit, so one that's unused now was unused in the year as it happened.
+// Only a saved unit is ever wasted again, so one that's unused now was unused in the year as it
+// happened.
 fn had_chain(unit: UnitId) -> Bool { trace_unit(bank.original, unit) is :chain(_) }
 
 view LostChain(tried: Int) {
