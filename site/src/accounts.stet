@@ -2,6 +2,7 @@
 import icons { Icon }
 import ./bank
 import ./calendar { days_in_year }
+import ./choices
 import ./focus
 import ./stock
 
@@ -62,11 +63,17 @@ pub view WasteSplit() {
     <p
       class="missed"
       tabindex="0"
-      data-tip="Nothing acceptable was on the shelf when these orders came."
+      data-tip={why_missed(choices.has_taken_back)}
     >
       <b>{@counts.missed.with_commas()}</b>" missed"
     </p>
   </div>
+}
+
+// An order that's missed again may come while another unit's swaps keep an acceptable one waiting.
+fn why_missed(has_taken_back: Bool) -> Str {
+  if not has_taken_back { return "Nothing acceptable was on the shelf when these orders came." }
+  "Before any swaps, nothing acceptable was on the shelf when these orders came. Your swaps may now be holding a unit for a later order."
 }
 
 pub view StockBalance() {

@@ -163,6 +163,20 @@ test "a unit whose chain a later one has crossed is taken back, and the later un
   expect fillers(tab, orders) == "194. 201. 202. Missed. Missed."
 }
 
+// Unit 1122's swaps keep unit 1128 on the shelf, past the order that unit 1090's had filled.
+test "the page doesn't say that nothing was on the shelf for an order that's missed again" {
+  tab = open_tab("/")
+  tab.click("Save this period's 8 avoidable units")
+  expect tab.attribute(css(".waste-split .missed"), "data-tip")
+    == "Nothing acceptable was on the shelf when these orders came."
+  tab.click(button)
+  expect outcome(tab, "A+, Tue Nov 24, 09:16") == "Missed."
+  held = tab.attribute(css("[data-unit='1127']"), "data-tip") else ""
+  expect held == "Unit 1128, A+. Arrived Sat Nov 21, 09:30. Issued Thu Nov 26, 06:46."
+  expect tab.attribute(css(".waste-split .missed"), "data-tip")
+    == "Before any swaps, nothing acceptable was on the shelf when these orders came. Your swaps may now be holding a unit for a later order."
+}
+
 test "swaps that an earlier page kept can be taken back" {
   set_time_limit(2m)
   tab = open_tab("/")
