@@ -60,11 +60,7 @@ pub view WasteSplit() {
     >
       <b>{@counts.oversupply.with_commas()}</b>" oversupply"
     </p>
-    <p
-      class="missed"
-      tabindex="0"
-      data-tip={why_missed(choices.has_taken_back)}
-    >
+    <p class="missed" tabindex="0" data-tip={why_missed(choices.has_taken_back)}>
       <b>{@counts.missed.with_commas()}</b>" missed"
     </p>
   </div>
@@ -72,7 +68,10 @@ pub view WasteSplit() {
 
 // An order that's missed again may come while another unit's swaps keep an acceptable one waiting.
 fn why_missed(has_taken_back: Bool) -> Str {
-  if not has_taken_back { return "Nothing acceptable was on the shelf when these orders came." }
+  if not has_taken_back {
+    return "Nothing acceptable was on the shelf when these orders came."
+  }
+
   "Before any swaps, nothing acceptable was on the shelf when these orders came. Your swaps may now be holding a unit for a later order."
 }
 
