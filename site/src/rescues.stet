@@ -2,7 +2,7 @@
 import json { Json }
 import ./chains { Swap, keeps_in_use, trace_unit }
 import ./ledger { Ledger }
-import ./swapped { Swapped }
+import ./swapped { Swapped, is_reversed }
 import ./waste { is_wasted, plan }
 import ./year { UnitId }
 
@@ -73,6 +73,8 @@ pub proof fn makes_the_swaps_shown(original: Ledger, steps: [Step], unit: UnitId
       }
     }
   }
+
+  passes_through(original, steps, steps.size - 1)
 }
 
 // Saving any of the avoidable units, such as a period's, saves every one and no others, whatever
@@ -97,6 +99,69 @@ pub proof fn saves_the_avoidable(original: Ledger, steps: [Step], from: Size) {
       and plan(before) returns planned
       and (every step in steps[from..] { step is :save(unit) and planned.avoidable.has(unit) }) {
     saves_all_that_fit(original, planned.best, steps, from)
+  }
+}
+
+// Taking back a saved unit leaves it expired, and exactly one more order missed. Every other unit
+// that was in use still is.
+pub proof fn takes_back_one(original: Ledger, steps: [Step], unit: UnitId) {
+  require steps.last() == some(:take_back(unit))
+
+  claim if rescue(original, steps[..steps.size - 1]) returns before {
+    if rescue(original, steps) returns after {
+      if original.is_unused(unit) and not before.is_unused(unit) {
+        is_wasted(after, unit)
+          and after.filled_count() == before.filled_count() - 1
+          and every other in 0..before.order_for.size {
+            other == unit or after.is_unused(other) == before.is_unused(other)
+          }
+      } else {
+        identical(after, before)
+      }
+    }
+  }
+
+  passes_through(original, steps, steps.size - 1)
+  if rescue(original, steps[..steps.size - 1]) returns before
+      and original.is_unused(unit)
+      and not before.is_unused(unit) {
+    prove is_wasted(original, unit)
+    if rescue(original, steps) returns after {
+      prove rescue.given(original, steps).after(steps.size - 1).swapped.is_saved(unit)
+      prove identical(after, rescue.given(original, steps).after(steps.size).swapped.ledger)
+      prove every other in 0..before.order_for.size {
+        after.is_unused(other) == (before.is_unused(other) or other == unit)
+      }
+
+      prove after.is_unused(unit)
+    }
+  }
+}
+
+// Saving a unit and at once taking it back leaves every order with the unit that it had.
+pub proof fn takes_back_at_once(original: Ledger, steps: [Step], unit: UnitId) {
+  require steps.size >= 2
+    and steps[steps.size - 2] == :save(unit)
+    and steps[steps.size - 1] == :take_back(unit)
+
+  claim if rescue(original, steps[..steps.size - 2]) returns before {
+    if rescue(original, steps) returns after {
+      if is_wasted(before, unit) { after.unit_for == before.unit_for }
+    }
+  }
+
+  passes_through(original, steps, steps.size - 2)
+  if rescue(original, steps[..steps.size - 2]) returns before
+      and rescue(original, steps) returns after
+      and is_wasted(before, unit) {
+    spec saved = rescue.given(original, steps).after(steps.size - 1).swapped
+    if trace_unit(before, unit) is :chain(swaps) {
+      prove saved.is_untouched(swaps) and saved.is_saved(unit)
+      prove is_reversed(saved.ledger, swaps, after)
+      prove every order in 0..before.unit_for.size {
+        after.unit_for[order] == before.unit_for[order]
+      }
+    }
   }
 }
 
