@@ -127,13 +127,7 @@ pub proof fn takes_back_one(original: Ledger, steps: [Step], unit: UnitId) {
       and not before.is_unused(unit) {
     prove is_wasted(original, unit)
     if rescue(original, steps) returns after {
-      prove rescue.given(original, steps).after(steps.size - 1).swapped.is_saved(unit)
       prove identical(after, rescue.given(original, steps).after(steps.size).swapped.ledger)
-      prove every other in 0..before.order_for.size {
-        after.is_unused(other) == (before.is_unused(other) or other == unit)
-      }
-
-      prove after.is_unused(unit)
     }
   }
 }

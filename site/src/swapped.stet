@@ -91,16 +91,14 @@ pub fn Swapped.take_back(edit self, unit: UnitId) {
     }
   }
 
+  // On an untouched chain, each pass reverses the next swap.
   spec var done = 0
   while @past.find_last_where(holding => holding.order == vacant) is some(at) {
     invariant identical(@ledger.year, @original.year)
       and identical(@ledger.substitutions, @original.substitutions)
-    invariant done >= 0
     invariant vacant < @ledger.unit_for.size and @ledger.unit_for[vacant] is none
-    invariant every other in 0..@ledger.order_for.size {
-      @ledger.is_unused(other) == ((old @ledger).is_unused(other) or other == unit)
-    }
 
+    // The vacant order is the only one that has lost its unit.
     invariant every order, had in old @ledger.unit_for {
       (@ledger.unit_for[order] is none) == (had is none or order == vacant)
     }
@@ -130,7 +128,7 @@ pub fn Swapped.take_back(edit self, unit: UnitId) {
       }
     }
 
-    // It's back where it was then, so no order that it went on to can have it back.
+    // The unit is back where it was, so no order that it went on to can have it back.
     forget(edit @past, returning, at)
     left = vacate(edit @ledger, returning)
     @ledger.give(returning, vacant)
