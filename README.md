@@ -41,16 +41,17 @@ is missed again, and the unit is expired again. The other saved units stay saved
 aren't worked out afresh. It's one step to undo, and outlasts a reload. Once every saved unit has
 been taken back, the page is as if no swaps had been made.
 
-- **Where chains have shared an order, it follows the swaps as they now stand.** The ticket leaves
-  this open. A later chain may have moved a unit on, and reversing the first chain as it was made
-  would then put that unit on two orders, or waste another. So the order that the saved unit fills
-  now gets back the unit that it last had, and so does the order which that unit leaves, and so on
-  to one that was missed. That can reverse part of the later chain and miss its order, while the
-  later unit stays saved by what's left of the two. With all 56 of the opening year's avoidable
-  units saved, this applies to six.
+- **If a later chain has used one of its orders, it follows the swaps as they now stand.** The
+  ticket leaves this open. Reversing the first chain as it was made could then put a unit on two
+  orders, or waste another. So the order that the saved unit fills now gets back the unit that it
+  last had, and so does the order which that unit leaves, and so on to one that was missed. That can
+  reverse part of the later chain and miss its order, while the later unit stays saved by what's
+  left of the two. When the opening year's 56 avoidable units are saved at once, this applies to six.
 - **An order can be missed again while an acceptable unit is on the shelf,** since another unit's
   swaps may be holding that one for a later order. So once a unit has been taken back, the tip on
-  "missed" speaks of the year as it happened.
+  "missed" speaks of the year before any swaps.
+- **A saved unit's line ends when it's issued,** which may be before the period that it was saved
+  with. "The chart in words" still lists it there.
 
 ## Stock levels
 
@@ -78,8 +79,8 @@ and on no other day, the bank does this for each type.
   earlier type, then the lower minimum, then the higher maximum, with none highest. A change helps
   only if it lowers that sum. Nothing changes until "Apply", which is one step to undo.
 - **A suggestion goes as soon as the rules change,** and doesn't come back if they change back.
-  Making or undoing swaps leaves it, and a reload doesn't. The search holds up the page while it
-  runs, which took under a second in the fullest years that were tried.
+  Making, undoing or taking back swaps leaves it, and a reload doesn't. The search holds up the page
+  while it runs, which took under a second in the fullest years that were tried.
 
 ## Rules and limits that the brief left open
 
@@ -118,13 +119,16 @@ panic, and no claim reaches the state or the views.
 
 | Rule | Where, in site/src |
 |-|-|
-| No unit is used before it arrives, after it expires or against the table. That holds for the year as it happened, for each proposed swap, and after any swaps are made. | ledger.stet, chains.stet |
+| No unit is used before it arrives, after it expires or against the table. That holds for the year as it happened, for each proposed swap, and after any swaps are made or taken back. | ledger.stet, chains.stet |
 | No unit serves two orders, or comes twice in a chain. | ledger.stet, chains.stet |
-| Every order that was originally filled stays filled, however many chains are made. | chains.stet, rescues.stet |
+| Every order that was originally filled stays filled, however many chains are made or taken back. | chains.stet, swapped.stet, rescues.stet |
 | Making a chain's swaps fills exactly one more order, and wastes no other unit in return. | chains.stet |
 | The search says that a unit has no chain only if none exists, and a chain that it finds is as short as any. | chains.stet |
 | With no chain, it reports just the orders that swaps could reach, each once and none of them missed. It reports none only if no order accepted the unit while it was in date. Using the unit would have left another unused. | chains.stet |
-| Saving a unit makes the swaps that the search finds after those already made, and changes no other order. Only wasted units that were asked for are saved. | rescues.stet |
+| Saving a unit makes the swaps that the search finds after those already made or taken back, and changes no other order. Only wasted units that were asked for are saved. | rescues.stet |
+| Taking back a unit's swaps leaves that unit expired and exactly one more order missed. Every other unit that was in use still is. | swapped.stet, rescues.stet |
+| Saving a unit and at once taking it back leaves every order with the unit that it had. | swapped.stet, rescues.stet |
+| Each save and take-back is added to the steps that are replayed, until the list of saved units is empty. Then no steps are left, and the year is as it happened. That the list has just the units that the page shows as saved is only tested. | kept.stet, rescues.stet |
 | The avoidable units can all be saved together, and no reassignment of the units that were used or wasted fills more orders than that. | waste.stet, fates.stet |
 | Saving any of the avoidable units one by one, in any order, saves every one of them. | rescues.stet |
 | For any period, opening stock plus arrivals equals issues, expiries and closing stock. Each of the five is counted separately, from the units. The issues are as many as the period's filled orders. | stock.stet |
@@ -137,8 +141,8 @@ panic, and no claim reaches the state or the views.
 | A suggestion's figures are those of the year played under its level. It lowers the expired or the missed, and raises neither. It's the best such change to one type, ties included, and there's none only if no change helps. | suggest.stet |
 | Setting a minimum or a maximum moves the other only if it's passed, and changes no other type's level. | levels.stet |
 | Ticking a box in the table changes that substitution and no other. | blood.stet |
-| A change of rules to a hand-made table makes that your table. Every other change of rules, and making swaps, leaves your table as it was. | kept.stet, blood.stet |
-| Playing the year, searching for a chain, making the plan, making swaps and suggesting a level never go on forever. How long they take isn't proved. | issuing.stet, chains.stet, waste.stet, rescues.stet, suggest.stet |
+| A change of rules to a hand-made table makes that your table. Every other change of rules, and making or taking back swaps, leaves your table as it was. | kept.stet, blood.stet |
+| Playing the year, searching for a chain, making the plan, making or taking back swaps and suggesting a level never go on forever. How long they take isn't proved. | issuing.stet, chains.stet, waste.stet, rescues.stet, suggest.stet |
 
 These are only tested.
 
@@ -153,7 +157,14 @@ These are only tested.
   compared, unit by unit, with a slow model in model.tests, and four suggestions with its trials.
 - That the comparison and the suggestion count the whole year's totals, that "Apply" sets the level
   that was shown, and that a suggestion goes when the rules change.
-- After swaps too, an order is missed only if nothing acceptable is on the shelf.
+- After swaps too, an order is missed only if nothing acceptable is on the shelf, so long as none
+  have been taken back.
+- That a chain is reversed just as it was made, and no other order changes, whatever has been saved
+  or taken back since on other orders. Also that taking back every unit leaves no swap behind, even
+  before the steps are cleared. Both are tried in drawn orders, on small years and six whole ones.
+  Which orders change where chains have crossed is checked on two examples.
+- That just a saved unit has "Take back its swaps", and that the button works by keyboard, leaves
+  the focus in the panel and fits at every width.
 - That each line has its verdict's color in the legend, in light and dark, and that the thick ones
   are just the units that expired or were saved. A page test can't read a style, so
   test/line_styles.py does that on the built site. It needs Python 3.10 or later.
