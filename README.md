@@ -114,8 +114,9 @@ and on no other day, the bank does this for each type.
 
 ## The rules, and how they're checked
 
-These are proved for every year and table, of calls that return. Nothing proves that a call won't
-panic, and no claim reaches the state or the views.
+These are proved for every year and table. The proofs cover the functions that work out the answers,
+and not the page that calls them and draws the results. Nor do they rule out a function stopping
+with an error, in place of an answer.
 
 | Rule | Where, in site/src |
 |-|-|
@@ -124,11 +125,11 @@ panic, and no claim reaches the state or the views.
 | Every order that was originally filled stays filled, however many chains are made or taken back. | chains.stet, swapped.stet, rescues.stet |
 | Making a chain's swaps fills exactly one more order, and wastes no other unit in return. | chains.stet |
 | The search says that a unit has no chain only if none exists, and a chain that it finds is as short as any. | chains.stet |
-| With no chain, it reports just the orders that swaps could reach, each once and none of them missed. It reports none only if no order accepted the unit while it was in date. Using the unit would have left another unused. | chains.stet |
-| Saving a unit makes the swaps that the search finds after those already made or taken back, and changes no other order. Only wasted units that were asked for are saved. | rescues.stet |
-| Taking back a unit's swaps leaves that unit expired and exactly one more order missed. Every other unit that was in use still is. | swapped.stet, rescues.stet |
+| If a unit has no chain, using it would only have left another unused. The search then lists just the orders that its swaps could reach, and none of those was missed. The list is empty only if no order accepted the unit while it was in date. | chains.stet |
+| Saving a unit makes the swaps that the search finds for it in the year as it then stands, and changes no other order. Only wasted units that were asked for are saved. | rescues.stet |
+| Taking back a unit's swaps leaves that unit expired and exactly one more order missed. Every other unit that was in use still is. Which order is missed, and which swaps are reversed, is only tested, except as the next rule says. | swapped.stet, rescues.stet |
 | Saving a unit and at once taking it back leaves every order with the unit that it had. | swapped.stet, rescues.stet |
-| Each save and take-back is added to the steps that are replayed, until the list of saved units is empty. Then no steps are left, and the year is as it happened. That the list has just the units that the page shows as saved is only tested. | kept.stet, rescues.stet |
+| Each save and take-back is recorded, in order. Once the last saved unit is taken back, the year is as it happened. Knowing which unit is the last is only tested. | kept.stet, rescues.stet |
 | The avoidable units can all be saved together, and no reassignment of the units that were used or wasted fills more orders than that. | waste.stet, fates.stet |
 | Saving any of the avoidable units one by one, in any order, saves every one of them. | rescues.stet |
 | For any period, opening stock plus arrivals equals issues, expiries and closing stock. Each of the five is counted separately, from the units. The issues are as many as the period's filled orders. | stock.stet |
@@ -136,7 +137,7 @@ panic, and no claim reaches the state or the views.
 | The shelf has just the units that have arrived and haven't left, and a unit's days left run to the day that it expires. | stock.stet |
 | In the year as it happened, the bank misses an order only if no acceptable unit is on the shelf. It takes the order's own type if it can, and then the oldest unit, or for a hasty order the freshest. Which orders are hasty is only tested. | issuing.stet |
 | In the year as it happened, every delivery leaves each type at or above its minimum, and adds no unit that puts it over its maximum. With no levels, just the offered units arrive, in the same order. Swaps change no delivery. | issuing.stet, rescues.stet |
-| Given a shelf, a delivery declines units only for want of room, never declines a fresher unit than one of its type that it takes, and tops up no further than the minimum, with units that have 3 days left. | deliveries.stet |
+| The bank declines units only for want of room, and keeps the freshest of each type. It tops up no further than the minimum, with units that have 3 days left. That's proved of one delivery by itself. That the whole year is played this way is only tested. | deliveries.stet |
 | For any period, by type and in total, offered less declined plus topped up equals arrived. Each of the six figures of "By type" counts just the units or orders that it names. | issuing.stet, movements.stet |
 | A suggestion's figures are those of the year played under its level. It lowers the expired or the missed, and raises neither. It's the best such change to one type, ties included, and there's none only if no change helps. | suggest.stet |
 | Setting a minimum or a maximum moves the other only if it's passed, and changes no other type's level. | levels.stet |
@@ -159,10 +160,10 @@ These are only tested.
   that was shown, and that a suggestion goes when the rules change.
 - After swaps too, an order is missed only if nothing acceptable is on the shelf, so long as none
   have been taken back.
-- That a chain is reversed just as it was made, and no other order changes, whatever has been saved
-  or taken back since on other orders. Also that taking back every unit leaves no swap behind, even
-  before the steps are cleared. Both are tried in drawn orders, on small years and six whole ones.
-  Which orders change where chains have crossed is checked on two examples.
+- That a take-back reverses just its own chain, so long as no later save or take-back has changed
+  one of that chain's orders. Also that taking back every unit leaves no swap behind. Both are tried
+  in shuffled runs, on small years and six whole ones. Where chains have crossed, some of the unit's
+  own swaps can stay and others go, and which ones is checked on just two examples.
 - That just a saved unit has "Take back its swaps", and that the button works by keyboard, leaves
   the focus in the panel and fits at every width.
 - That each line has its verdict's color in the legend, in light and dark, and that the thick ones
@@ -170,7 +171,9 @@ These are only tested.
   test/line_styles.py does that on the built site. It needs Python 3.10 or later.
 - That no table scrolls sideways or cuts a value short, and that each month is under its own part
   of the strip, at six widths from 320 to 1,400 pixels.
-- That the keyboard can read the tips, and that a touch that turns into a scroll changes nothing.
+- That the keyboard can read the tips.
+- That a touch that turns into a scroll changes nothing. That's tested on the chart and the strip of
+  weeks. The Supply and Hasty issues sliders break this rule, as REVIEWS.md shows.
 - Saving some of the avoidable units leaves just the others avoidable, and saving an oversupplied
   one costs an avoidable one. Both are tried on small generated years, which include opening stock
   and units that outlast the year.
