@@ -56,7 +56,8 @@ README.md names each of these, so I haven't counted them as bugs.
     February, July and August.
   - It can happen even when the ticket's plain reversal would be safe. Save 73, save 43, take back
     73, and save 31. All ten of unit 43's swaps are now in place. Take back 43, and seven of them
-    stay. Orders 62 and 65, which weren't in its chain, change, and 65 is missed in place of 121.
+    stay, which 31's chain shares. Orders 62 and 65, which were in neither chain, change, and 65 is
+    missed in place of 121.
 - **After a take-back, the year can show an order refused with its own type on the shelf.** Save
   November's 8 and take back 1090. The A+ order of Nov 24, 09:16 is missed, while A+ units 1128 and
   1132 wait for Nov 26. The ticket's case 3 asks for this, and the tip on "missed" explains it.
