@@ -1,5 +1,5 @@
 // The page's first year, and answers about it that are worked out without the page's own sums.
-import test_tabs { BrowserTab, css }
+import test_tabs { BrowserTab, css, open_blank_tab }
 import ./blood { BloodType, Preset }
 import ./calendar { day }
 import ./invent { invent }
@@ -141,3 +141,14 @@ pub fn comparison(tab: BrowserTab) -> Text { tab.texts(css(".comparison td")).jo
 
 // Three phones, the narrowest window of each wider layout, and a laptop.
 pub const widths = [320, 360, 390, 760, 1100, 1400]
+
+// A first visit, on a screen of this size.
+pub fn open_screen(width: Int, height: Int, has_touch: Bool) -> BrowserTab {
+  tab = open_blank_tab()
+  if has_touch { tab.add_touch_screen() }
+  tab.resize(width, height)
+  tab.visit("/")
+  tab
+}
+
+pub fn open_phone() -> BrowserTab { open_screen(390, 844, true) }
