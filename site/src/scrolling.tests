@@ -7,13 +7,15 @@ with test_tabs
 // Where the page's top left corner is in the window.
 fn page_top(tab: BrowserTab) -> F64 { tab.bounding_box(css("main")).y }
 
-// Swipes from a point of the target, and expects the page to scroll.
+// Swipes from a point of the target, expects the page to scroll, and scrolls it back.
 fn swipe(tab: BrowserTab, target: Str, x: F64, y: F64, across: F64, down: F64) {
   tab.finger_down(target, x, y)
   top = page_top(tab)
   tab.finger_move(target, x + across, y + down)
   tab.finger_up()
-  expect (page_top(tab) - top) * down > 0.0
+  moved = page_top(tab) - top
+  expect moved * down > 0.0
+  tab.scroll_by(target, 0.0, moved)
 }
 
 test "a swipe up from a rule's slider leaves the rule and the swaps, and nothing to undo" {
@@ -71,4 +73,81 @@ test "a finger still drags a handle of the period" {
   tab.finger_move(css(".strip"), x - 100.0, y)
   tab.finger_up()
   expect text_of(tab, "#period") == "Jul 13 to Nov 30"
+}
+
+// All that the page shows and keeps. Whether there's anything to undo or redo shows in the buttons.
+fn state_of(tab: BrowserTab) -> (Text, Text?) {
+  (tab.screen(), tab.stored(:local, "platelet-lifelines"))
+}
+
+// A phone with swaps to lose, a step to undo and another to redo.
+fn open_with_work() -> BrowserTab {
+  tab = open_phone()
+  tab.tap("Make the swaps")
+  tab.tap(css(".rescue-all"))
+  tab.tap("Undo")
+  tab
+}
+
+// The period's handles have no track to touch, so they're reached through the strip.
+const sliders = [".strip", ".cursor-slider", "[aria-label='Supply']", "[aria-label='Hasty issues']"]
+
+test "these tests know of every slider" {
+  tab = open_phone()
+  listed = sliders.map(slider => "input{slider}, {slider} input").join(", ")
+  expect tab.count(css(listed)) == tab.count(css("input[type='range']"))
+}
+
+// At exactly 45 degrees, Chromium both scrolls the page and drags a slider.
+test "no swipe that scrolls changes anything, from any part of any slider or of the chart" {
+  set_time_limit(3m)
+  (across, down) = each((0.0, -96.0), (-96.0, -96.0), (24.0, -96.0))
+  tab = open_with_work()
+  before = state_of(tab)
+  for selector in sliders[..] + [".lifelines"] {
+    box = tab.bounding_box(css(selector))
+    for part in [0.35, 0.6, 0.8, 0.87, 0.93] {
+      swipe(tab, css(selector), (part * box.width).round(), box.height / 2.0, across, down)
+      expect state_of(tab) == before
+    }
+  }
+}
+
+test "nor does a swipe from any other kind of control, or the wheel over a field" {
+  set_time_limit(3m)
+  tab = open_with_work()
+  before = state_of(tab)
+  for control in [
+    css("[data-unit='1093'] .target"), css("button.bag"), css(".rescue-all"), "Take back its swaps",
+    "Give O+ for A+", "Another year", "Minimum for A+",
+  ] {
+    box = tab.bounding_box(control)
+    swipe(tab, control, box.width / 2.0, box.height / 2.0, 0.0, -96.0)
+    expect state_of(tab) == before
+  }
+
+  for field in ["Cursor", "Supply", "Hasty issues", "Minimum for A+"] {
+    tab.focus(field)
+    tab.scroll_by(field, 0.0, 100.0)
+    expect state_of(tab) == before
+  }
+}
+
+// The page is told of no pointer for a finger that comes down while another is scrolling.
+test "nor does a second finger, which lands on a slider while the first is scrolling" {
+  set_time_limit(3m)
+  tab = open_with_work()
+  before = state_of(tab)
+  for selector in sliders {
+    slider = css(selector)
+    tab.hover(slider)
+    box = tab.bounding_box(slider)
+    y = box.y - page_top(tab)
+    tab.finger_down(css("main"), 3.0, y)
+    tab.finger_move(css("main"), 3.0, y - 40.0)
+    tab.finger_down(slider, 0.8 * box.width, box.height / 2.0, finger: 2)
+    tab.finger_up()
+    tab.finger_up(finger: 2)
+    expect state_of(tab) == before
+  }
 }
