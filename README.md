@@ -34,6 +34,9 @@ Swaps and rules are kept in the browser. Ctrl+Z and Ctrl+Shift+Z undo and redo t
 clears the selection. A tab that has missed another's changes refuses its next one, catches up and
 says so.
 
+A scroll only scrolls, wherever it starts. A slider or the cursor may jump as the finger lands, and
+goes back as soon as the page moves.
+
 ## Taking back a unit's swaps
 
 Each order in the unit's chain gets back the unit that it had before, the order at the chain's end
@@ -172,8 +175,8 @@ These are only tested.
 - That no table scrolls sideways or cuts a value short, and that each month is under its own part
   of the strip, at six widths from 320 to 1,400 pixels.
 - That the keyboard can read the tips.
-- That a touch that turns into a scroll changes nothing. That's tested on the chart and the strip of
-  weeks. The Supply and Hasty issues sliders break this rule, as REVIEWS.md shows.
+- That a scroll changes nothing that's shown or kept, and leaves nothing to undo. That's tried with
+  emulated touch from every slider, both pictures and one of each other kind of control.
 - Saving some of the avoidable units leaves just the others avoidable, and saving an oversupplied
   one costs an avoidable one. Both are tried on small generated years, which include opening stock
   and units that outlast the year.

@@ -4,6 +4,7 @@ import ./calendar { Minute, day, hour, is_weekend, time_text }
 import ./chain_marks { ChainMarks }
 import ./focus { Bookmark }
 import ./lanes { percent_across }
+import ./scroll_guard { ScrollGuard }
 import ./stock { Stay }
 import ./words
 import ./year { Order, OrderId }
@@ -69,20 +70,18 @@ pub view Lifelines() {
 }
 
 view CursorSlider() {
-  var before_drag: Bookmark? = none
-
-  <input
-    class="cursor-slider"
-    type="range"
-    aria-label="Cursor"
-    aria-valuetext={time_text(focus.cursor)}
-    min={focus.window.start() / hour}
-    max={focus.window.end() / hour}
-    value={focus.cursor / hour}
-    on.input={focus.move_cursor(value * hour)}
-    on.pointerdown={@before_drag = focus.bookmark()}
-    on.pointercancel={if @before_drag.take() is some(before) { focus.return_to(before) }}
-  />
+  <ScrollGuard on.scroll={focus.return_to(value)}>
+    <input
+      class="cursor-slider"
+      type="range"
+      aria-label="Cursor"
+      aria-valuetext={time_text(focus.cursor)}
+      min={focus.window.start() / hour}
+      max={focus.window.end() / hour}
+      value={focus.cursor / hour}
+      on.input={focus.move_cursor(value * hour)}
+    />
+  </ScrollGuard>
 }
 
 view Backdrop() {

@@ -53,6 +53,7 @@ test "a sideways drag, a tap and a key still move a rule's slider, even just aft
   tab.finger_move("Supply", middle + 70.0, y)
   tab.finger_up()
   expect text_of(tab, ".lever b") == "120% | 50%" and totals(tab) == "33 | 377 | 92"
+  swipe(tab, "Supply", middle - 70.0, y, 0.0, -100.0)
   tab.finger_down("Supply", middle - 70.0, y)
   tab.finger_up()
   expect text_of(tab, ".lever b") == "90% | 50%" and totals(tab) == "58 | 110 | 221"

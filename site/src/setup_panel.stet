@@ -4,6 +4,7 @@ import ./bank
 import ./choices
 import ./invent { least_supply, most_supply }
 import ./kept { Setup }
+import ./scroll_guard { ScrollGuard }
 import ./substitution_table { SubstitutionTable }
 
 pub view SetupPanel() {
@@ -71,17 +72,19 @@ view Percentage(label: Str, hint: Str, percent: Int, least: Int, most: Int, on.c
     @shown = percent
   }
 
-  <label>
-    <span class="lever">{label} <b>"{@shown}%"</b></span>
-    <input
-      type="range"
-      aria-label={label}
-      min={least}
-      max={most}
-      step="5"
-      value={edit @shown}
-      on.change={on.change(@shown)}
-    />
-    <small>{hint}</small>
-  </label>
+  <ScrollGuard on.scroll={@shown = percent}>
+    <label>
+      <span class="lever">{label} <b>"{@shown}%"</b></span>
+      <input
+        type="range"
+        aria-label={label}
+        min={least}
+        max={most}
+        step="5"
+        value={edit @shown}
+        on.change={on.change(@shown)}
+      />
+      <small>{hint}</small>
+    </label>
+  </ScrollGuard>
 }

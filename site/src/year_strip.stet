@@ -5,6 +5,7 @@ import ./bank
 import ./calendar { Month, Period, days_in_year, whole_year }
 import ./focus { Bookmark }
 import ./lanes { percent_across }
+import ./scroll_guard { ScrollGuard }
 import ./tally { Tally }
 import ./words
 
@@ -139,23 +140,32 @@ view Week(week: Period, counts: Tally, scale: F64) {
   </svg>
 }
 
+fn range_of(period: Period) -> Range { Range { low: period.first, high: period.last } }
+
 // The slider adjusts either end of the period, and works from the keyboard.
 view Thumbs() {
-  var range = Range { low: focus.period.first, high: focus.period.last }
+  var range = range_of(focus.period)
 
   task follow_period {
     restart on focus.period
 
-    @range = Range { low: focus.period.first, high: focus.period.last }
+    @range = range_of(focus.period)
   }
 
-  <range_slider.Slider
-    class="thumbs"
-    aria-label="Period"
-    low_label="First day"
-    high_label="Last day"
-    max={days_in_year - 1}
-    value={edit @range}
-    on.input={focus.show(Period.between(@range.low, @range.high))}
-  />
+  fn put_back(before: Bookmark) {
+    focus.return_to(before)
+    @range = range_of(focus.period)
+  }
+
+  <ScrollGuard on.scroll={put_back(value)}>
+    <range_slider.Slider
+      class="thumbs"
+      aria-label="Period"
+      low_label="First day"
+      high_label="Last day"
+      max={days_in_year - 1}
+      value={edit @range}
+      on.input={focus.show(Period.between(@range.low, @range.high))}
+    />
+  </ScrollGuard>
 }
