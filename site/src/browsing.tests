@@ -1,0 +1,39 @@
+// "Next avoidable unit" stays under the pointer, and only browses.
+import test_tabs { BrowserTab, css, wait }
+import ./expected { open_screen, text_of, totals }
+
+with test_tabs
+
+const next = "Next avoidable unit"
+
+// Presses a spot of the screen, whatever is there now, and waits for longer than a double press.
+fn press_spot(tab: BrowserTab, x: F64, y: F64, has_touch: Bool) {
+  page = tab.bounding_box(css("main"))
+  if has_touch {
+    tab.finger_down(css("main"), x - page.x, y - page.y)
+    tab.finger_up()
+  } else {
+    tab.point_at(css("main"), x - page.x, y - page.y)
+    tab.pointer_down()
+    tab.pointer_up()
+  }
+
+  wait(600ms)
+}
+
+test "pressing the same spot goes through the year's avoidable units, and saves none" {
+  set_time_limit(3m)
+  (width, height, has_touch) = each((390, 844, true), (1024, 768, false))
+  tab = open_screen(width, height, has_touch)
+  tab.set_frame_rate(4)
+  tab.hover(next)
+  box = tab.bounding_box(next)
+  var seen = List<Text>()
+  for _ in 0..56 {
+    press_spot(tab, box.x + box.width / 2.0, box.y + box.height / 2.0, has_touch)
+    seen.push(text_of(tab, ".trace h2").cut(',').0.replace("Unit ", ""))
+    expect totals(tab) == "56 | 219 | 147"
+  }
+
+  expect seen[..7].join(" ") == "1094 1118 1122 1124 1215 1250 16" and seen[55] == "1090"
+}
