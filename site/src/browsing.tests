@@ -37,3 +37,24 @@ test "pressing the same spot goes through the year's avoidable units, and saves 
 
   expect seen[..7].join(" ") == "1094 1118 1122 1124 1215 1250 16" and seen[55] == "1090"
 }
+
+// The chains differ in length, and the chart's figures wrap in some months and not in others. A
+// window that's tall enough to show the button at once can't be scrolled any further up.
+test "the button doesn't move and nothing is kept, on any screen, whatever is selected" {
+  set_time_limit(3m)
+  (width, has_touch) =
+    each((320, false), (390, true), (768, true), (800, false), (1100, false), (1400, true))
+  tab = open_screen(width, each(844, 1700), has_touch)
+  tab.click("Make the swaps")
+  tab.press("escape")
+  kept = tab.stored(:local, "platelet-lifelines")
+  tab.hover(next)
+  first = tab.bounding_box(next)
+  for _ in 0..14 {
+    tab.click(next)
+    box = tab.bounding_box(next)
+    expect (box.x, box.width) == (first.x, first.width) and (box.y - first.y).abs() < 1.0
+  }
+
+  expect text_of(tab, "#period") == "January" and tab.stored(:local, "platelet-lifelines") == kept
+}
