@@ -19,6 +19,7 @@ Chromium.
 - **Drag across the chart,** or press Play, to see the shelf at any hour, by type and days left.
 - **Select a thick line,** a bag on the shelf or a row in the list. The page draws the shortest
   chain that would have saved that unit, or says why there's none.
+- **Press "Next avoidable unit"** to go through the year's, one by one. It stays under the pointer.
 - **Make the swaps** for one unit, or for all of a period's avoidable waste.
 - **Select a saved unit and press "Take back its swaps"** to drop just that one.
 - **Change the rules:** the table of substitutions, the supply, how often the bank hands out its
@@ -177,6 +178,7 @@ These are only tested.
 - That the keyboard can read the tips.
 - That a scroll changes nothing that's shown or kept, and leaves nothing to undo. That's tried with
   emulated touch from every slider, both pictures and one of each other kind of control.
+- That "Next avoidable unit" stays where it is and changes no rule or swap, at seven widths.
 - Saving some of the avoidable units leaves just the others avoidable, and saving an oversupplied
   one costs an avoidable one. Both are tried on small generated years, which include opening stock
   and units that outlast the year.

@@ -56,5 +56,5 @@ test "the button doesn't move and nothing is kept, on any screen, whatever is se
     expect (box.x, box.width) == (first.x, first.width) and (box.y - first.y).abs() < 1.0
   }
 
-  expect text_of(tab, "#period") == "January" and tab.stored(:local, "platelet-lifelines") == kept
+  expect text_of(tab, "#period") == "February" and tab.stored(:local, "platelet-lifelines") == kept
 }

@@ -85,6 +85,8 @@ pub fn select(unit: UnitId?) { @pick = pick_of(unit) }
 // Selects the avoidable unit that expires next, starting over at the year's end, and goes to its
 // month if it's outside the period.
 pub fn select_next_avoidable() {
+  claim never uses Storage
+
   after = if @selected is some(unit) {
     (bank.stays[unit].expires, Int(unit))
   } else {

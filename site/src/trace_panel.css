@@ -6,13 +6,8 @@ header { display: flex; align-items: center; gap: 0.6rem; }
 header h2 { white-space: nowrap; }
 header button { flex: none; margin: 0 -0.4rem 0 auto; }
 
-footer {
-  display: flex;
-  flex-wrap: wrap;
-  justify-content: space-between;
-  gap: 0.4rem;
-  margin-top: auto;
-}
+.browse, footer { display: flex; flex-wrap: wrap; justify-content: space-between; gap: 0.4rem; }
+footer { margin-top: auto; }
 
 h3 { padding-top: 0.7rem; border-top: 1px solid var(--border); font-size: 1rem; }
 

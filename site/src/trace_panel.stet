@@ -1,5 +1,7 @@
 // Tells the selected unit's story, and what the search for a chain found.
+import browser
 import icons { Icon }
+import page
 import ./bank
 import ./calendar { time_text }
 import ./chains { Swap, trace_unit }
@@ -17,6 +19,7 @@ pub fn go_to_trace(unit: UnitId) {
 
 pub view TracePanel() {
   <section id="trace" class="panel trace" aria-label="The selected unit" tabindex="-1">
+    <Browse/>
     <div class="story" aria-live="polite">
       if focus.selected is some(unit) {
         <Heading unit={unit}/>
@@ -34,21 +37,42 @@ pub view TracePanel() {
       if focus.selected is not none {
         <p class="hint">"Select any thick line to trace another unit."</p>
       }
-      <button
-        class="small"
-        disabled={bank.year_tally.avoidable == 0}
-        on.click={focus.select_next_avoidable()}
-      >
-        "Next avoidable unit" <Icon name={icons.arrow_right}/>
-      </button>
-      if focus.traced_days is some(days) {
-        <button class="ghost small" disabled={focus.period == days} on.click={focus.show(days)}>
-          <Icon name={icons.zoom_in}/> "Zoom to fit"
-        </button>
-      }
       <RescueAll/>
     </footer>
   </section>
+}
+
+fn browse_top() -> F64 {
+  page.rect(".browse")?.y else panic("the trace panel is always drawn")
+}
+
+// "Next" has to stay under the pointer, so it comes before the story, whose length varies.
+view Browse() {
+  var slack = 0.0
+
+  // On a narrow screen the chart is above it, and may gain or lose a line. The page scrolls by as
+  // much, and a margin makes up for what it can't, as when it's already at the top.
+  action select_next() {
+    queue if running
+
+    top = browse_top()
+    focus.select_next_avoidable()
+    @slack = 0.0
+    await next_draw()
+    window.scroll_by(top: browse_top() - top, behavior: :instant)
+    @slack = top - browse_top()
+  }
+
+  <div class="browse" style.margin-top="{@slack}px">
+    <button class="small" disabled={bank.year_tally.avoidable == 0} on.click={select_next()}>
+      "Next avoidable unit" <Icon name={icons.arrow_right}/>
+    </button>
+    if focus.traced_days is some(days) {
+      <button class="ghost small" disabled={focus.period == days} on.click={focus.show(days)}>
+        <Icon name={icons.zoom_in}/> "Zoom to fit"
+      </button>
+    }
+  </div>
 }
 
 view RescueAll() {
