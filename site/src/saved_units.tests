@@ -1,6 +1,12 @@
 // A saved unit can be found again, by its row, its bag or its order's dot.
+import json
+import random
 import test_tabs { BrowserTab, css, open_tab }
-import ./expected { text_of, totals }
+import ./calendar { Month, day, hour, month_of }
+import ./expected { first_ledger, text_of, totals }
+import ./rescues { Step, rescue, saves }
+import ./waste
+import ./year
 
 with test_tabs
 
@@ -64,4 +70,89 @@ test "a click on a saved unit's bag, or on the dot of its order, selects it" {
   tab.type("Cursor", "{314 * 24 + 10}")
   tab.click(css(".bag[data-tip^='Unit 1094,']"))
   expect text_of(tab, ".trace h2, .verdict") == "Unit 1094, A+ | Saved by swaps"
+}
+
+fn drag_period(tab: BrowserTab, first: Int, last: Int) {
+  per_day = tab.bounding_box(css(".weeks")).width / 365.0
+  tab.point_at(css(".weeks"), (F64(first) + 0.5) * per_day, 5.0)
+  tab.pointer_down()
+  for today in [first + 10, last] {
+    tab.point_at(css(".weeks"), (F64(today) + 0.5) * per_day, 5.0)
+  }
+
+  tab.pointer_up()
+}
+
+// Only the rows in view are drawn, so this scrolls through them.
+fn read_whole_list(tab: BrowserTab) -> Map<Text, Text> {
+  var verdicts = Map<Text, Text>()
+  tab.scroll_by(css(".waste-list .rows"), 0.0, -99_999.0)
+  loop {
+    known = verdicts.size
+    for cells in tab.texts(css(".waste-list tbody tr:has(button) td")).chunks(5) {
+      verdicts[cells[0]] = cells[3]
+    }
+
+    if verdicts.size == known { return verdicts }
+    tab.scroll_by(css(".waste-list .rows"), 0.0, 350.0)
+  }
+}
+
+test "whatever is saved or taken back, a period lists each unit that was wasted in it, once" {
+  set_time_limit(3m)
+  var rng = random.new(each(1, 2))
+  wasted = expected.expired(first_ledger(), 0, 364)
+  steps = List<Step>.filled_by(600, _ => {
+    unit = wasted[rng.below(wasted.size)]
+    if rng.below(3) == 0 { :take_back(unit) } else { :save(unit) }
+  })
+
+  ledger = rescue(first_ledger(), steps)
+  saved = expected.saved(ledger, 0, 364)
+  tab = open_tab("/")
+  kept = "\{\"rescued\":{json.encode(saved)},\"history\":{json.encode(steps)}}"
+  tab.store(:local, "platelet-lifelines", kept)
+  for _ in 0..6 {
+    // Each period starts or ends on the day that a saved unit would have expired.
+    edge = ledger.year.units[saved[rng.below(saved.size)]].expires / day
+    other = (edge + rng.below(61) - 30).clamp(0, 364)
+    (first, last) = (min(edge, other), max(edge, other))
+    drag_period(tab, first, last)
+    units = expected.expired(first_ledger(), first, last)
+    verdicts = read_whole_list(tab)
+    expect tab.attribute(css(".waste-list table"), "aria-rowcount") == "{units.size + 1}"
+    expect verdicts.size == units.size
+    for unit in units {
+      expect (verdicts["Unit {unit + 1}"] == "Saved") == saved.has(unit)
+    }
+  }
+}
+
+fn expect_selected(tab: BrowserTab, unit: year.UnitId) {
+  expect text_of(tab, ".trace h2").starts_with("Unit {unit + 1},")
+  expect tab.is_visible("Take back its swaps")
+  tab.press("escape")
+}
+
+test "each of the year's saved units is selected by its dot and by its bag" {
+  set_time_limit(3m)
+  avoidable = waste.plan(first_ledger()).avoidable
+  ledger = rescue(first_ledger(), saves(avoidable))
+  tab = open_tab("/")
+  tab.resize(1400, 900)
+  tab.set_reduced_motion(true)
+  tab.store(:local, "platelet-lifelines", "\{\"rescued\":{json.encode(avoidable)}}")
+  for unit in avoidable.chunks(14).list()[each(0..4)] {
+    order = ledger.order_for[unit] else panic("it was saved")
+    time = ledger.year.orders[order].time
+    tab.click(month_of(time / day).label)
+    tab.click(css("[data-order='{order}']"))
+    expect_selected(tab, unit)
+
+    // The shelf is counted on the hour, so a unit that's issued at once is never on it.
+    if time / hour * hour <= ledger.year.units[unit].arrives { continue }
+    tab.type("Cursor", "{time / hour}")
+    tab.click(css(".bag[data-tip^='Unit {unit + 1},']"))
+    expect_selected(tab, unit)
+  }
 }
