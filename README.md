@@ -21,15 +21,15 @@ Chromium.
   chain that would have saved that unit, or says why there's none.
 - **Press "Next avoidable unit"** to go through the year's, one by one. It stays under the pointer.
 - **Make the swaps** for one unit, or for all of a period's avoidable waste.
-- **Select a saved unit and press "Take back its swaps"** to drop just that one.
+- **Select a saved unit and press "Take back its swaps"** to drop just that one. Its row in the list
+  selects it, and so do its line, its bag and the dot of the order that it fills.
 - **Change the rules:** the table of substitutions, the supply, how often the bank hands out its
   freshest unit, or the year itself.
 - **Set stock levels,** a minimum and a maximum for each type, and compare the year with one that
   has none. "Suggest a level" finds the best change to one type. It's fitted to this year with
   hindsight, and may do worse in another.
 - **Press "Your table"** to bring back the latest table that you made by hand.
-- **Open "The chart in words"** to read or search the tip of every line and dot, or to select a
-  saved unit, without a pointer.
+- **Open "The chart in words"** to read or search the tip of every line and dot without a pointer.
 
 Swaps and rules are kept in the browser. Ctrl+Z and Ctrl+Shift+Z undo and redo them, and Escape
 clears the selection. A tab that has missed another's changes refuses its next one, catches up and
@@ -55,7 +55,8 @@ been taken back, the page is as if no swaps had been made.
   swaps may be holding that one for a later order. So once a unit has been taken back, the tip on
   "missed" speaks of the year before any swaps.
 - **A saved unit's line ends when it's issued,** which may be before the period that it was saved
-  with. "The chart in words" still lists it there.
+  with. It keeps its row in the list of the period in which it would have expired, with the verdict
+  "Saved" and nothing under "Swaps". Where another mark covers its dot, that row still selects it.
 
 ## Stock levels
 

@@ -11,7 +11,7 @@ import ./levels { Levels, no_levels }
 import ./outlook { outlook_of }
 import ./rescues
 import ./stock
-import ./tally { Tally, tally }
+import ./tally { Tally, listed, tally }
 import ./year { UnitId }
 
 pub live offer = invent.invent(choices.setup.seed, choices.setup.supply)
@@ -33,14 +33,10 @@ fn play(levels: Levels) -> Ledger {
 
 pub fn tally_of(period: Period) -> Tally { tally(@ledger, @unit_fates, period) }
 
-// The units that are wasted in a period, in the order that they expire.
-pub fn wasted_in(period: Period) -> List<UnitId> {
-  wasted = @stays.filter(stay => @unit_fates[stay.id].is_waste() and period.has(stay.expires))
-  wasted.sorted_by(stay => stay.expires).map(stay => stay.id)
-}
+pub fn listed_in(period: Period) -> List<UnitId> { listed(@ledger, @unit_fates, period) }
 
 pub fn avoidable_in(period: Period) -> List<UnitId> {
-  wasted_in(period).filter(unit => @unit_fates[unit] == :avoidable)
+  listed_in(period).filter(unit => @unit_fates[unit] == :avoidable)
 }
 
 // The fewest swaps that would save a unit. It's none if it isn't wasted, or has no chain.

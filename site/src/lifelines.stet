@@ -1,4 +1,5 @@
 // The chart, in which each unit is a line from its arrival to its use or expiry.
+import browser
 import ./bank
 import ./calendar { Minute, day, hour, is_weekend, time_text }
 import ./chain_marks { ChainMarks }
@@ -7,7 +8,7 @@ import ./lanes { percent_across }
 import ./scroll_guard { ScrollGuard }
 import ./stock { Stay }
 import ./words
-import ./year { Order, OrderId }
+import ./year { Order, OrderId, UnitId }
 
 // Past this many days, the marks shrink and the weekends go unshaded.
 const most_roomy_days = 70
@@ -163,6 +164,21 @@ view OrderMark(id: OrderId, order: Order) {
     data-order={id}
     data-tip={words.describe_order(id, order, @filler)}
   />
+  if @filler is some(unit) and bank.unit_fates[unit] == :saved {
+    <SavedDot order={id} unit={unit}/>
+  }
+}
+
+// Has the dot of a saved unit's order select that unit. No other dot may have a handler, since a
+// phone moves a tap to the nearest thing that has one, and taps near a thick line would go astray.
+view SavedDot(order: OrderId, unit: UnitId) {
+  fn listen() {
+    dot = document.element("circle[data-order='{order}']")
+    dot.on_pointerdown(event => event.stop_propagation())
+    dot.on_click(_ => focus.select(unit))
+  }
+
+  <g class="saved-dot" key={unit} on.mount={listen()}></g>
 }
 
 pub view Legend() {

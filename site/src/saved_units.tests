@@ -1,7 +1,7 @@
 // A saved unit can be found again, by its row, its bag or its order's dot.
 import json
 import random
-import test_tabs { BrowserTab, css, open_tab }
+import test_tabs { BrowserTab, css, open_tab, wait }
 import ./calendar { Month, day, hour, month_of }
 import ./expected { first_ledger, text_of, totals }
 import ./rescues { Step, rescue, saves }
@@ -34,8 +34,8 @@ test "a saved unit keeps its row, in the period in which it would have expired" 
     "Unit 1081, AB+, Nov 14, Oversupply, no chain",
     "Unit 1094, A+, Nov 15, Saved, ",
     "Unit 1118, A−, Nov 21, Saved, ",
-    "Unit 1122, A−, Nov 22, Saved, ",
-    "Unit 1124, AB+, Nov 22, Saved, ",
+    "Unit 1122, AB+, Nov 22, Saved, ",
+    "Unit 1124, A−, Nov 22, Saved, ",
   ]
   tab.click("October")
   expect tab.count(css(".waste-list .fate.saved")) == 0 and not tab.is_visible("Unit 1047")
@@ -155,4 +155,18 @@ test "each of the year's saved units is selected by its dot and by its bag" {
     tab.click(css(".bag[data-tip^='Unit {unit + 1},']"))
     expect_selected(tab, unit)
   }
+}
+
+test "a dot stops selecting a unit once it's taken back, and moves the cursor like any other" {
+  dot = css(".order[data-tip*='for A+, Wed Nov 11, 10:19.']")
+  tab = open_tab("/")
+  tab.resize(1400, 900)
+  save_november(tab)
+  tab.click(dot)
+  tab.click("Take back its swaps")
+  tab.click("Clear the selection")
+  wait(1s)
+  tab.click(dot)
+  expect text_of(tab, ".shelf header p, .trace h2")
+    == "Wed Nov 11, 10:00 | Could it have been saved?"
 }

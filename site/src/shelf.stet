@@ -66,7 +66,7 @@ view Row(lane: Lane, stays: List<Stay>) {
 view Bag(stay: Stay) {
   live fate = bank.unit_fates[stay.id]
 
-  if @fate.is_waste() {
+  if @fate.is_traceable() {
     <button
       class="plain bag {@fate.name}"
       aria-label="Trace unit {stay.id + 1} from the shelf"

@@ -6,7 +6,7 @@ with test_tabs
 
 const button = "Take back its swaps"
 
-// A saved unit's line may end before the period starts, or be too short to click.
+// This finds a unit without scrolling the list, however short its line is.
 fn look_up(tab: BrowserTab, unit_number: Int) {
   if not tab.is_visible("Find a unit or an order") { tab.click("The chart in words") }
   tab.type("Find a unit or an order", "Unit {unit_number},")

@@ -3,6 +3,7 @@ import ./calendar { Period, days_in_year }
 import ./fates { Fate }
 import ./ledger { Ledger }
 import ./stock
+import ./year { UnitId }
 
 pub data Tally { avoidable: Int, oversupply: Int, saved: Int, missed: Int }
 
@@ -48,6 +49,23 @@ pub fn tally(ledger: Ledger, fates: [Fate], period: Period) -> Tally {
   }
 
   found
+}
+
+// The units that a period counts as expired or saved, in the order of their expiry dates.
+pub fn listed(ledger: Ledger, fates: [Fate], period: Period) -> List<UnitId> {
+  claim every id, unit in ledger.year.units {
+    result.count(other => other == id)
+      == Int(fates.get(id) is some(:avoidable | :oversupply | :saved) and period.has(unit.expires))
+  }
+
+  claim every id in result { id < ledger.year.units.size }
+
+  var found = List<UnitId>()
+  for id, unit in ledger.year.units {
+    if fates[id].is_traceable() and period.has(unit.expires) { found.push(id) }
+  }
+
+  found.sorted_by(id => ledger.year.units[id].expires)
 }
 
 // Cutting a period in two loses nothing and counts nothing twice, so periods add up to the year.

@@ -1,4 +1,5 @@
-// The period's expired units as a table, which is also the way to select one from the keyboard.
+// The period's expired and saved units as a table, which is also the way to select one from the
+// keyboard.
 import fields
 import extra/data_table
 import ./bank
@@ -20,31 +21,50 @@ const columns = [
 ]
 
 fn row_of(unit: UnitId) -> Row {
-  stay = bank.stays[unit]
+  (stay, fate) = (bank.stays[unit], bank.unit_fates[unit])
   Row {
     unit,
     type: stay.type.label,
     expired: stay.expires,
-    verdict: bank.unit_fates[unit].label,
+    verdict: if fate == :saved { "Saved" } else { fate.label },
     swaps: bank.chain_lengths[unit],
   }
 }
 
+fn title_of(expired: Int, saved: Int) -> Str {
+  if saved == 0 { return "Expired units" }
+  if expired == 0 { "Saved units" } else { "Expired and saved units" }
+}
+
+fn contents_of(expired: Int, saved: Int) -> Text {
+  units = (expired + saved).with_noun("unit", "units")
+  if saved == 0 {
+    return "{units}, each with the fewest swaps that would save it."
+  }
+
+  if expired == 0 {
+    return "{units}, each with the day that it would have expired."
+  }
+
+  "{units}, {expired.with_commas()} expired and {saved} saved. An expired one has the fewest swaps that would save it, and a saved one the day that it would have expired."
+}
+
 pub view WasteList() {
-  live rows = bank.wasted_in(focus.period).map(row_of)
+  live rows = bank.listed_in(focus.period).map(row_of)
+  live saved = @rows.count(row => bank.unit_fates[row.unit] == :saved)
+  live expired = @rows.size - @saved
+  live title = title_of(@expired, @saved)
   live table =
     data_table.table(@rows, row => "{row.unit}", columns, default_sort: "expired", is_paged: false)
 
   <section class="panel waste-list" aria-labelledby="list-title">
     <header>
-      <h2 id="list-title">"Expired units"</h2>
-      <p>
-        "{focus.period.label()}: {@rows.size.with_noun("unit", "units")}, each with the fewest swaps that would save it."
-      </p>
+      <h2 id="list-title">{@title}</h2>
+      <p>"{focus.period.label()}: {contents_of(@expired, @saved)}"</p>
     </header>
     <data_table.Table
       table={@table}
-      label="Expired units"
+      label={@title}
       empty="Nothing expired in this period."
       cards={false}
       class="rows"
@@ -60,7 +80,11 @@ pub view WasteList() {
           </button>
           "expired" => "{date_text(day_of(row.expired))}"
           "verdict" => <span class="fate {bank.unit_fates[row.unit].name}">{row.verdict}</span>
-          "swaps" => if row.swaps is some(count) { "{count}" } else { "no chain" }
+          "swaps" => if row.swaps is some(count) {
+            "{count}"
+          } else if bank.unit_fates[row.unit].is_waste() {
+            "no chain"
+          }
           else => "{row.type}"
         }
       }
