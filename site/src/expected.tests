@@ -111,6 +111,13 @@ pub fn select_unit(tab: BrowserTab, unit_number: Int) {
   tab.click(css("[data-unit='{unit_number - 1}'] .target"))
 }
 
+// This finds a unit without scrolling the list, however short its line is.
+pub fn look_up(tab: BrowserTab, unit_number: Int) {
+  if not tab.is_visible("Find a unit or an order") { tab.click("The chart in words") }
+  tab.type("Find a unit or an order", "Unit {unit_number},")
+  tab.click("Trace unit {unit_number}")
+}
+
 pub fn text_of(tab: BrowserTab, selector: Str) -> Text { tab.texts(css(selector)).join(" | ") }
 
 // A select sends its change at once.

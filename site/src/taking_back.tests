@@ -1,17 +1,10 @@
 // "Take back its swaps", on the page. The first six tests are the ticket's cases.
 import test_tabs { BrowserTab, becomes_true, css, open_tab }
-import ./expected { comparison, row, select_unit, set_level, text_of, totals }
+import ./expected { comparison, look_up, row, select_unit, set_level, text_of, totals }
 
 with test_tabs
 
 const button = "Take back its swaps"
-
-// This finds a unit without scrolling the list, however short its line is.
-fn look_up(tab: BrowserTab, unit_number: Int) {
-  if not tab.is_visible("Find a unit or an order") { tab.click("The chart in words") }
-  tab.type("Find a unit or an order", "Unit {unit_number},")
-  tab.click("Trace unit {unit_number}")
-}
 
 fn take_back(tab: BrowserTab, unit_number: Int) {
   look_up(tab, unit_number)

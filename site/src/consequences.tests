@@ -1,0 +1,96 @@
+// What a saved unit's panel says that taking it back will do.
+import test_tabs { BrowserTab, css, open_tab }
+import ./calendar { Month }
+import ./expected { look_up, totals }
+
+with test_tabs
+
+const button = "Take back its swaps"
+const crossed = "Other swaps have crossed its chain, so this won't simply reverse it."
+
+fn told(tab: BrowserTab) -> Text { tab.texts(css(".consequence, .crossing")).join(" ") }
+
+fn changes(count: Int, order: Str) -> Text {
+  "Taking it back changes {count} orders, and the {order} is missed again."
+}
+
+fn tip_of(tab: BrowserTab, order: Str) -> Text {
+  tab.attribute(css(".order[data-tip*='for {order}.']"), "data-tip") else ""
+}
+
+test "the panel names the order that will be missed, and warns if chains have crossed" {
+  set_time_limit(2m)
+  tab = open_tab("/")
+  expect told(tab) == ""
+  tab.click("Save this period's 8 avoidable units")
+  expect told(tab) == changes(5, "A+ order of Tue Nov 24, 09:16")
+  tab.click("July")
+  tab.click("Save this period's 7 avoidable units")
+  tab.reload()
+  tab.click("July")
+  look_up(tab, 697)
+  expect told(tab) == "{changes(5, "AB+ order of Mon Jul 20, 08:55")} {crossed}"
+  tab.click(button)
+  expect tip_of(tab, "AB+, Mon Jul 20, 08:55").ends_with("Missed.")
+  expect tip_of(tab, "B+, Thu Jul 23, 22:54").ends_with("Filled by unit 703.")
+  expect totals(tab) == "42 | 219 | 133" and told(tab) == ""
+}
+
+test "a chain that's crossed after a take-back is warned of, though all its swaps are in place" {
+  set_time_limit(2m)
+  tab = open_tab("/")
+  tab.click("January")
+  for (unit, press) in [
+    (73, "Make the swaps"),
+    (43, "Make the swaps"),
+    (73, button),
+    (31, "Make the swaps"),
+  ] {
+    look_up(tab, unit)
+    tab.click(press)
+  }
+
+  look_up(tab, 43)
+  expect told(tab) == "{changes(5, "AB+ order of Wed Jan 21, 11:55")} {crossed}"
+}
+
+test "the panel follows later swaps, Undo and Redo" {
+  set_time_limit(2m)
+  tab = open_tab("/")
+  tab.click("February")
+  look_up(tab, 188)
+  tab.click("Make the swaps")
+  alone = told(tab)
+  expect alone.starts_with("Taking it back changes 3 orders,") and not alone.contains(crossed)
+  tab.click(css(".rescue-all"))
+  together = told(tab)
+  expect together.ends_with(crossed) and not together.starts_with(alone)
+  tab.click("Undo")
+  expect told(tab) == alone
+  tab.click("Redo")
+  expect told(tab) == together
+}
+
+test "of the year's 56 saved units, just six are said to be crossed" {
+  set_time_limit(3m)
+  tab = open_tab("/")
+  tab.click("All year")
+  tab.click("Save this period's 56 avoidable units")
+
+  // The saved units go to the top of the list, where they're drawn.
+  for _ in 0..2 { tab.click("Verdict") }
+  var warned = List<Int>(), count = 0
+  for month in Month.all {
+    tab.click(month.label)
+    for name in tab.texts(css(".waste-list tr:has(.saved) button")) {
+      tab.click(name)
+      count += 1
+      if told(tab).ends_with(crossed) { warned.push(name[5..].to_int() else 0) }
+      if name == "Unit 160" {
+        expect told(tab) == "{changes(4, "B+ order of Thu Feb 12, 09:05")} {crossed}"
+      }
+    }
+  }
+
+  expect count == 56 and warned.sorted() == [160, 188, 697, 723, 790, 1002]
+}
