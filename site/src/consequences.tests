@@ -1,7 +1,12 @@
 // What a saved unit's panel says that taking it back will do.
+import random
 import test_tabs { BrowserTab, css, open_tab }
-import ./calendar { Month }
-import ./expected { look_up, totals }
+import ./calendar { Month, time_text }
+import ./chains { trace_unit }
+import ./expected { first_ledger, look_up, totals }
+import ./ledger { Ledger }
+import ./rescues { Step, rescue }
+import ./year { OrderId, UnitId }
 
 with test_tabs
 
@@ -93,4 +98,53 @@ test "of the year's 56 saved units, just six are said to be crossed" {
   }
 
   expect count == 56 and warned.sorted() == [160, 188, 697, 723, 790, 1002]
+}
+
+// Whether each dot of the first 70 days has the unit that the ledger gives its order.
+fn is_drawn(tab: BrowserTab, ledger: Ledger) -> Bool {
+  dots = expected.orders_in(ledger, 0, 69).map(id => {
+    ending = if ledger.unit_for[id] is some(unit) { "unit {unit + 1}." } else { "Missed." }
+    "[data-order='{id}'][data-tip$='{ending}']"
+  })
+
+  tab.count(css(dots.join(", "))) == dots.size
+}
+
+// The ticket's words. `had` has each order of the unit's chain, with what it had before the chain.
+fn to_be_told(now: Ledger, after: Ledger, had: Map<OrderId, UnitId?>) -> Text {
+  changed = expected.orders_in(now, 0, 364).filter(id => after.unit_for[id] != now.unit_for[id])
+  [missed] = changed.filter(id => after.unit_for[id] is none) else panic("just one is missed")
+  order = now.year.orders[missed]
+  words = changes(changed.size, "{order.type.label} order of {time_text(order.time)}")
+  is_reversed = had.all((id, unit) => after.unit_for[id] == unit) and changed.all(id => had.has(id))
+  if is_reversed { words } else { "{words} {crossed}" }
+}
+
+test "in any run of saves and take-backs, each take-back does what its panel said" {
+  set_time_limit(3m)
+  var rng = random.new(each(1, 2))
+  original = first_ledger()
+  units: List<UnitId> = [30, 42, 72, 80, 155, 159, 182, 187, 195]
+  var steps = List<Step>(), chain_of = Map<UnitId, Map<OrderId, UnitId?>>(), said = List<Text>()
+  tab = open_tab("/")
+  tab.type("First day", "0")
+  tab.type("Last day", "69")
+  for unit in units + List.filled_by(30, _ => units[rng.below(units.size)]) {
+    now = rescue(original, steps)
+    look_up(tab, unit + 1)
+    if chain_of.swap_remove(unit) is some(had) {
+      steps.push(:take_back(unit))
+      said.push(told(tab))
+      expect told(tab) == to_be_told(now, rescue(original, steps), had)
+      tab.press_in(button, "enter")
+    } else if trace_unit(now, unit) is :chain(swaps) {
+      steps.push(:save(unit))
+      chain_of[unit] = Map.of(swaps, swap => (swap.order, now.unit_for[swap.order]))
+      tab.press_in("Make the swaps", "enter")
+    }
+
+    expect is_drawn(tab, rescue(original, steps))
+  }
+
+  expect 0 < said.count(words => words.ends_with(crossed)) < said.size
 }
