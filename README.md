@@ -45,6 +45,10 @@ is missed again, and the unit is expired again. The other saved units stay saved
 aren't worked out afresh. It's one step to undo, and outlasts a reload. Once every saved unit has
 been taken back, the page is as if no swaps had been made.
 
+- **A saved unit's panel says first what will happen:** how many orders will change, counting the
+  missed one, and which will be missed again. It adds that other swaps have crossed its chain unless
+  each order of that chain will get the unit that it had before, and no other order will change. For
+  a unit that has been saved more than once, that's its latest chain.
 - **If a later chain has used one of its orders, it follows the swaps as they now stand.** The
   ticket leaves this open. Reversing the first chain as it was made could then put a unit on two
   orders, or waste another. So the order that the saved unit fills now gets back the unit that it

@@ -10,6 +10,7 @@ import ./year { UnitId }
 var history = undo.History<Choices>.new()
 live slot = storage.slot("platelet-lifelines", Choices(), on.outside_change: @history.clear())
 
+pub live current = @slot.value
 pub live setup = @slot.value.setup
 pub live steps = @slot.value.steps()
 pub live has_taken_back = @slot.value.has_taken_back()

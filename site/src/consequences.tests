@@ -1,11 +1,16 @@
 // What a saved unit's panel says that taking it back will do.
 import random
 import test_tabs { BrowserTab, css, open_tab }
+import ./blood { Preset }
 import ./calendar { Month, time_text }
 import ./chains { trace_unit }
 import ./expected { first_ledger, look_up, totals }
+import ./invent { invent }
+import ./issuing { issue }
 import ./ledger { Ledger }
 import ./rescues { Step, rescue }
+import ./samples
+import ./waste { plan }
 import ./year { OrderId, UnitId }
 
 with test_tabs
@@ -63,13 +68,13 @@ test "the panel follows later swaps, Undo and Redo" {
   set_time_limit(2m)
   tab = open_tab("/")
   tab.click("February")
-  look_up(tab, 188)
+  look_up(tab, 160)
   tab.click("Make the swaps")
   alone = told(tab)
-  expect alone.starts_with("Taking it back changes 3 orders,") and not alone.contains(crossed)
+  expect alone.starts_with("Taking it back changes 2 orders,") and not alone.contains(crossed)
   tab.click(css(".rescue-all"))
   together = told(tab)
-  expect together.ends_with(crossed) and not together.starts_with(alone)
+  expect together == "{changes(4, "B+ order of Thu Feb 12, 09:05")} {crossed}"
   tab.click("Undo")
   expect told(tab) == alone
   tab.click("Redo")
@@ -90,7 +95,10 @@ test "of the year's 56 saved units, just six are said to be crossed" {
     for name in tab.texts(css(".waste-list tr:has(.saved) button")) {
       tab.click(name)
       count += 1
-      if told(tab).ends_with(crossed) { warned.push(name[5..].to_int() else 0) }
+      if told(tab).ends_with(crossed) {
+        warned.push(name[5..].to_int() else panic("it's a number"))
+      }
+
       if name == "Unit 160" {
         expect told(tab) == "{changes(4, "B+ order of Thu Feb 12, 09:05")} {crossed}"
       }
@@ -111,20 +119,25 @@ fn is_drawn(tab: BrowserTab, ledger: Ledger) -> Bool {
 }
 
 // The ticket's words. `had` has each order of the unit's chain, with what it had before the chain.
-fn to_be_told(now: Ledger, after: Ledger, had: Map<OrderId, UnitId?>) -> Text {
+fn by_the_ticket(now: Ledger, after: Ledger, had: Map<OrderId, UnitId?>) -> Consequence {
   changed = expected.orders_in(now, 0, 364).filter(id => after.unit_for[id] != now.unit_for[id])
   [missed] = changed.filter(id => after.unit_for[id] is none) else panic("just one is missed")
-  order = now.year.orders[missed]
-  words = changes(changed.size, "{order.type.label} order of {time_text(order.time)}")
   is_reversed = had.all((id, unit) => after.unit_for[id] == unit) and changed.all(id => had.has(id))
-  if is_reversed { words } else { "{words} {crossed}" }
+  Consequence { changed: changed.size, missed, is_crossed: not is_reversed }
+}
+
+fn to_be_told(now: Ledger, after: Ledger, had: Map<OrderId, UnitId?>) -> Text {
+  wanted = by_the_ticket(now, after, had)
+  order = now.year.orders[wanted.missed]
+  words = changes(wanted.changed, "{order.type.label} order of {time_text(order.time)}")
+  if wanted.is_crossed { "{words} {crossed}" } else { words }
 }
 
 test "in any run of saves and take-backs, each take-back does what its panel said" {
   set_time_limit(3m)
   var rng = random.new(each(1, 2))
   original = first_ledger()
-  units: List<UnitId> = [30, 42, 72, 80, 155, 159, 182, 187, 195]
+  units: List<UnitId> = [72, 42, 30, 159, 162, 184, 187, 195]
   var steps = List<Step>(), chain_of = Map<UnitId, Map<OrderId, UnitId?>>(), said = List<Text>()
   tab = open_tab("/")
   tab.type("First day", "0")
@@ -147,4 +160,34 @@ test "in any run of saves and take-backs, each take-back does what its panel sai
   }
 
   expect 0 < said.count(words => words.ends_with(crossed)) < said.size
+}
+
+test "so too in longer runs of other years, without the page" {
+  set_time_limit(3m)
+  (seed, preset) = each((6, Preset.plasma), (7, Preset.anything), (8, Preset.plasma))
+  original = issue(invent(seed, 105), preset.substitutions(), 50)
+  units = plan(original).avoidable
+  var rng = random.new(seed), choices = Choices(), now = copy original, crossings = 0
+  var chain_of = Map<UnitId, Map<OrderId, UnitId?>>()
+  for unit in units.reversed() + List.filled_by(100, _ => units[rng.below(units.size)]) {
+    if chain_of.swap_remove(unit) is some(had) {
+      said = of_taking_back(original, choices, unit)
+      choices = choices.with_taken_back(unit)
+      expect said == by_the_ticket(now, rescue(original, choices.steps()), had)
+      crossings += Int(said.is_crossed)
+    } else if trace_unit(now, unit) is :chain(swaps) {
+      choices = choices.with_rescued([unit])
+      chain_of[unit] = Map.of(swaps, swap => (swap.order, now.unit_for[swap.order]))
+    }
+
+    now = rescue(original, choices.steps())
+  }
+
+  expect crossings > 0
+}
+
+test "a save that kept choices repeat isn't taken for the one that saved the unit" {
+  original = samples.staircase()
+  expect of_taking_back(original, Choices().with_rescued([0, 0]), 0)
+    == Consequence { changed: 3, missed: 2, is_crossed: false }
 }

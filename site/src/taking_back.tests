@@ -200,11 +200,12 @@ test "two tabs follow each other's take-backs, and one that's behind takes nothi
   expect tab.is_visible("Another tab had changed this year. It's up to date now, so try again.")
 }
 
-// With a chain of two swaps, each button appears where the other was.
+// With a chain of three swaps, each button appears where the other was.
 test "a double click doesn't press both buttons" {
   tab = open_tab("/")
   tab.resize(1300, 900)
-  select_unit(tab, 1118)
+  tab.click("April")
+  select_unit(tab, 352)
   make = tab.bounding_box("Make the swaps")
   tab.double_click("Make the swaps")
   expect totals(tab) == "55 | 219 | 146" and tab.bounding_box(button).overlaps(make)

@@ -54,7 +54,7 @@ h3 { padding-top: 0.7rem; border-top: 1px solid var(--border); font-size: 1rem; 
   font-weight: 700;
 }
 
-.story > .rivalry {
+.story > :is(.rivalry, .crossing) {
   padding: 0.5rem 0.7rem;
   border-radius: 8px;
   background: color-mix(in srgb, var(--oversupply) 12%, transparent);

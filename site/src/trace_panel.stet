@@ -6,6 +6,7 @@ import ./bank
 import ./calendar { time_text }
 import ./chains { Swap, trace_unit }
 import ./choices
+import ./consequences
 import ./focus
 import ./words
 import ./year { UnitId }
@@ -144,7 +145,20 @@ view Saved(unit: UnitId) {
       "It now fills the {order.type.label} order of {time_text(order.time)}. One order fewer is missed, and every order that was filled still is."
     </p>
     <Progress/>
+    <Consequence unit={unit}/>
     <button on.click={choices.take_back(unit)}>"Take back its swaps"</button>
+  }
+}
+
+view Consequence(unit: UnitId) {
+  live found = consequences.of_taking_back(bank.original, choices.current, unit)
+  live order = bank.year.orders[@found.missed]
+
+  <p class="consequence">
+    "Taking it back changes {@found.changed.with_noun("order", "orders")}, and the {@order.type.label} order of {time_text(@order.time)} is missed again."
+  </p>
+  if @found.is_crossed {
+    <p class="crossing">"Other swaps have crossed its chain, so this won't simply reverse it."</p>
   }
 }
 
