@@ -68,3 +68,14 @@ test "on a phone, a row shows all five of its values" {
   expect not tab.overflows_horizontally(cells)
   expect not tab.overflows_horizontally(css("html, .waste-list .rows"))
 }
+
+test "on a touch screen, a row shows its unit and its verdict in full" {
+  set_time_limit(2m)
+  tab = expected.open_screen(560, 800, true)
+  for width in [560, 768, 844, 1024, 1280, 1400] {
+    tab.resize(width, 800)
+    expect tab.texts(css(".waste-list tbody td"))[..5]
+      == ["Unit 1047", "O+", "Nov 1", "Avoidable waste", "2"]
+    expect not tab.overflows_horizontally(css(".waste-list td"))
+  }
+}
