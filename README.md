@@ -178,8 +178,9 @@ These are only tested.
 - That each line has its verdict's color in the legend, in light and dark, and that the thick ones
   are just the units that expired or were saved. A page test can't read a style, so
   test/line_styles.py does that on the built site. It needs Python 3.10 or later.
-- That no table scrolls sideways or cuts a value short, and that each month is under its own part
-  of the strip, at six widths from 320 to 1,400 pixels.
+- That no table scrolls sideways or cuts a value or a heading short. test/tables_fit.py tries every
+  twentieth width from 320 to 1,400 pixels, by touch and by mouse, in whatever fonts Chromium finds.
+- That each month is under its own part of the strip, at six widths.
 - That the keyboard can read the tips.
 - That a scroll changes nothing that's shown or kept, and leaves nothing to undo. That's tried with
   emulated touch from every slider, both pictures and one of each other kind of control.

@@ -62,7 +62,7 @@ h2 { font-family: var(--font-heading); font-size: 1.3rem; line-height: 1.25; }
 .figures table { width: 100%; min-width: 0; margin: 0; table-layout: auto; }
 .figures tr { --row-background: var(--card); }
 .figures :is(th, td) { width: auto; max-width: none; height: 2.3rem; padding: 0 0.4rem; }
-.figures td:first-child { font-weight: 600; }
+.figures td:first-child { font-weight: 600; line-height: 1.15; white-space: normal; }
 
 .chart {
   display: grid;

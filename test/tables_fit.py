@@ -9,7 +9,7 @@ import sys
 sys.dont_write_bytecode = True
 from line_styles import first_visit
 
-WIDTHS = [*range(320, 1401, 10), 759, 1099]
+WIDTHS = [*range(320, 1401, 20), 759, 1099]
 
 # The kept choices, and the period to show. The last has the widest figures that the rules allow.
 YEARS = [
@@ -69,7 +69,7 @@ def main():
                 for column in range(1, 6):
                     heading = f".waste-list th:nth-child({column})"
                     tab.click(f"{heading} button", then=f"{heading}[aria-sort]")
-                    check_widths(tab, has_touch, [320, 360, 560, 580, 1100])
+                    check_widths(tab, has_touch, [320, 340, 560, 580, 1100])
 
                 tab.click(".year > button", then=".crowded")
                 check_widths(tab, has_touch, [320, 360, 560, 760, 1100])

@@ -16,7 +16,7 @@ th {
   white-space: normal;
 }
 
-th[rowspan] { width: 3.6rem; vertical-align: bottom; }
+th[rowspan] { width: min(3.6rem, 13vw); vertical-align: bottom; }
 .types th { font-weight: 700; color: var(--foreground); }
 
 label {
@@ -35,5 +35,6 @@ label:has(:disabled) { background: var(--secondary); cursor: default; }
 input { align-self: center; margin: 0; }
 
 .presets { display: grid; grid-template-columns: 1fr 1fr; gap: 0.3rem; }
+.presets button { padding-inline: 0.25rem; }
 .presets .own { grid-column: 1 / -1; }
 .presets [aria-pressed="true"] { background: var(--selected); color: var(--primary-text); }
