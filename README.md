@@ -121,6 +121,14 @@ and on no other day, the bank does this for each type.
   of rules cleared are gone, and so is a hand-made table that a newer one replaced or "Start over"
   forgot.
 
+## Known limits
+
+- **High contrast hides bags and the legend's keys.** The shelf draws only the bags that can be
+  selected, which are those of units that expire or were saved.
+- **The period's handles give a screen reader day numbers,** such as 304, and not dates.
+- **A tab that's behind can go on showing a slider's refused value,** beside the totals of the value
+  that's in force.
+
 ## The rules, and how they're checked
 
 These are proved for every year and table. The proofs cover the functions that work out the answers,
@@ -138,11 +146,13 @@ with an error, in place of an answer.
 | Saving a unit makes the swaps that the search finds for it in the year as it then stands, and changes no other order. Only wasted units that were asked for are saved. | rescues.stet |
 | Taking back a unit's swaps leaves that unit expired and exactly one more order missed. Every other unit that was in use still is. Which order is missed, and which swaps are reversed, is only tested, except as the next rule says. | swapped.stet, rescues.stet |
 | Saving a unit and at once taking it back leaves every order with the unit that it had. | swapped.stet, rescues.stet |
+| A take-back changes as many orders as were worked out for its panel. The order that's named was missed in the year as it happened, is filled now, and is missed afterward. That no other becomes missed, and whether chains have crossed, are only tested. | consequences.stet |
 | Each save and take-back is recorded, in order. Once the last saved unit is taken back, the year is as it happened. Knowing which unit is the last is only tested. | kept.stet, rescues.stet |
 | The avoidable units can all be saved together, and no reassignment of the units that were used or wasted fills more orders than that. | waste.stet, fates.stet |
 | Saving any of the avoidable units one by one, in any order, saves every one of them. | rescues.stet |
 | For any period, opening stock plus arrivals equals issues, expiries and closing stock. Each of the five is counted separately, from the units. The issues are as many as the period's filled orders. | stock.stet |
 | A period's avoidable, oversupplied and saved units are those of each kind that expire in it, and its missed orders those that came in it. Avoidable and oversupply add up to its expiries, and two periods add up to the one that they make together. | tally.stet, fates.stet |
+| The units for a period's list are just the expired and saved ones whose expiry date is in it, each once. Their order is only tested. | tally.stet, fates.stet |
 | The shelf has just the units that have arrived and haven't left, and a unit's days left run to the day that it expires. | stock.stet |
 | In the year as it happened, the bank misses an order only if no acceptable unit is on the shelf. It takes the order's own type if it can, and then the oldest unit, or for a hasty order the freshest. Which orders are hasty is only tested. | issuing.stet |
 | In the year as it happened, every delivery leaves each type at or above its minimum, and adds no unit that puts it over its maximum. With no levels, just the offered units arrive, in the same order. Swaps change no delivery. | issuing.stet, rescues.stet |
@@ -173,6 +183,10 @@ These are only tested.
   one of that chain's orders. Also that taking back every unit leaves no swap behind. Both are tried
   in shuffled runs, on small years and six whole ones. Where chains have crossed, some of the unit's
   own swaps can stay and others go, and which ones is checked on just two examples.
+- That a saved unit's panel says what its take-back then does, and speaks of crossing just when it
+  should. That's compared with the rule above in drawn runs, on the page and in three years.
+- That the list draws one row for each of its units, under a true heading and count, and that a
+  saved unit's row, dot and bag select it. All 56 of the opening year's are tried.
 - That just a saved unit has "Take back its swaps", and that the button works by keyboard, leaves
   the focus in the panel and fits at every width.
 - That each line has its verdict's color in the legend, in light and dark, and that the thick ones
