@@ -1,5 +1,5 @@
 // A scroll only scrolls, wherever it starts.
-import test_tabs { BrowserTab, css }
+import test_tabs { BrowserTab, css, wait }
 import ./expected { open_phone, text_of, totals }
 
 with test_tabs
@@ -85,8 +85,12 @@ fn state_of(tab: BrowserTab) -> (Text, Text?) {
 fn open_with_work() -> BrowserTab {
   tab = open_phone()
   tab.tap("Make the swaps")
+
+  // The next button is now under the finger, and a quick tap would be dropped as a double one.
+  wait(1s)
   tab.tap(css(".rescue-all"))
   tab.tap("Undo")
+  expect totals(tab) == "55 | 219 | 146" and tab.is_enabled("Undo") and tab.is_enabled("Redo")
   tab
 }
 
