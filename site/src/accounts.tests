@@ -1,5 +1,6 @@
 import test_tabs { css, open_tab, wait }
 import ./blood { Preset }
+import ./driving { set_swaps, text_of }
 import ./expected { first_ledger }
 import ./invent { invent }
 import ./issuing { issue }
@@ -19,7 +20,7 @@ test "a period's split and balance" {
 
 test "a period's split and balance after swaps" {
   tab = open_tab("/")
-  ledger = expected.set_swaps(tab, :half_saved)
+  ledger = set_swaps(tab, :half_saved)
   for (button, first, last) in [
     ("February", 31, 58), ("November", 304, 333), ("All year", 0, 364),
   ] {
@@ -29,9 +30,8 @@ test "a period's split and balance after swaps" {
     expect tab.texts(css(".balance")) == [expected.balance(ledger, first, last)]
   }
 
-  expect expected.text_of(tab, ".outcome dd") == "28 | 219 | 119"
-  expect expected.text_of(tab, ".lede b")
-    == "275 units | missed 147 orders | saved 56 | You've saved 28."
+  expect text_of(tab, ".outcome dd") == "28 | 219 | 119"
+  expect text_of(tab, ".lede b") == "275 units | missed 147 orders | saved 56 | You've saved 28."
 }
 
 test "the split and the balance under other rules, after a whole year's swaps" {

@@ -1,5 +1,5 @@
 import test_tabs { BrowserTab, becomes_true, css, open_tab }
-import ./expected { comparison, row, set_level, text_of, totals }
+import ./driving { comparison, row, set_level, text_of, totals }
 import ./levels { Level }
 
 with test_tabs

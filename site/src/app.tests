@@ -1,5 +1,5 @@
 import test_tabs { css, open_tab, wait }
-import ./expected { text_of }
+import ./driving { select_unit, text_of, widths }
 
 with test_tabs
 
@@ -14,7 +14,7 @@ test "the page fits the width of a phone, a tablet and a laptop" {
 test "no table has to be scrolled sideways or cuts a value short, at any width" {
   set_time_limit(2m)
   tab = open_tab("/")
-  tab.resize(each(expected.widths), 800)
+  tab.resize(each(widths), 800)
   tab.click("The chart in words")
   for month in ["April", "November", "December"] {
     tab.click(month)
@@ -25,7 +25,7 @@ test "no table has to be scrolled sideways or cuts a value short, at any width" 
 
 test "a click selects a line without moving the cursor, and the cursor's slider follows the period" {
   tab = open_tab("/")
-  expected.select_unit(tab, 1094)
+  select_unit(tab, 1094)
   expect text_of(tab, ".shelf header p, .trace h2") == "Sun Nov 15, 12:00 | Unit 1094, A+"
   tab.click("February")
   expect tab.value("Cursor") == "{44 * 24 + 12}"

@@ -1,6 +1,6 @@
 // "Next avoidable unit" stays under the pointer, and only browses.
 import test_tabs { BrowserTab, css, wait }
-import ./expected { open_screen, text_of, totals }
+import ./driving { open_screen, text_of, totals }
 
 with test_tabs
 

@@ -1,7 +1,8 @@
 import json
 import test_tabs { BrowserTab, css, open_tab }
 import ./blood { Preset }
-import ./expected { is_within, row, set_level, text_of, totals }
+import ./driving { keep_for_every_type, row, set_level, text_of, totals, widths }
+import ./expected { is_within }
 import ./invent { invent }
 import ./issuing { issue }
 import ./ledger { Ledger }
@@ -84,10 +85,10 @@ test "every row matches a separate count, under levels for every type and after 
 test "the widest figures and their headings fit, at any width" {
   set_time_limit(2m)
   tab = open_tab("/")
-  expected.keep_for_every_type(tab, `{"minimum":4}`, supply: 140)
+  keep_for_every_type(tab, `{"minimum":4}`, supply: 140)
   tab.click("All year")
   expect row(tab, "Total") == "3,487 0 1,810 2,359 2 31"
-  for width in expected.widths {
+  for width in widths {
     tab.resize(width, 900)
     expect not tab.overflows_horizontally(css("html, .levels :is(.figures, th, th span, td)"))
   }

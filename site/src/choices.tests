@@ -1,5 +1,6 @@
 import test_tabs { css, open_tab }
-import ./expected { number, select_unit, text_of }
+import ./driving { number, select_unit, text_of }
+import ./expected
 
 with test_tabs
 

@@ -1,5 +1,5 @@
 import test_tabs { css, open_tab }
-import ./expected { comparison, set_level, text_of }
+import ./driving { comparison, open_screen, set_level, text_of }
 
 with test_tabs
 
@@ -27,7 +27,7 @@ test "both sides use the other rules as they stand" {
 
 test "where it's narrowest, neither it nor the list scrolls sideways or cuts a figure" {
   (width, has_touch) = each((320, true), (1100, true), (320, false))
-  tab = expected.open_screen(width, 800, has_touch)
+  tab = open_screen(width, 800, has_touch)
   expect comparison(tab) == "These levels 275 147 241 No levels 275 147 241"
   expect not tab.overflows_horizontally(css(".comparison :is(.figures, td), .waste-list .rows"))
 }

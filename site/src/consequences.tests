@@ -4,7 +4,8 @@ import test_tabs { BrowserTab, css, open_tab }
 import ./blood { Preset }
 import ./calendar { Month, time_text }
 import ./chains { trace_unit }
-import ./expected { first_ledger, look_up, totals }
+import ./driving { look_up, totals }
+import ./expected { first_ledger }
 import ./invent { invent }
 import ./issuing { issue }
 import ./ledger { Ledger }

@@ -1,7 +1,7 @@
 import json
 import test_tabs { BrowserTab, css, open_tab }
 import ./blood { Preset }
-import ./expected { keep_for_every_type, set_level, text_of, totals }
+import ./driving { keep_for_every_type, set_level, text_of, totals }
 
 with test_tabs
 

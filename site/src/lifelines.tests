@@ -1,5 +1,6 @@
 import test_tabs { css, open_tab }
-import ./expected { Swaps, first_ledger, is_within, missed, number }
+import ./driving { Swaps, number, set_swaps }
+import ./expected { first_ledger, is_within, missed }
 
 with test_tabs
 
@@ -11,7 +12,7 @@ fn is_at(percent: F64, time: Minute) -> Bool {
 test "each of February's units is a line from its arrival to its order's dot, or to its expiry" {
   set_time_limit(2m)
   tab = open_tab("/")
-  ledger = expected.set_swaps(tab, each(Swaps.all))
+  ledger = set_swaps(tab, each(Swaps.all))
   tab.click("February")
   fate_of = expected.fate_names(ledger)
   var count = 0
@@ -43,7 +44,7 @@ test "each of February's units is a line from its arrival to its order's dot, or
 
 test "each of February's missed orders is marked in the lane of the type that it asked for" {
   tab = open_tab("/")
-  ledger = expected.set_swaps(tab, each(Swaps.all))
+  ledger = set_swaps(tab, each(Swaps.all))
   tab.click("February")
   lanes_down = lanes.lay_out(ledger.year.units).lanes
   expect tab.count(css(".order.missed")) == missed(ledger, 31, 58).size > 0
@@ -87,7 +88,7 @@ test "a unit that outlasts the year isn't said to have expired unused" {
 test "the tips tell of as many issues, expiries and closing units as the year's balance does" {
   set_time_limit(2m)
   tab = open_tab("/")
-  _ = expected.set_swaps(tab, each(Swaps.all))
+  _ = set_swaps(tab, each(Swaps.all))
   tab.click("All year")
   told = ["Issued", "Unused at its expiry", "In stock"].map(
     ending => tab.count(css(".unit[data-tip*='{ending}']")).with_commas()

@@ -3,7 +3,8 @@ import json
 import random
 import test_tabs { BrowserTab, css, open_tab, wait }
 import ./calendar { Month, day, hour, month_of }
-import ./expected { first_ledger, text_of, totals }
+import ./driving { text_of, totals }
+import ./expected { first_ledger }
 import ./rescues { Step, rescue, saves }
 import ./waste
 import ./year

@@ -1,6 +1,6 @@
 // A scroll only scrolls, wherever it starts.
 import test_tabs { BrowserTab, css, wait }
-import ./expected { open_phone, text_of, totals }
+import ./driving { open_phone, text_of, totals }
 
 with test_tabs
 

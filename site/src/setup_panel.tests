@@ -1,6 +1,7 @@
 import test_tabs { BrowserTab, css, open_tab }
 import ./blood { BloodType, Preset, Substitutions }
-import ./expected { select_unit, text_of }
+import ./driving { select_unit, text_of }
+import ./expected
 import ./invent { invent }
 import ./issuing { issue }
 

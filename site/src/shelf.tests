@@ -1,6 +1,7 @@
 import test_tabs { BrowserTab, css, open_tab, wait }
 import ./blood { BloodType }
-import ./expected { first_ledger, on_shelf, text_of }
+import ./driving { set_level, text_of, totals }
+import ./expected { first_ledger, on_shelf }
 import ./ledger { Ledger }
 import ./rescues { rescue, saves }
 
@@ -132,7 +133,7 @@ fn a_positive_on(tab: BrowserTab, date: Int) -> Text {
 
 test "the shelf shows what the levels took and topped up, and only a top-up's tip says so" {
   tab = open_tab("/")
-  expected.set_level(tab, "A+", 2, 3)
+  set_level(tab, "A+", 2, 3)
   tab.click("January")
   expect a_positive_on(tab, 2) == "2 0 2 0 0 0"
   expect a_positive_on(tab, 6) == "0 0 0 2 0 0"
@@ -153,7 +154,7 @@ test "with the most supply and every minimum at 4, the bags fit their cells and 
   tab.resize(1380, 860)
   tab.type("Supply", "140")
   for type in BloodType.all { tab.type("Minimum for {type.label}", "4") }
-  expect expected.totals(tab) == "2 | 2,357 | 2"
+  expect totals(tab) == "2 | 2,357 | 2"
   tab.click("January")
   for date in 2..=10 {
     tab.type("Cursor", "{(date - 1) * 24 + 10}")

@@ -1,7 +1,7 @@
 import json
 import random
 import test_tabs { BrowserTab, css, open_tab }
-import ./expected { text_of }
+import ./driving { text_of }
 
 with test_tabs
 

@@ -1,6 +1,6 @@
 // "Take back its swaps", on the page. The first six tests are the ticket's cases.
 import test_tabs { BrowserTab, becomes_true, css, open_tab }
-import ./expected { comparison, look_up, row, select_unit, set_level, text_of, totals }
+import ./driving { comparison, look_up, row, select_unit, set_level, text_of, totals, widths }
 
 with test_tabs
 
@@ -217,7 +217,7 @@ test "the button is no wider than the rest of its panel, at any width" {
   set_time_limit(2m)
   tab = open_tab("/")
   tab.click("Make the swaps")
-  for width in expected.widths {
+  for width in widths {
     tab.resize(width, 800)
     (box, footer) = (tab.bounding_box(button), tab.bounding_box(css(".trace footer")))
     expect footer.x <= box.x and box.x + box.width <= footer.x + footer.width <= F64(width)

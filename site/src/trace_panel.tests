@@ -2,7 +2,8 @@ import test_tabs { BrowserTab, css, open_tab }
 import ./blood { Preset }
 import ./calendar { day, hour, time_text }
 import ./chains { make_swaps, trace_unit }
-import ./expected { first_ledger, number, select_unit, text_of }
+import ./driving { number, select_unit, text_of }
+import ./expected { first_ledger }
 import ./invent { invent }
 import ./issuing { issue }
 import ./ledger { Ledger }

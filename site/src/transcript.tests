@@ -1,5 +1,5 @@
 import test_tabs { BrowserTab, css, open_tab }
-import ./expected { Swaps, text_of }
+import ./driving { Swaps, select_unit, set_swaps, text_of }
 
 with test_tabs
 
@@ -28,10 +28,10 @@ fn read_every_page(tab: BrowserTab) -> List<Text> {
 test "the keyboard can read the tip of every line and dot on the chart" {
   set_time_limit(3m)
   tab = open_tab("/")
-  _ = expected.set_swaps(tab, each(Swaps.all))
+  _ = set_swaps(tab, each(Swaps.all))
   tab.type("First day", "82")
   tab.type("Last day", "89")
-  expected.select_unit(tab, 308)
+  select_unit(tab, 308)
   tab.press_in("The chart in words", "enter")
   lines = read_every_page(tab)
   expect Set.of(lines).size == lines.size == tab.count(css(".lifelines [data-tip]"))

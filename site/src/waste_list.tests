@@ -1,5 +1,5 @@
 import test_tabs { BrowserTab, css, open_tab }
-import ./expected { text_of }
+import ./driving { open_screen, text_of, widths }
 
 with test_tabs
 
@@ -47,7 +47,7 @@ test "a period with no waste says so" {
 test "no heading is cut short, whichever column the list is sorted by" {
   set_time_limit(2m)
   tab = open_tab("/")
-  tab.resize(each(expected.widths), 900)
+  tab.resize(each(widths), 900)
   for column in columns {
     tab.click(css(".waste-list th button", text: column.label))
     expect not tab.overflows_horizontally(css(".waste-list th span"))
@@ -71,7 +71,7 @@ test "on a phone, a row shows all five of its values" {
 
 test "on a touch screen, a row shows its unit and its verdict in full" {
   set_time_limit(2m)
-  tab = expected.open_screen(560, 800, true)
+  tab = open_screen(560, 800, true)
   for width in [560, 768, 844, 1024, 1280, 1400] {
     tab.resize(width, 800)
     expect tab.texts(css(".waste-list tbody td"))[..5]

@@ -1,5 +1,6 @@
 import test_tabs { BoundingBox, BrowserTab, css, open_tab, role }
-import ./expected { Swaps, expired, is_within, missed }
+import ./driving { Swaps, number, set_swaps, widths }
+import ./expected { expired, is_within, missed }
 import ./waste
 
 with test_tabs
@@ -70,13 +71,13 @@ test "the slider moves one end of the period" {
 }
 
 fn measure(tab: BrowserTab, week: Int, kind: Str, name: Str = "height") -> F64 {
-  expected.number(tab, ".week:nth-of-type({week + 1}) .{kind}", name)
+  number(tab, ".week:nth-of-type({week + 1}) .{kind}", name)
 }
 
 test "each week's bars are stacked, and in proportion to its counts" {
   set_time_limit(2m)
   tab = open_tab("/")
-  ledger = expected.set_swaps(tab, each(Swaps.all))
+  ledger = set_swaps(tab, each(Swaps.all))
   in_plan = waste.plan(ledger).avoidable
   saved = expected.saved(ledger, 0, 364)
   var bars = List<(F64, Int)>()
@@ -88,7 +89,7 @@ test "each week's bars are stacked, and in proportion to its counts" {
     expect (avoidable_base - measure(tab, week, "saved", name: "y")).abs() < 0.001
     expect measure(tab, week, "oversupply", name: "y") >= 0.0
       and measure(tab, week, "missed") <= 46.0
-    left = expected.number(tab, ".week:nth-of-type({week + 1})", "x")
+    left = number(tab, ".week:nth-of-type({week + 1})", "x")
     expect (left / 100.0 * 365.0 - F64(max(first, 0))).abs() < 0.01
     wasted = expired(ledger, first, last)
     bars.push(
@@ -127,7 +128,7 @@ test "on a phone, the months are in one row, with November under its shaded part
 test "each month's button has its whole name, and spans its own days of the strip, at any width" {
   set_time_limit(2m)
   tab = open_tab("/")
-  tab.resize(each(expected.widths), 800)
+  tab.resize(each(widths), 800)
   strip = tab.bounding_box(css(".weeks"))
   per_day = strip.width / 365.0
   for month in Month.all {
