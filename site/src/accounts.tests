@@ -1,6 +1,6 @@
 import test_tabs { css, open_tab, wait }
 import ./blood { Preset }
-import ./driving { set_swaps, text_of }
+import ./driving { set_swaps, text_of, tip_of, totals }
 import ./expected { first_ledger }
 import ./invent { invent }
 import ./issuing { issue }
@@ -30,7 +30,7 @@ test "a period's split and balance after swaps" {
     expect tab.texts(css(".balance")) == [expected.balance(ledger, first, last)]
   }
 
-  expect text_of(tab, ".outcome dd") == "28 | 219 | 119"
+  expect totals(tab) == "28 | 219 | 119"
   expect text_of(tab, ".lede b") == "275 units | missed 147 orders | saved 56 | You've saved 28."
 }
 
@@ -70,7 +70,7 @@ test "the bar is divided in proportion to the split" {
 }
 
 test "the oversupply's tip speaks only of filling missed orders" {
-  expect open_tab("/").attribute(css(".waste-split p.oversupply"), "data-tip")
+  expect tip_of(open_tab("/"), ".waste-split p.oversupply")
     == "The best plan for filling missed orders has no use for these."
 }
 

@@ -1,5 +1,5 @@
 import test_tabs { BrowserTab, becomes_true, css, open_tab }
-import ./driving { comparison, row, set_level, text_of, totals }
+import ./driving { by_type_row, comparison, set_level, text_of, totals }
 import ./levels { Level }
 
 with test_tabs
@@ -56,9 +56,9 @@ test "a suggestion ignores the swaps and leaves them, and applying it is one ste
   tab.click("Save this period's 46 avoidable units")
   expect ask(tab) == second and totals(tab) == "0 | 193 | 89"
   tab.click("Apply")
-  expect tab.count(css(".lede .saved")) == 0 and row(tab, "Total").ends_with(" 196 134 235")
+  expect tab.count(css(".lede .saved")) == 0 and by_type_row(tab, "Total").ends_with(" 196 134 235")
   tab.click("Undo")
-  expect totals(tab) == "0 | 193 | 89" and row(tab, "Total") == "1,229 118 94 193 89 247"
+  expect totals(tab) == "0 | 193 | 89" and by_type_row(tab, "Total") == "1,229 118 94 193 89 247"
   expect (tab.value("Minimum for O+"), tab.value("Maximum for O+")) == ("0", "")
 }
 

@@ -1,7 +1,7 @@
 import json
 import test_tabs { BrowserTab, css, open_tab }
 import ./blood { Preset }
-import ./driving { keep_for_every_type, row, set_level, text_of, totals, widths }
+import ./driving { by_type_row, keep_for_every_type, set_level, text_of, totals, widths }
 import ./expected { is_within }
 import ./invent { invent }
 import ./issuing { issue }
@@ -17,19 +17,20 @@ test "with no levels, nothing is declined or topped up" {
   expect text_of(tab, ".by-type th")
     == "Type | Arrived | Declined | Topped up | Expired | Missed | Substituted"
   expect text_of(tab, ".by-type h3") == "By type: November"
-  expect row(tab, "Total") == "106 0 0 11 17 35"
+  expect by_type_row(tab, "Total") == "106 0 0 11 17 35"
   tab.click("All year")
-  expect row(tab, "A+") == "432 0 0 89 27 55" and row(tab, "Total") == "1,253 0 0 275 147 241"
+  expect by_type_row(tab, "A+") == "432 0 0 89 27 55"
+    and by_type_row(tab, "Total") == "1,253 0 0 275 147 241"
 }
 
 test "the rows follow the levels, the period and the swaps" {
   tab = open_tab("/")
   set_level(tab, "A+", 2, 3)
-  expect row(tab, "A+") == "38 6 9 2 3 3"
+  expect by_type_row(tab, "A+") == "38 6 9 2 3 3"
   tab.click("All year")
-  expect row(tab, "A+") == "408 118 94 45 13 33"
+  expect by_type_row(tab, "A+") == "408 118 94 45 13 33"
   tab.click("Save this period's 46 avoidable units")
-  expect totals(tab) == "0 | 193 | 89" and row(tab, "Total") == "1,229 118 94 193 89 247"
+  expect totals(tab) == "0 | 193 | 89" and by_type_row(tab, "Total") == "1,229 118 94 193 89 247"
 }
 
 // Arrivals are worked out from the offer here, and not counted, so that the two have to balance.
@@ -60,11 +61,11 @@ fn check_rows(tab: BrowserTab, ledger: Ledger, first: Int, last: Int) {
   var total = [0; 6]
   for type in BloodType.all {
     counts = counted(ledger, type, first, last)
-    expect row(tab, type.label) == counts.map(count => count.with_commas()).join(" ")
+    expect by_type_row(tab, type.label) == counts.map(count => count.with_commas()).join(" ")
     for column, count in counts { total[column] += count }
   }
 
-  expect row(tab, "Total") == total.map(count => count.with_commas()).join(" ")
+  expect by_type_row(tab, "Total") == total.map(count => count.with_commas()).join(" ")
 }
 
 test "every row matches a separate count, under levels for every type and after swaps" {
@@ -87,7 +88,7 @@ test "the widest figures and their headings fit, at any width" {
   tab = open_tab("/")
   keep_for_every_type(tab, `{"minimum":4}`, supply: 140)
   tab.click("All year")
-  expect row(tab, "Total") == "3,487 0 1,810 2,359 2 31"
+  expect by_type_row(tab, "Total") == "3,487 0 1,810 2,359 2 31"
   for width in widths {
     tab.resize(width, 900)
     expect not tab.overflows_horizontally(css("html, .levels :is(.figures, th, th span, td)"))

@@ -1,5 +1,5 @@
 import test_tabs { css, open_tab }
-import ./driving { number, select_unit, text_of }
+import ./driving { number, select_unit, text_of, totals }
 import ./expected
 
 with test_tabs
@@ -94,7 +94,7 @@ test "a table that's made in one tab is yours in another, whose changes don't lo
   other.click("Anything")
   tab.click(css(".rescue-all"))
   other.click("Your table")
-  expect text_of(tab, ".outcome dd") == "50 | 213 | 135"
+  expect totals(tab) == "50 | 213 | 135"
 }
 
 // A tab that's frozen, or in the back/forward cache, doesn't hear another tab's save.

@@ -4,7 +4,7 @@ import test_tabs { BrowserTab, css, open_tab }
 import ./blood { Preset }
 import ./calendar { Month, time_text }
 import ./chains { trace_unit }
-import ./driving { look_up, totals }
+import ./driving { dot_for, filler_of, look_up, totals }
 import ./expected { first_ledger }
 import ./invent { invent }
 import ./issuing { issue }
@@ -25,10 +25,6 @@ fn changes(count: Int, order: Str) -> Text {
   "Taking it back changes {count} orders, and the {order} is missed again."
 }
 
-fn tip_of(tab: BrowserTab, order: Str) -> Text {
-  tab.attribute(css(".order[data-tip*='for {order}.']"), "data-tip") else ""
-}
-
 test "the panel names the order that will be missed, and warns if chains have crossed" {
   set_time_limit(2m)
   tab = open_tab("/")
@@ -42,8 +38,8 @@ test "the panel names the order that will be missed, and warns if chains have cr
   look_up(tab, 697)
   expect told(tab) == "{changes(5, "AB+ order of Mon Jul 20, 08:55")} {crossed}"
   tab.click(button)
-  expect tip_of(tab, "AB+, Mon Jul 20, 08:55").ends_with("Missed.")
-  expect tip_of(tab, "B+, Thu Jul 23, 22:54").ends_with("Filled by unit 703.")
+  expect filler_of(tab, dot_for("AB+, Mon Jul 20, 08:55")) is none
+  expect filler_of(tab, dot_for("B+, Thu Jul 23, 22:54")) == 703
   expect totals(tab) == "42 | 219 | 133" and told(tab) == ""
 }
 

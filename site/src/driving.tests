@@ -50,6 +50,20 @@ pub fn look_up(tab: BrowserTab, unit_number: Int) {
   tab.click("Trace unit {unit_number}")
 }
 
+// Puts the pointer on a day of the strip of weeks.
+pub fn point_at_day(tab: BrowserTab, today: Int) {
+  width = tab.bounding_box(css(".weeks")).width
+  tab.point_at(css(".weeks"), (F64(today) + 0.5) / 365.0 * width, 5.0)
+}
+
+// Presses the strip of weeks on the first of these days, and drags through the rest.
+pub fn drag_through_days(tab: BrowserTab, days: [Int]) {
+  point_at_day(tab, days[0])
+  tab.pointer_down()
+  for today in days[1..] { point_at_day(tab, today) }
+  tab.pointer_up()
+}
+
 // A select sends its change at once.
 pub fn set_level(tab: BrowserTab, type: Str, minimum: Int, maximum: Int) {
   tab.type("Minimum for {type}", "{minimum}")
@@ -64,11 +78,41 @@ pub fn number(tab: BrowserTab, selector: Str, name: Str) -> F64 {
   text.replace("%", "").to_float() else panic("{text} isn't a number")
 }
 
+pub fn tip_of(tab: BrowserTab, selector: Str) -> Text {
+  tab.attribute(css(selector), "data-tip") else panic("{selector} has no tip")
+}
+
+// The selector for an order's dot, by its id.
+pub fn dot_of(order: Int) -> Text { "[data-order='{order}']" }
+
+// The same, by its type and time, as in "A+, Tue Nov 10, 18:36".
+pub fn dot_for(order: Str) -> Text { ".order[data-tip*='for {order}.']" }
+
+// The number of the unit that a dot's tip says filled its order, or none if it says "Missed."
+pub fn filler_of(tab: BrowserTab, dot: Str) -> Int? {
+  tip = tip_of(tab, dot)
+  if tip.ends_with(". Missed.") { return none }
+  unit_number = tip.cut_text(". Filled by unit ").1?.strip_suffix(".")?.to_int()
+  unit_number else panic("this tip has no outcome: {tip}")
+}
+
+pub data ListRow { unit: Text, type: Text, expired: Text, verdict: Text, swaps: Text }
+
+// The rows of the period's list. Only those in view are drawn.
+pub fn list_rows(tab: BrowserTab) -> List<ListRow> {
+  tab.texts(css(".waste-list tbody tr:has(button) td")).chunks(5).map(cells => {
+    [unit, type, expired, verdict, swaps] = cells else panic("a row has five cells")
+    ListRow { unit, type, expired, verdict, swaps }
+  })
+}
+
+pub fn ListRow.line(self) -> Text { "{@unit}, {@type}, {@expired}, {@verdict}, {@swaps}" }
+
 // The year's avoidable, oversupply and missed.
 pub fn totals(tab: BrowserTab) -> Text { text_of(tab, ".outcome dd") }
 
 // The six figures in a row of "By type".
-pub fn row(tab: BrowserTab, name: Str) -> Text {
+pub fn by_type_row(tab: BrowserTab, name: Str) -> Text {
   rows = tab.texts(css(".by-type tbody td")).chunks(7)
   cells = rows.first_where(it => it[0] == name) else panic("there's no row for {name}")
   cells[1..].join(" ")

@@ -1,5 +1,5 @@
 // The page's first year, and answers about it that are worked out without the page's own sums.
-import ./blood { Preset }
+import ./blood { Preset, Substitutions }
 import ./calendar { day }
 import ./invent { invent }
 import ./issuing { issue }
@@ -85,4 +85,15 @@ pub fn balance(ledger: Ledger, first_day: Int, last_day: Int) -> Text {
   wasted = expired(ledger, first_day, last_day).size
   closing = on_shelf(ledger, (last_day + 1) * day).size
   "{opening} opening + {arrived.with_commas()} arrived = {issued.with_commas()} issued + {wasted} expired + {closing} closing"
+}
+
+// The whole year's avoidable, oversupply and missed, under these rules and before any swaps.
+pub fn totals_under(
+  substitutions: Substitutions,
+  seed: Int = 6,
+  supply: Int = 105,
+  haste: Int = 50,
+) -> Text {
+  words = split(issue(invent(seed, supply), substitutions, haste), 0, 364)
+  words.map(it => "{it.cut(' ').0}").join(" | ")
 }

@@ -1,5 +1,5 @@
 import test_tabs { css, open_tab }
-import ./driving { Swaps, number, set_swaps }
+import ./driving { Swaps, dot_of, filler_of, number, set_swaps, tip_of }
 import ./expected { first_ledger, is_within, missed }
 
 with test_tabs
@@ -32,7 +32,7 @@ test "each of February's units is a line from its arrival to its order's dot, or
     expect is_at(number(tab, line, "x2"), order.time)
     expect is_at(number(tab, "[data-unit='{id}'] .unspent", "x2"), unit.expires)
     if is_within(order.time, 31, 58) {
-      dot = "[data-order='{order_id}']"
+      dot = dot_of(order_id)
       expect is_at(number(tab, dot, "cx"), order.time)
       expect number(tab, dot, "cy") == number(tab, line, "y1")
       expect tab.count(css("{dot}.substituted")) == Int(order.type != unit.type)
@@ -51,7 +51,7 @@ test "each of February's missed orders is marked in the lane of the type that it
   for id in missed(ledger, 31, 58) {
     y = number(tab, ".missed[data-order='{id}']", "cy")
     expect lanes_down.last_where(lane => F64(lane.top) < y)?.type == ledger.year.orders[id].type
-    expect (tab.attribute(css("[data-order='{id}']"), "data-tip") else "").ends_with(". Missed.")
+    expect filler_of(tab, dot_of(id)) is none
   }
 }
 
@@ -69,19 +69,19 @@ test "the lanes are named in the order that they're drawn, and each date is at i
 test "a line's tip tells its story" {
   expect first_ledger().year.units[1088].arrives == 313 * day + 9 * hour + 30
   tab = open_tab("/")
-  expect tab.attribute(css("[data-unit='1089']"), "data-tip")
+  expect tip_of(tab, "[data-unit='1089']")
     == "Unit 1090, AB+. Arrived Tue Nov 10, 09:30. Unused at its expiry, Fri Nov 13, 23:59."
-  expect tab.attribute(css("[data-unit='1088']"), "data-tip")
+  expect tip_of(tab, "[data-unit='1088']")
     == "Unit 1089, A+. Arrived Tue Nov 10, 09:30. Issued Tue Nov 10, 18:36."
   order = first_ledger().order_for[1088] else panic("that unit was issued")
-  expect tab.attribute(css("[data-order='{order}']"), "data-tip")
+  expect tip_of(tab, dot_of(order))
     == "Order {order + 1}, for A+, Tue Nov 10, 18:36. Filled by unit 1089."
 }
 
 test "a unit that outlasts the year isn't said to have expired unused" {
   tab = open_tab("/")
   tab.click("December")
-  expect tab.attribute(css("[data-unit='1268']"), "data-tip")
+  expect tip_of(tab, "[data-unit='1268']")
     == "Unit 1269, O+. Arrived Thu Dec 31, 09:30. In stock at year's end, and in date until Mon Jan 4, 23:59."
 }
 

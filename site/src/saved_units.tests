@@ -3,7 +3,7 @@ import json
 import random
 import test_tabs { BrowserTab, css, open_tab, wait }
 import ./calendar { Month, day, hour, month_of }
-import ./driving { text_of, totals }
+import ./driving { dot_for, dot_of, drag_through_days, list_rows, text_of, totals }
 import ./expected { first_ledger }
 import ./rescues { Step, rescue, saves }
 import ./waste
@@ -16,16 +16,12 @@ fn save_november(tab: BrowserTab) {
   tab.click("Clear the selection")
 }
 
-fn rows(tab: BrowserTab) -> List<Text> {
-  tab.texts(css(".waste-list tbody td")).chunks(5).map(cells => cells.join(", "))
-}
-
 test "a saved unit keeps its row, in the period in which it would have expired" {
   set_time_limit(2m)
   tab = open_tab("/")
   save_november(tab)
   expect text_of(tab, ".waste-split p") == "8 saved | 0 avoidable | 3 oversupply | 10 missed"
-  expect rows(tab) == [
+  expect list_rows(tab).map(row => row.line()) == [
     "Unit 1047, O+, Nov 1, Saved, ",
     "Unit 1060, B−, Nov 6, Oversupply, no chain",
     "Unit 1064, B+, Nov 8, Saved, ",
@@ -44,7 +40,7 @@ test "a saved unit keeps its row, in the period in which it would have expired" 
   tab.press_in("Unit 1047", "enter")
   tab.press_in("Take back its swaps", "enter")
   expect totals(tab) == "49 | 219 | 140"
-  expect rows(tab)[0] == "Unit 1047, O+, Nov 1, Avoidable waste, 2"
+  expect list_rows(tab)[0].line() == "Unit 1047, O+, Nov 1, Avoidable waste, 2"
 }
 
 test "the list's heading and count are true of what it holds" {
@@ -65,7 +61,7 @@ test "a click on a saved unit's bag, or on the dot of its order, selects it" {
   tab = open_tab("/")
   tab.resize(1400, 900)
   save_november(tab)
-  tab.click(css(".order[data-tip*='for A+, Wed Nov 11, 10:19.']"))
+  tab.click(css(dot_for("A+, Wed Nov 11, 10:19")))
   expect text_of(tab, ".shelf header p, .trace h2") == "Sun Nov 15, 12:00 | Unit 1094, A+"
   tab.click("Clear the selection")
   tab.type("Cursor", "{314 * 24 + 10}")
@@ -73,27 +69,13 @@ test "a click on a saved unit's bag, or on the dot of its order, selects it" {
   expect text_of(tab, ".trace h2, .verdict") == "Unit 1094, A+ | Saved by swaps"
 }
 
-fn drag_period(tab: BrowserTab, first: Int, last: Int) {
-  per_day = tab.bounding_box(css(".weeks")).width / 365.0
-  tab.point_at(css(".weeks"), (F64(first) + 0.5) * per_day, 5.0)
-  tab.pointer_down()
-  for today in [first + 10, last] {
-    tab.point_at(css(".weeks"), (F64(today) + 0.5) * per_day, 5.0)
-  }
-
-  tab.pointer_up()
-}
-
 // Only the rows in view are drawn, so this scrolls through them.
-fn read_whole_list(tab: BrowserTab) -> Map<Text, Text> {
+fn every_verdict(tab: BrowserTab) -> Map<Text, Text> {
   var verdicts = Map<Text, Text>()
   tab.scroll_by(css(".waste-list .rows"), 0.0, -99_999.0)
   loop {
     known = verdicts.size
-    for cells in tab.texts(css(".waste-list tbody tr:has(button) td")).chunks(5) {
-      verdicts[cells[0]] = cells[3]
-    }
-
+    for row in list_rows(tab) { verdicts[row.unit] = row.verdict }
     if verdicts.size == known { return verdicts }
     tab.scroll_by(css(".waste-list .rows"), 0.0, 350.0)
   }
@@ -118,9 +100,9 @@ test "whatever is saved or taken back, a period lists each unit that was wasted 
     edge = ledger.year.units[saved[rng.below(saved.size)]].expires / day
     other = (edge + rng.below(61) - 30).clamp(0, 364)
     (first, last) = (min(edge, other), max(edge, other))
-    drag_period(tab, first, last)
+    drag_through_days(tab, [first, first + 10, last])
     units = expected.expired(first_ledger(), first, last)
-    verdicts = read_whole_list(tab)
+    verdicts = every_verdict(tab)
     expect tab.attribute(css(".waste-list table"), "aria-rowcount") == "{units.size + 1}"
     expect verdicts.size == units.size
     for unit in units {
@@ -147,7 +129,7 @@ test "each of the year's saved units is selected by its dot and by its bag" {
     order = ledger.order_for[unit] else panic("it was saved")
     time = ledger.year.orders[order].time
     tab.click(month_of(time / day).label)
-    tab.click(css("[data-order='{order}']"))
+    tab.click(css(dot_of(order)))
     expect_selected(tab, unit)
 
     // The shelf is counted on the hour, so a unit that's issued at once is never on it.
@@ -159,7 +141,7 @@ test "each of the year's saved units is selected by its dot and by its bag" {
 }
 
 test "a dot stops selecting a unit once it's taken back, and moves the cursor like any other" {
-  dot = css(".order[data-tip*='for A+, Wed Nov 11, 10:19.']")
+  dot = css(dot_for("A+, Wed Nov 11, 10:19"))
   tab = open_tab("/")
   tab.resize(1400, 900)
   save_november(tab)

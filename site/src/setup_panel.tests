@@ -1,23 +1,11 @@
 import test_tabs { BrowserTab, css, open_tab }
-import ./blood { BloodType, Preset, Substitutions }
-import ./driving { select_unit, text_of }
-import ./expected
+import ./blood { BloodType, Preset }
+import ./driving { select_unit, text_of, totals }
+import ./expected { totals_under }
 import ./invent { invent }
 import ./issuing { issue }
 
 with test_tabs
-
-fn totals(
-  substitutions: Substitutions,
-  seed: Int = 6,
-  supply: Int = 105,
-  haste: Int = 50,
-) -> List<Text> {
-  words = expected.split(issue(invent(seed, supply), substitutions, haste), 0, 364)
-  words.map(it => "{it.cut(' ').0}")
-}
-
-fn totals_shown(tab: BrowserTab) -> List<Text> { tab.texts(css(".outcome dd")) }
 
 fn table_pressed(tab: BrowserTab) -> Text { text_of(tab, ".presets [aria-pressed='true']") }
 
@@ -49,14 +37,14 @@ test "each box is under its unit's type and beside its order's, and shows what t
 test "ticking a box replays the year, and unticking it restores the preset" {
   tab = open_tab("/")
   var substitutions = Preset.plasma.substitutions()
-  before = totals(substitutions)
-  expect totals_shown(tab) == before
+  before = totals_under(substitutions)
+  expect totals(tab) == before
   tab.click("Give O+ for A+")
   substitutions.set(:o_pos, :a_pos, true)
-  expect totals_shown(tab) == totals(substitutions) and totals_shown(tab) != before
+  expect totals(tab) == totals_under(substitutions) and totals(tab) != before
   expect table_pressed(tab) == "Your table"
   tab.click("Give O+ for A+")
-  expect totals_shown(tab) == before
+  expect totals(tab) == before
   expect table_pressed(tab) == "Plasma-compatible"
 }
 
@@ -68,7 +56,7 @@ test "a chain stops using a substitution once it's forbidden" {
   tab.click("Same type only")
   tab.click("All year")
   expect tab.count(css(".order.substituted")) == 0
-  expect totals_shown(tab) == totals(Preset.same_type.substitutions())
+  expect totals(tab) == totals_under(Preset.same_type.substitutions())
 }
 
 test "the sliders replay the year, and follow Undo" {
@@ -76,9 +64,9 @@ test "the sliders replay the year, and follow Undo" {
   plasma = Preset.plasma.substitutions()
   tab.type("Supply", "70")
   tab.type("Hasty issues", "0")
-  expect totals_shown(tab) == totals(plasma, supply: 70, haste: 0)
+  expect totals(tab) == totals_under(plasma, supply: 70, haste: 0)
   tab.click("Undo")
-  expect totals_shown(tab) == totals(plasma, supply: 70)
+  expect totals(tab) == totals_under(plasma, supply: 70)
   expect text_of(tab, ".lever b") == "70% | 50%" and tab.value("Hasty issues") == "50"
 }
 
@@ -93,10 +81,10 @@ test "every step of the haste gives its own year, up to 100%" {
   tab = open_tab("/")
   for haste in 0..=100 by 5 {
     slide(tab, "Hasty issues", haste)
-    expect totals_shown(tab) == totals(Preset.plasma.substitutions(), haste: haste)
+    expect totals(tab) == totals_under(Preset.plasma.substitutions(), haste: haste)
   }
 
-  expect totals_shown(tab) == ["91", "219", "182"]
+  expect totals(tab) == "91 | 219 | 182"
 }
 
 test "every step of the supply gives its own year, up to 140%" {
@@ -104,7 +92,7 @@ test "every step of the supply gives its own year, up to 140%" {
   tab = open_tab("/")
   for supply in 70..=140 by 5 {
     slide(tab, "Supply", supply)
-    expect totals_shown(tab) == totals(Preset.plasma.substitutions(), supply: supply)
+    expect totals(tab) == totals_under(Preset.plasma.substitutions(), supply: supply)
   }
 }
 
@@ -119,10 +107,10 @@ test "each setting keeps the others, and they all outlast a reload" {
   tab.click("Give O+ for O−")
   var substitutions = Preset.any_group.substitutions()
   substitutions.set(:o_pos, :o_neg, true)
-  wanted = totals(substitutions, seed: 8, supply: 120, haste: 80)
-  expect totals_shown(tab) == wanted
+  wanted = totals_under(substitutions, seed: 8, supply: 120, haste: 80)
+  expect totals(tab) == wanted
   tab.reload()
-  expect totals_shown(tab) == wanted and text_of(tab, ".lever b") == "120% | 80%"
+  expect totals(tab) == wanted and text_of(tab, ".lever b") == "120% | 80%"
 }
 
 test "a change of setup clears the swaps and says so, and Undo brings them back" {
@@ -131,7 +119,7 @@ test "a change of setup clears the swaps and says so, and Undo brings them back"
   tab.click("Plasma-compatible")
   expect tab.count(css(".unit.saved")) == 1
   tab.click("Another year")
-  expect totals_shown(tab) == totals(Preset.plasma.substitutions(), seed: 7)
+  expect totals(tab) == totals_under(Preset.plasma.substitutions(), seed: 7)
   expect tab.is_visible("The year was replayed without your swaps. Undo brings them back.")
   expect tab.count(css(".unit.saved")) == 0
   tab.click("Undo")
@@ -168,28 +156,28 @@ test "a hand-made table outlasts a ready-made one, a reload and another change o
   expect tab.is_disabled("Your table")
   tab.click("Give O+ for A+")
   tab.click("Give A+ for AB+")
-  expect totals_shown(tab) == ["53", "198", "123"] and table_pressed(tab) == "Your table"
+  expect totals(tab) == "53 | 198 | 123" and table_pressed(tab) == "Your table"
   tab.click("Anything")
-  expect totals_shown(tab) == ["41", "154", "67"] and table_pressed(tab) == "Anything"
+  expect totals(tab) == "41 | 154 | 67" and table_pressed(tab) == "Anything"
   tab.reload()
   slide(tab, "Hasty issues", 0)
   tab.click("Your table")
   expect tab.is_checked("Give O+ for A+") and tab.is_checked("Give A+ for AB+")
-  expect totals_shown(tab) == ["32", "198", "102"]
+  expect totals(tab) == "32 | 198 | 102"
 }
 
 test "a newer hand-made table replaces yours, but a box that gives a ready-made one doesn't" {
   tab = open_tab("/")
   tab.click("Give O+ for A+")
-  expect totals_shown(tab) == ["50", "213", "135"]
+  expect totals(tab) == "50 | 213 | 135"
   tab.click("Same type only")
-  expect totals_shown(tab) == ["31", "446", "350"]
+  expect totals(tab) == "31 | 446 | 350"
   tab.click("Give O− for O+")
-  expect totals_shown(tab) == ["30", "424", "327"]
+  expect totals(tab) == "30 | 424 | 327"
   tab.click("Give O− for O+")
   expect table_pressed(tab) == "Same type only"
   tab.click("Your table")
-  expect totals_shown(tab) == ["30", "424", "327"]
+  expect totals(tab) == "30 | 424 | 327"
 }
 
 test "starting over forgets your table, and Undo brings it back" {
@@ -197,10 +185,10 @@ test "starting over forgets your table, and Undo brings it back" {
   tab.click("Give O+ for A+")
   tab.click("Anything")
   tab.click("Start over")
-  expect totals_shown(tab) == ["56", "219", "147"] and tab.is_disabled("Your table")
+  expect totals(tab) == "56 | 219 | 147" and tab.is_disabled("Your table")
   tab.click("Undo")
   tab.click("Your table")
-  expect totals_shown(tab) == ["50", "213", "135"]
+  expect totals(tab) == "50 | 213 | 135"
 }
 
 test "your table clears the swaps and says so, unless it's in use already" {

@@ -1,6 +1,9 @@
 // "Take back its swaps", on the page. The first six tests are the ticket's cases.
 import test_tabs { BrowserTab, becomes_true, css, open_tab }
-import ./driving { comparison, look_up, row, select_unit, set_level, text_of, totals, widths }
+import ./driving {
+  by_type_row, comparison, dot_for, dot_of, filler_of, look_up, select_unit, set_level, text_of,
+  tip_of, totals, widths,
+}
 
 with test_tabs
 
@@ -9,12 +12,6 @@ const button = "Take back its swaps"
 fn take_back(tab: BrowserTab, unit_number: Int) {
   look_up(tab, unit_number)
   tab.click(button)
-}
-
-// How the tip of the order that's named so ends, as in "Missed."
-fn outcome(tab: BrowserTab, order: Str) -> Text {
-  tip = tab.attribute(css(".order[data-tip*='for {order}.']"), "data-tip") else ""
-  tip.cut_text("{order}. ").1 else ""
 }
 
 test "a unit is taken back by keyboard, as one step, and the page is as it was" {
@@ -68,9 +65,9 @@ test "one of a period's saved units is taken back, and the others keep their swa
   tab.click(button)
   expect totals(tab) == "49 | 219 | 140"
   expect text_of(tab, ".waste-split p") == "7 saved | 1 avoidable | 3 oversupply | 11 missed"
-  expect outcome(tab, "A+, Tue Nov 10, 18:36") == "Filled by unit 1089."
-  expect outcome(tab, "A+, Tue Nov 24, 09:16") == "Missed."
-  expect outcome(tab, "A+, Wed Nov 11, 10:19") == "Filled by unit 1094."
+  expect filler_of(tab, dot_for("A+, Tue Nov 10, 18:36")) == 1089
+  expect filler_of(tab, dot_for("A+, Tue Nov 24, 09:16")) is none
+  expect filler_of(tab, dot_for("A+, Wed Nov 11, 10:19")) == 1094
   expect tab.count(css(".waste-list tbody button", text: "Unit 1090")) == 1
   tab.click("Make the swaps")
   expect totals(tab) == "48 | 219 | 139"
@@ -104,7 +101,7 @@ test "By type follows a take-back, and the levels, the suggestion and the compar
   tab.click("Suggest a level")
   expect becomes_true(5s, () => tab.is_visible("O+, minimum 1, maximum 2"))
   take_back(tab, 1018)
-  expect totals(tab) == "41 | 193 | 130" and row(tab, "Total") == "109 6 9 6 9 36"
+  expect totals(tab) == "41 | 193 | 130" and by_type_row(tab, "Total") == "109 6 9 6 9 36"
   expect tab.is_visible("O+, minimum 1, maximum 2") and text_of(tab, "#period") == "November"
   expect comparison(tab) == "These levels 239 135 218 No levels 275 147 241"
 }
@@ -132,41 +129,37 @@ test "once every saved unit has been taken back, there are no swaps to clear" {
   expect tab.is_visible(cleared)
 }
 
-fn fillers(tab: BrowserTab, orders: [Int]) -> Text {
-  tips = orders.map(id => tab.attribute(css("[data-order='{id}']"), "data-tip") else "")
-  tips.map(tip => tip.cut_last(' ').1 else "").join(" ")
-}
-
 // Unit 188's chain ends by giving unit 201 order 178. Unit 196's then moves that unit on to
 // order 180.
 test "a unit whose chain a later one has crossed is taken back, and the later unit stays saved" {
   set_time_limit(2m)
-  orders = [161, 169, 171, 178, 180]
+  dots = [161, 169, 171, 178, 180].map(dot_of)
   tab = open_tab("/")
   tab.click("February")
-  expect fillers(tab, orders) == "194. 201. 202. Missed. Missed."
+  expect dots.map(dot => filler_of(tab, dot)) == [some(194), some(201), some(202), none, none]
   tab.click(css(".rescue-all"))
-  expect fillers(tab, orders) == "188. 194. 196. 202. 201."
+  expect dots.map(dot => filler_of(tab, dot))
+    == [some(188), some(194), some(196), some(202), some(201)]
   take_back(tab, 188)
-  expect fillers(tab, orders) == "194. 201. 196. 202. Missed."
+  expect dots.map(dot => filler_of(tab, dot)) == [some(194), some(201), some(196), some(202), none]
   expect text_of(tab, ".trace h2, .dates dt").ends_with("Expired")
   tab.reload()
   tab.click("February")
   take_back(tab, 196)
-  expect fillers(tab, orders) == "194. 201. 202. Missed. Missed."
+  expect dots.map(dot => filler_of(tab, dot)) == [some(194), some(201), some(202), none, none]
 }
 
 // Unit 1122's swaps keep unit 1128 on the shelf, past the order that unit 1090's had filled.
 test "the page doesn't say that nothing was on the shelf for an order that's missed again" {
   tab = open_tab("/")
   tab.click("Save this period's 8 avoidable units")
-  expect tab.attribute(css(".waste-split .missed"), "data-tip")
+  expect tip_of(tab, ".waste-split .missed")
     == "Nothing acceptable was on the shelf when these orders came."
   tab.click(button)
-  expect outcome(tab, "A+, Tue Nov 24, 09:16") == "Missed."
-  held = tab.attribute(css("[data-unit='1127']"), "data-tip") else ""
-  expect held == "Unit 1128, A+. Arrived Sat Nov 21, 09:30. Issued Thu Nov 26, 06:46."
-  expect tab.attribute(css(".waste-split .missed"), "data-tip")
+  expect filler_of(tab, dot_for("A+, Tue Nov 24, 09:16")) is none
+  expect tip_of(tab, "[data-unit='1127']")
+    == "Unit 1128, A+. Arrived Sat Nov 21, 09:30. Issued Thu Nov 26, 06:46."
+  expect tip_of(tab, ".waste-split .missed")
     == "Before any swaps, nothing acceptable was on the shelf when these orders came. Your swaps may now be holding a unit for a later order."
 }
 

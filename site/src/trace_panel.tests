@@ -2,7 +2,7 @@ import test_tabs { BrowserTab, css, open_tab }
 import ./blood { Preset }
 import ./calendar { day, hour, time_text }
 import ./chains { make_swaps, trace_unit }
-import ./driving { number, select_unit, text_of }
+import ./driving { dot_of, filler_of, number, select_unit, text_of }
 import ./expected { first_ledger }
 import ./invent { invent }
 import ./issuing { issue }
@@ -41,7 +41,7 @@ fn check_staircase(tab: BrowserTab, swaps: [Swap]) {
   numerals = List.filled_by(swaps.size, i => "{i + 1}")
   expect tab.texts(css(".step-number")) == numerals and tab.texts(css(".numeral")) == numerals
   for i, swap in swaps {
-    (dot, life) = ("[data-order='{swap.order}']", "[data-unit='{swap.unit}'] .life")
+    (dot, life) = (dot_of(swap.order), "[data-unit='{swap.unit}'] .life")
     (x, y) = (number(tab, dot, "cx"), number(tab, life, "y1"))
     (stair, badge) = (".stair:nth-of-type({i + 2})", ".step-number:nth-of-type({i + 1})")
     expect number(tab, "{stair} .riser", "x1") == x and number(tab, "{stair} .riser", "y1") == y
@@ -136,10 +136,7 @@ test "when one chain follows another, the swaps that are made are the ones that 
     check_staircase(tab, swaps)
     tab.click("Make the swaps")
     make_swaps(edit ledger, Size(unit), swaps)
-    for swap in swaps {
-      tip = tab.attribute(css("[data-order='{swap.order}']"), "data-tip") else ""
-      expect tip.ends_with("Filled by unit {swap.unit + 1}.")
-    }
+    for swap in swaps { expect filler_of(tab, dot_of(swap.order)) == swap.unit + 1 }
 
     changed =
       expected.orders_in(ledger, 31, 58).count(id => ledger.unit_for[id] != original.unit_for[id])
@@ -219,7 +216,7 @@ test "the rings are around the orders that a unit with no chain can reach" {
   :no_chain(reached) = trace_unit(first_ledger(), 364) else panic("that unit has no chain")
   expect tab.count(css(".dead-end")) == reached.size > 0
   for order in reached {
-    dot = css("[data-order='{order}']")
+    dot = css(dot_of(order))
     (x, y) = (tab.attribute(dot, "cx") else "", tab.attribute(dot, "cy") else "")
     expect tab.count(css(".dead-end[cx='{x}'][cy='{y}']")) == 1
   }

@@ -1,5 +1,5 @@
 import test_tabs { BrowserTab, css, open_tab }
-import ./driving { open_screen, text_of, widths }
+import ./driving { list_rows, open_screen, text_of, widths }
 
 with test_tabs
 
@@ -7,7 +7,7 @@ test "the list has the period's expired units in order, and one can be traced fr
   tab = open_tab("/")
   tab.type("First day", "90")
   tab.type("Last day", "103")
-  expect tab.texts(css(".waste-list tbody td")).chunks(5).map(cells => cells.join(", ")) == [
+  expect list_rows(tab).map(row => row.line()) == [
     "Unit 318, A+, Apr 1, Oversupply, 2",
     "Unit 328, A−, Apr 1, Avoidable waste, 2",
     "Unit 329, A+, Apr 2, Avoidable waste, 2",
@@ -24,16 +24,12 @@ test "the list has the period's expired units in order, and one can be traced fr
   expect tab.texts(css(".waste-list tr:has(.saved)")) == ["Unit 352 A+ Apr 10 Saved"]
 }
 
-fn swaps_listed(tab: BrowserTab) -> List<Text> {
-  tab.texts(css(".waste-list tbody td")).chunks(5).map(cells => "{cells[0]}: {cells[4]}")
-}
-
 test "the fewest swaps are counted afresh once others have been made" {
   tab = open_tab("/")
-  expect swaps_listed(tab)[4..].join(", ")
+  expect list_rows(tab)[4..].map(row => "{row.unit}: {row.swaps}").join(", ")
     == "Unit 1088: 5, Unit 1090: 5, Unit 1081: 4, Unit 1094: 4, Unit 1118: 2, Unit 1122: 2, Unit 1124: 2"
   tab.click("Make the swaps")
-  expect swaps_listed(tab)[4..].join(", ")
+  expect list_rows(tab)[4..].map(row => "{row.unit}: {row.swaps}").join(", ")
     == "Unit 1088: 6, Unit 1090: , Unit 1081: 5, Unit 1094: 5, Unit 1118: 3, Unit 1122: 3, Unit 1124: 3"
 }
 
@@ -74,8 +70,7 @@ test "on a touch screen, a row shows its unit and its verdict in full" {
   tab = open_screen(560, 800, true)
   for width in [560, 768, 844, 1024, 1280, 1400] {
     tab.resize(width, 800)
-    expect tab.texts(css(".waste-list tbody td"))[..5]
-      == ["Unit 1047", "O+", "Nov 1", "Avoidable waste", "2"]
+    expect list_rows(tab)[0].line() == "Unit 1047, O+, Nov 1, Avoidable waste, 2"
     expect not tab.overflows_horizontally(css(".waste-list td"))
   }
 }

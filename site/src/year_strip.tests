@@ -1,24 +1,16 @@
 import test_tabs { BoundingBox, BrowserTab, css, open_tab, role }
-import ./driving { Swaps, number, set_swaps, widths }
+import ./driving { Swaps, drag_through_days, number, point_at_day, set_swaps, tip_of, widths }
 import ./expected { expired, is_within, missed }
 import ./waste
 
 with test_tabs
-
-fn point_at_day(tab: BrowserTab, today: Int) {
-  width = tab.bounding_box(css(".weeks")).width
-  tab.point_at(css(".weeks"), (F64(today) + 0.5) / 365.0 * width, 5.0)
-}
 
 fn period_shown(tab: BrowserTab) -> Text { tab.texts(css("#period")).join("") }
 
 test "dragging chooses the days between, in either direction, and ends when it's let go" {
   (from, to) = each((40, 70), (70, 40))
   tab = open_tab("/")
-  point_at_day(tab, from)
-  tab.pointer_down()
-  point_at_day(tab, to)
-  tab.pointer_up()
+  drag_through_days(tab, [from, to])
   point_at_day(tab, 200)
   expect period_shown(tab) == "Feb 10 to Mar 12"
   expect (tab.value("First day"), tab.value("Last day")) == ("40", "70")
@@ -110,7 +102,7 @@ test "each week's bars are stacked, and in proportion to its counts" {
 test "a week's tip has its counts" {
   tab = open_tab("/")
   counts = expected.split(expected.first_ledger(), 305, 311).join(", ")
-  expect tab.attribute(css(".week:nth-of-type(45)"), "data-tip") == "Nov 2 to Nov 8: {counts}"
+  expect tip_of(tab, ".week:nth-of-type(45)") == "Nov 2 to Nov 8: {counts}"
   expect counts.starts_with("2 avoidable, 1 oversupply")
 }
 
