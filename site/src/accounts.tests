@@ -1,9 +1,10 @@
 import test_tabs { css, open_tab, wait }
 import ./blood { Preset }
-import ./driving { set_swaps, text_of, tip_of, totals }
+import ./driving { keep, set_swaps, text_of, tip_of, totals }
 import ./expected { first_ledger }
 import ./invent { invent }
 import ./issuing { issue }
+import ./kept { Choices, Setup }
 import ./rescues { rescue, saves }
 import ./waste
 
@@ -42,11 +43,7 @@ test "the split and the balance under other rules, after a whole year's swaps" {
     (9, 100, 0, Preset.anything),
   )
   tab = open_tab("/")
-  tab.store(
-    :local,
-    "platelet-lifelines",
-    "\{\"setup\":\{\"seed\":{seed},\"supply\":{supply},\"haste\":{haste}\}\}",
-  )
+  keep(tab, Choices().with_setup(Setup { seed: u32(seed), supply, haste }))
   tab.click(preset.label)
   tab.click("All year")
   original = issue(invent(seed, supply), preset.substitutions(), haste)

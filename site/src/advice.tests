@@ -1,5 +1,6 @@
 import test_tabs { BrowserTab, becomes_true, css, open_tab }
-import ./driving { by_type_row, comparison, set_level, text_of, totals }
+import ./driving { by_type_row, comparison, keep_unheard, kept_text, set_level, text_of, totals }
+import ./kept { Choices }
 import ./levels { Level }
 
 with test_tabs
@@ -110,10 +111,9 @@ test "a tab that's behind doesn't apply its suggestion to another year" {
   set_time_limit(2m)
   tab = open_tab("/")
   expect ask(tab) == first
-  newer = `{"setup":{"seed":7}}`
-  tab.store(:local, "platelet-lifelines", newer, is_heard: false)
+  newer = keep_unheard(tab, Choices().with_setup(Setup { seed: 7 }))
   tab.click("Apply")
-  expect tab.stored(:local, "platelet-lifelines") == newer and has_nothing_to_apply(tab)
+  expect kept_text(tab) == newer and has_nothing_to_apply(tab)
 }
 
 test "the keyboard can ask, apply and ask again, on a phone that never scrolls sideways" {

@@ -1,6 +1,6 @@
 // "Next avoidable unit" stays under the pointer, and only browses.
 import test_tabs { BrowserTab, css, wait }
-import ./driving { open_screen, text_of, totals }
+import ./driving { kept_text, open_screen, text_of, totals }
 
 with test_tabs
 
@@ -47,7 +47,7 @@ test "the button doesn't move and nothing is kept, on any screen, whatever is se
   tab = open_screen(width, each(844, 1700), has_touch)
   tab.click("Make the swaps")
   tab.press("escape")
-  kept = tab.stored(:local, "platelet-lifelines")
+  kept = kept_text(tab)
   tab.hover(next)
   first = tab.bounding_box(next)
   for _ in 0..14 {
@@ -56,5 +56,5 @@ test "the button doesn't move and nothing is kept, on any screen, whatever is se
     expect (box.x, box.width) == (first.x, first.width) and (box.y - first.y).abs() < 1.0
   }
 
-  expect text_of(tab, "#period") == "February" and tab.stored(:local, "platelet-lifelines") == kept
+  expect text_of(tab, "#period") == "February" and kept_text(tab) == kept
 }

@@ -1,11 +1,12 @@
-import json
 import test_tabs { BrowserTab, css, open_tab }
 import ./blood { Preset }
-import ./driving { by_type_row, keep_for_every_type, set_level, text_of, totals, widths }
+import ./driving { by_type_row, keep, set_level, text_of, totals, widths }
 import ./expected { is_within }
 import ./invent { invent }
 import ./issuing { issue }
+import ./kept { Choices, Setup }
 import ./ledger { Ledger }
+import ./levels { Level, no_levels }
 import ./model
 import ./rescues { rescue, saves }
 import ./waste
@@ -75,8 +76,7 @@ test "every row matches a separate count, under levels for every type and after 
   saved = waste.plan(original).avoidable
   expect saved.size > 0 and original.year.declined.size > 0
   tab = open_tab("/")
-  kept = "\{\"setup\":\{\"levels\":{json.encode(levels)}},\"rescued\":{json.encode(saved)}}"
-  tab.store(:local, "platelet-lifelines", kept)
+  keep(tab, Choices().with_setup(Setup { levels }).with_rescued(saved))
   for (button, first, last) in [("January", 0, 30), ("December", 334, 364), ("All year", 0, 364)] {
     tab.click(button)
     check_rows(tab, rescue(original, saves(saved)), first, last)
@@ -86,7 +86,10 @@ test "every row matches a separate count, under levels for every type and after 
 test "the widest figures and their headings fit, at any width" {
   set_time_limit(2m)
   tab = open_tab("/")
-  keep_for_every_type(tab, `{"minimum":4}`, supply: 140)
+  var levels = no_levels
+  for type in BloodType.all { levels = levels.with_level(type, Level { minimum: 4 }) }
+  keep(tab, Choices().with_setup(Setup { supply: 140, levels }))
+  tab.reload()
   tab.click("All year")
   expect by_type_row(tab, "Total") == "3,487 0 1,810 2,359 2 31"
   for width in widths {

@@ -1,5 +1,5 @@
 import test_tabs { css, open_tab }
-import ./driving { number, select_unit, text_of, totals }
+import ./driving { keep_text, keep_unheard, kept_text, number, select_unit, text_of, totals }
 import ./expected
 
 with test_tabs
@@ -100,7 +100,7 @@ test "a table that's made in one tab is yours in another, whose changes don't lo
 // A tab that's frozen, or in the back/forward cache, doesn't hear another tab's save.
 test "making swaps doesn't erase those of another tab that this one hasn't heard from" {
   tab = open_tab("/")
-  tab.store(:local, "platelet-lifelines", `{"rescued":[130,155]}`, is_heard: false)
+  keep_unheard(tab, Choices().with_rescued([130, 155]))
   tab.click("Make the swaps")
   tab.reload()
   tab.click("February")
@@ -114,8 +114,7 @@ test "whatever is pressed in a tab that's behind, it catches up, says so and sav
   tab.click("Plasma-compatible")
   tab.click("Give O+ for B−")
   tab.click("Undo")
-  newer = `{"setup":{"seed":7,"haste":80}}`
-  tab.store(:local, "platelet-lifelines", newer, is_heard: false)
+  newer = keep_unheard(tab, Choices().with_setup(Setup { seed: 7, haste: 80 }))
   tab.click(
     each(
       "Make the swaps",
@@ -129,7 +128,7 @@ test "whatever is pressed in a tab that's behind, it catches up, says so and sav
       "Redo",
     )
   )
-  expect tab.stored(:local, "platelet-lifelines") == newer
+  expect kept_text(tab) == newer
   expect text_of(tab, ".lever b") == "105% | 80%"
   expect tab.is_visible("Another tab had changed this year. It's up to date now, so try again.")
   expect tab.is_disabled("Undo") and tab.is_disabled("Redo")
@@ -150,11 +149,7 @@ test "swaps can still be made and undone when the browser won't keep them" {
 
 test "saved choices that make no sense don't break the page" {
   tab = open_tab("/")
-  tab.store(
-    :local,
-    "platelet-lifelines",
-    each(`{"rescued":[99999,1088]}`, `{"setup":{"supply":9000}}`, "?"),
-  )
+  keep_text(tab, each(`{"rescued":[99999,1088]}`, `{"setup":{"supply":9000}}`, "?"))
   tab.reload()
   expect text_of(tab, ".waste-split p") == november
 }

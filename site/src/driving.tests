@@ -1,7 +1,8 @@
 // How the tests drive the page and read it back. What it ought to show is in expected.tests.
+import json
 import test_tabs { BrowserTab, css, open_blank_tab }
-import ./blood { BloodType }
 import ./expected { first_ledger }
+import ./kept { Choices }
 import ./ledger { Ledger }
 import ./rescues { rescue, saves }
 import ./waste
@@ -20,6 +21,24 @@ pub fn open_screen(width: Int, height: Int, has_touch: Bool) -> BrowserTab {
 
 pub fn open_phone() -> BrowserTab { open_screen(390, 844, true) }
 
+const storage_key = "platelet-lifelines"
+
+pub fn kept_text(tab: BrowserTab) -> Text? { tab.stored(:local, storage_key) }
+
+// This is for what today's page couldn't write: an earlier page's choices, or damaged ones.
+pub fn keep_text(tab: BrowserTab, text: Str) { tab.store(:local, storage_key, text) }
+
+// The page hears of these choices as it would of another tab's.
+pub fn keep(tab: BrowserTab, choices: Choices) { keep_text(tab, json.encode(choices)) }
+
+// Leaves the tab behind, as if it had been frozen while another kept these choices. The text that's
+// returned is spaced unlike the page's own, so any write shows, even of the same choices.
+pub fn keep_unheard(tab: BrowserTab, choices: Choices) -> ignorable Text {
+  text = json.pretty(json.encode(choices))
+  tab.store(:local, storage_key, text, is_heard: false)
+  text
+}
+
 // Saving every other avoidable unit changes each season, and still leaves some to save.
 pub type Swaps = untouched | half_saved
 
@@ -27,15 +46,8 @@ pub type Swaps = untouched | half_saved
 pub fn set_swaps(tab: BrowserTab, swaps: Swaps) -> Ledger {
   if swaps == :untouched { return first_ledger() }
   units = waste.plan(first_ledger()).avoidable.chunks(2).map(pair => pair[0])
-  tab.store(:local, "platelet-lifelines", "\{\"rescued\":[{units.map(id => "{id}").join(",")}]}")
+  keep(tab, Choices().with_rescued(units))
   rescue(first_ledger(), saves(units))
-}
-
-// Opens the page again, with the same kept level for every type.
-pub fn keep_for_every_type(tab: BrowserTab, level: Str, supply: Int = 105) {
-  levels = "\{\"by_type\":[{BloodType.all.map(_ => "{level}").join(",")}]}"
-  tab.store(:local, "platelet-lifelines", "\{\"setup\":\{\"supply\":{supply},\"levels\":{levels}}}")
-  tab.reload()
 }
 
 // Clicks a wasted unit's line. The page shows its number, which is one more than its id.

@@ -1,7 +1,8 @@
 import json
 import test_tabs { BrowserTab, css, open_tab }
 import ./blood { Preset }
-import ./driving { keep_for_every_type, set_level, text_of, totals }
+import ./driving { keep_text, keep_unheard, kept_text, set_level, text_of, totals }
+import ./kept { Choices, Setup }
 
 with test_tabs
 
@@ -91,12 +92,19 @@ test "choices that were kept before there were levels open with their swaps and 
   setup = "\{\"seed\":6,\"supply\":105,\"haste\":50,\"substitutions\":{plasma}}"
   tab = open_tab("/")
   kept = "\{\"setup\":{setup},\"rescued\":[1089],\"set_aside\":{json.encode(yours)}}"
-  tab.store(:local, "platelet-lifelines", kept)
+  keep_text(tab, kept)
   tab.reload()
   expect totals(tab) == "55 | 219 | 146" and has_no_levels(tab)
   tab.type("Minimum for A+", "1")
   tab.click("Your table")
   expect tab.is_checked("Give O+ for A+") and level_shown(tab, "A+") == ("1", "")
+}
+
+// Opens the page again, with this text kept as every type's level.
+fn keep_for_every_type(tab: BrowserTab, level: Str) {
+  levels = "\{\"by_type\":[{BloodType.all.map(_ => "{level}").join(",")}]}"
+  keep_text(tab, "\{\"setup\":\{\"levels\":{levels}}}")
+  tab.reload()
 }
 
 test "kept levels that are out of range, or crossed, give way to the defaults" {
@@ -110,8 +118,7 @@ test "kept levels that are out of range, or crossed, give way to the defaults" {
 
 test "a tab that's behind refuses a level, and shows the one that's in force" {
   tab = open_tab("/")
-  newer = `{"setup":{"seed":7}}`
-  tab.store(:local, "platelet-lifelines", newer, is_heard: false)
+  newer = keep_unheard(tab, Choices().with_setup(Setup { seed: 7 }))
   tab.type(each("Minimum for A+", "Maximum for A+"), "2")
-  expect tab.stored(:local, "platelet-lifelines") == newer and has_no_levels(tab)
+  expect kept_text(tab) == newer and has_no_levels(tab)
 }

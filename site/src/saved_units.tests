@@ -1,10 +1,10 @@
 // A saved unit can be found again, by its row, its bag or its order's dot.
-import json
 import random
 import test_tabs { BrowserTab, css, open_tab, wait }
 import ./calendar { Month, day, hour, month_of }
-import ./driving { dot_for, dot_of, drag_through_days, list_rows, text_of, totals }
+import ./driving { dot_for, dot_of, drag_through_days, keep, list_rows, text_of, totals }
 import ./expected { first_ledger }
+import ./kept { Choices }
 import ./rescues { Step, rescue, saves }
 import ./waste
 import ./year
@@ -81,6 +81,18 @@ fn every_verdict(tab: BrowserTab) -> Map<Text, Text> {
   }
 }
 
+fn choices_after(steps: [Step]) -> Choices {
+  var choices = Choices()
+  for step in steps {
+    choices = match step {
+      :save(unit) => choices.with_rescued([unit])
+      :take_back(unit) => choices.with_taken_back(unit)
+    }
+  }
+
+  choices
+}
+
 test "whatever is saved or taken back, a period lists each unit that was wasted in it, once" {
   set_time_limit(3m)
   var rng = random.new(each(1, 2))
@@ -93,8 +105,7 @@ test "whatever is saved or taken back, a period lists each unit that was wasted 
   ledger = rescue(first_ledger(), steps)
   saved = expected.saved(ledger, 0, 364)
   tab = open_tab("/")
-  kept = "\{\"rescued\":{json.encode(saved)},\"history\":{json.encode(steps)}}"
-  tab.store(:local, "platelet-lifelines", kept)
+  keep(tab, choices_after(steps))
   for _ in 0..6 {
     // Each period starts or ends on the day that a saved unit would have expired.
     edge = ledger.year.units[saved[rng.below(saved.size)]].expires / day
@@ -124,7 +135,7 @@ test "each of the year's saved units is selected by its dot and by its bag" {
   tab = open_tab("/")
   tab.resize(1400, 900)
   tab.set_reduced_motion(true)
-  tab.store(:local, "platelet-lifelines", "\{\"rescued\":{json.encode(avoidable)}}")
+  keep(tab, Choices().with_rescued(avoidable))
   for unit in avoidable.chunks(14).list()[each(0..4)] {
     order = ledger.order_for[unit] else panic("it was saved")
     time = ledger.year.orders[order].time

@@ -1,6 +1,6 @@
 // A scroll only scrolls, wherever it starts.
 import test_tabs { BrowserTab, css, wait }
-import ./driving { open_phone, text_of, totals }
+import ./driving { kept_text, open_phone, text_of, totals }
 
 with test_tabs
 
@@ -77,9 +77,7 @@ test "a finger still drags a handle of the period" {
 }
 
 // All that the page shows and keeps. Whether there's anything to undo or redo shows in the buttons.
-fn state_of(tab: BrowserTab) -> (Text, Text?) {
-  (tab.screen(), tab.stored(:local, "platelet-lifelines"))
-}
+fn state_of(tab: BrowserTab) -> (Text, Text?) { (tab.screen(), kept_text(tab)) }
 
 // A phone with swaps to lose, a step to undo and another to redo.
 fn open_with_work() -> BrowserTab {

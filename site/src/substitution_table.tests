@@ -1,7 +1,7 @@
 import json
 import random
 import test_tabs { BrowserTab, css, open_tab }
-import ./driving { text_of }
+import ./driving { keep_text, text_of }
 
 with test_tabs
 
@@ -131,7 +131,7 @@ fn keep_as_before(tab: BrowserTab) -> State {
   var yours = Preset.plasma.substitutions()
   yours.set(:o_pos, :a_pos, true)
   setup = "\{\"seed\":6,\"supply\":105,\"haste\":50,\"substitutions\":{json.encode(yours)}}"
-  tab.store(:local, "platelet-lifelines", "\{\"setup\":{setup},\"rescued\":[1089]}")
+  keep_text(tab, "\{\"setup\":{setup},\"rescued\":[1089]}")
   tab.reload()
   State { in_use: yours, yours, rescues: 1 }
 }

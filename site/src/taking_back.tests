@@ -1,9 +1,10 @@
 // "Take back its swaps", on the page. The first six tests are the ticket's cases.
 import test_tabs { BrowserTab, becomes_true, css, open_tab }
 import ./driving {
-  by_type_row, comparison, dot_for, dot_of, filler_of, look_up, select_unit, set_level, text_of,
-  tip_of, totals, widths,
+  by_type_row, comparison, dot_for, dot_of, filler_of, keep_text, keep_unheard, kept_text, look_up,
+  select_unit, set_level, text_of, tip_of, totals, widths,
 }
+import ./kept { Choices }
 
 with test_tabs
 
@@ -166,7 +167,7 @@ test "the page doesn't say that nothing was on the shelf for an order that's mis
 test "swaps that an earlier page kept can be taken back" {
   set_time_limit(2m)
   tab = open_tab("/")
-  tab.store(:local, "platelet-lifelines", `{"rescued":[1089,219]}`)
+  keep_text(tab, `{"rescued":[1089,219]}`)
   tab.reload()
   expect totals(tab) == "54 | 219 | 145"
   tab.click("November")
@@ -186,10 +187,9 @@ test "two tabs follow each other's take-backs, and one that's behind takes nothi
   expect totals(tab) == "50 | 219 | 141" and totals(other) == "50 | 219 | 141"
   other.close()
   look_up(tab, 1118)
-  newer = `{"rescued":[1117,219]}`
-  tab.store(:local, "platelet-lifelines", newer, is_heard: false)
+  newer = keep_unheard(tab, Choices().with_rescued([1117, 219]))
   tab.click(button)
-  expect tab.stored(:local, "platelet-lifelines") == newer and totals(tab) == "54 | 219 | 145"
+  expect kept_text(tab) == newer and totals(tab) == "54 | 219 | 145"
   expect tab.is_visible("Another tab had changed this year. It's up to date now, so try again.")
 }
 

@@ -2,10 +2,11 @@ import test_tabs { BrowserTab, css, open_tab }
 import ./blood { Preset }
 import ./calendar { day, hour, time_text }
 import ./chains { make_swaps, trace_unit }
-import ./driving { dot_of, filler_of, number, select_unit, text_of }
+import ./driving { dot_of, filler_of, keep, number, select_unit, text_of }
 import ./expected { first_ledger }
 import ./invent { invent }
 import ./issuing { issue }
+import ./kept { Choices, Setup }
 import ./ledger { Ledger }
 import ./waste
 
@@ -312,7 +313,7 @@ test "a heading says that a unit could be saved, or just that it leads to no mis
   set_time_limit(2m)
   seed = each(6, 7, 15)
   tab = open_tab("/")
-  tab.store(:local, "platelet-lifelines", "\{\"setup\":\{\"seed\":{seed}}}")
+  keep(tab, Choices().with_setup(Setup { seed: u32(seed) }))
   tab.click("December")
   ledger = issue(invent(seed, 105), Preset.plasma.substitutions(), 50)
   var stand_ins = 0
