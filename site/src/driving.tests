@@ -76,6 +76,12 @@ pub fn drag_through_days(tab: BrowserTab, days: [Int]) {
   tab.pointer_up()
 }
 
+// A slider sends its change when it's let go, which here is when the focus leaves it.
+pub fn slide(tab: BrowserTab, label: Str, percent: Int) {
+  tab.type(label, "{percent}")
+  tab.focus("Another year")
+}
+
 // A select sends its change at once.
 pub fn set_level(tab: BrowserTab, type: Str, minimum: Int, maximum: Int) {
   tab.type("Minimum for {type}", "{minimum}")

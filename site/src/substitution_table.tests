@@ -1,9 +1,118 @@
 import json
 import random
 import test_tabs { BrowserTab, css, open_tab }
-import ./driving { keep_text, text_of }
+import ./driving { keep_text, slide, text_of, totals }
+import ./expected { totals_under }
 
 with test_tabs
+
+fn table_pressed(tab: BrowserTab) -> Text { text_of(tab, ".presets [aria-pressed='true']") }
+
+test "a row is what an order accepts, and its own type can't be unticked" {
+  tab = open_tab("/")
+  expect tab.count(css(".substitutions tbody tr:nth-child(1) input:checked")) == 8
+  expect tab.count(css(".substitutions tbody tr:nth-child(8) input:checked")) == 1
+  expect tab.is_checked("Give AB− for O+") and not tab.is_checked("Give O+ for AB−")
+  expect BloodType.all.all(type => tab.is_disabled("Give {type.label} for {type.label}"))
+}
+
+test "each box is under its unit's type and beside its order's, and shows what the table allows" {
+  tab = open_tab("/")
+  units = tab.texts(css(".substitutions thead .types th"))
+  orders = tab.texts(css(".substitutions tbody th"))
+  for order in BloodType.all {
+    for unit in BloodType.all {
+      box = css(
+        ".substitutions tbody tr:nth-child({Int(order) + 1}) td:nth-of-type({Int(unit) + 1}) input"
+      )
+      expect tab.name_of(box)
+        == "Give {units[Int(unit)]} for {orders[Int(order)]}"
+        == "Give {unit.label} for {order.label}"
+      expect tab.is_checked(box) == Preset.plasma.substitutions().allows(unit, order)
+    }
+  }
+}
+
+test "ticking a box replays the year, and unticking it restores the preset" {
+  tab = open_tab("/")
+  var substitutions = Preset.plasma.substitutions()
+  before = totals_under(substitutions)
+  expect totals(tab) == before
+  tab.click("Give O+ for A+")
+  substitutions.set(:o_pos, :a_pos, true)
+  expect totals(tab) == totals_under(substitutions) and totals(tab) != before
+  expect table_pressed(tab) == "Your table"
+  tab.click("Give O+ for A+")
+  expect totals(tab) == before
+  expect table_pressed(tab) == "Plasma-compatible"
+}
+
+test "a chain stops using a substitution once it's forbidden" {
+  tab = open_tab("/")
+  expect tab.has_text(css(".steps"), "(AB+) takes the A+ order")
+  tab.click("Give AB+ for A+")
+  expect not tab.has_text(css(".trace"), "(AB+) takes the A+ order")
+  tab.click("Same type only")
+  tab.click("All year")
+  expect tab.count(css(".order.substituted")) == 0
+  expect totals(tab) == totals_under(Preset.same_type.substitutions())
+}
+
+test "a hand-made table outlasts a ready-made one, a reload and another change of rules" {
+  tab = open_tab("/")
+  expect tab.is_disabled("Your table")
+  tab.click("Give O+ for A+")
+  tab.click("Give A+ for AB+")
+  expect totals(tab) == "53 | 198 | 123" and table_pressed(tab) == "Your table"
+  tab.click("Anything")
+  expect totals(tab) == "41 | 154 | 67" and table_pressed(tab) == "Anything"
+  tab.reload()
+  slide(tab, "Hasty issues", 0)
+  tab.click("Your table")
+  expect tab.is_checked("Give O+ for A+") and tab.is_checked("Give A+ for AB+")
+  expect totals(tab) == "32 | 198 | 102"
+}
+
+test "a newer hand-made table replaces yours, but a box that gives a ready-made one doesn't" {
+  tab = open_tab("/")
+  tab.click("Give O+ for A+")
+  expect totals(tab) == "50 | 213 | 135"
+  tab.click("Same type only")
+  expect totals(tab) == "31 | 446 | 350"
+  tab.click("Give O− for O+")
+  expect totals(tab) == "30 | 424 | 327"
+  tab.click("Give O− for O+")
+  expect table_pressed(tab) == "Same type only"
+  tab.click("Your table")
+  expect totals(tab) == "30 | 424 | 327"
+}
+
+test "starting over forgets your table, and Undo brings it back" {
+  tab = open_tab("/")
+  tab.click("Give O+ for A+")
+  tab.click("Anything")
+  tab.click("Start over")
+  expect totals(tab) == "56 | 219 | 147" and tab.is_disabled("Your table")
+  tab.click("Undo")
+  tab.click("Your table")
+  expect totals(tab) == "50 | 213 | 135"
+}
+
+test "your table clears the swaps and says so, unless it's in use already" {
+  tab = open_tab("/")
+  tab.click("Give O+ for A+")
+  tab.click(css(".rescue-all"))
+  tab.click("Your table")
+  expect tab.count(css(".lede .saved")) == 1
+  tab.click("Anything")
+  tab.click(css(".rescue-all"))
+  tab.reload()
+  tab.click("Your table")
+  expect tab.count(css(".lede .saved")) == 0
+  expect tab.is_visible("The year was replayed without your swaps. Undo brings them back.")
+}
+
+// The rest follow "Your table" through runs of presses, beside a model.
 
 // With so few boxes, a drawn step often clears one again, and so gives a ready-made table.
 table Cell    | unit: BloodType | order: BloodType {
@@ -83,8 +192,7 @@ fn take_step(tab: BrowserTab, edit model: Model, step: Step) {
       model.change(State { ..next, years: next.years + 1, rescues: 0 })
     }
     :slide_supply => {
-      tab.type("Supply", "90")
-      tab.focus("Another year")
+      slide(tab, "Supply", 90)
       if next.supply != 90 { model.change(State { ..next, supply: 90, rescues: 0 }) }
     }
     :make_swaps => if tab.is_enabled(css(".rescue-all")) {
@@ -120,7 +228,7 @@ fn check_shown(tab: BrowserTab, state: State) {
   }
 
   pressed = preset_of(state.in_use)?.label else "Your table"
-  expect text_of(tab, ".presets [aria-pressed='true']") == pressed
+  expect table_pressed(tab) == pressed
   expect tab.is_disabled("Your table") == (state.yours is none)
   expect tab.is_disabled("Start over") == (state == State {})
   expect (tab.count(css(".lede .saved")) == 1) == (state.rescues > 0)
