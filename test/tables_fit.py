@@ -1,13 +1,14 @@
 #!/usr/bin/env python3
 """Checks that no table scrolls sideways or cuts anything short, on the built site in Chromium.
 
-A page test has no scroll bars to take up room, and would be too slow for this many widths.
+The page tests in site/src/tables_fit.tests have no scroll bars to take up room, and would be too
+slow for this many widths.
 """
 import json
 import sys
 
 sys.dont_write_bytecode = True
-from line_styles import first_visit
+from chromium import first_visit
 
 WIDTHS = [*range(320, 1401, 20), 759, 1099]
 

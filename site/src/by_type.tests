@@ -1,12 +1,11 @@
 import test_tabs { BrowserTab, css, open_tab }
 import ./blood { Preset }
-import ./driving { by_type_row, keep, set_level, text_of, totals, widths }
+import ./driving { by_type_row, keep, set_level, text_of, totals }
 import ./expected { is_within }
 import ./invent { invent }
 import ./issuing { issue }
 import ./kept { Choices, Setup }
 import ./ledger { Ledger }
-import ./levels { Level, no_levels }
 import ./model
 import ./rescues { rescue, saves }
 import ./waste
@@ -80,20 +79,5 @@ test "every row matches a separate count, under levels for every type and after 
   for (button, first, last) in [("January", 0, 30), ("December", 334, 364), ("All year", 0, 364)] {
     tab.click(button)
     check_rows(tab, rescue(original, saves(saved)), first, last)
-  }
-}
-
-test "the widest figures and their headings fit, at any width" {
-  set_time_limit(2m)
-  tab = open_tab("/")
-  var levels = no_levels
-  for type in BloodType.all { levels = levels.with_level(type, Level { minimum: 4 }) }
-  keep(tab, Choices().with_setup(Setup { supply: 140, levels }))
-  tab.reload()
-  tab.click("All year")
-  expect by_type_row(tab, "Total") == "3,487 0 1,810 2,359 2 31"
-  for width in widths {
-    tab.resize(width, 900)
-    expect not tab.overflows_horizontally(css("html, .levels :is(.figures, th, th span, td)"))
   }
 }

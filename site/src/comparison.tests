@@ -1,5 +1,5 @@
 import test_tabs { css, open_tab }
-import ./driving { comparison, open_screen, set_level, text_of }
+import ./driving { comparison, set_level, text_of }
 
 with test_tabs
 
@@ -23,11 +23,4 @@ test "both sides use the other rules as they stand" {
   tab.click("Another year")
   tab.reload()
   expect comparison(tab) == "These levels 218 170 243 No levels 239 163 269"
-}
-
-test "where it's narrowest, neither it nor the list scrolls sideways or cuts a figure" {
-  (width, has_touch) = each((320, true), (1100, true), (320, false))
-  tab = open_screen(width, 800, has_touch)
-  expect comparison(tab) == "These levels 275 147 241 No levels 275 147 241"
-  expect not tab.overflows_horizontally(css(".comparison :is(.figures, td), .waste-list .rows"))
 }

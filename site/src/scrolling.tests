@@ -1,8 +1,40 @@
 // A scroll only scrolls, wherever it starts.
-import test_tabs { BrowserTab, css, wait }
+import test_tabs { BrowserTab, css, open_tab, wait }
 import ./driving { kept_text, open_phone, text_of, totals }
 
 with test_tabs
+
+// The browser gives a touch at the very top of the chart to the cursor's slider.
+test "a touch that turns into a scroll changes nothing, on either picture" {
+  set_time_limit(2m)
+  (picture, y) = each((css(".weeks"), 2.0), (css(".lifelines"), 2.0), (css(".lifelines"), 40.0))
+  stray = each(0.0, 8.0)
+  tab = open_tab("/")
+  tab.type("Cursor", "{313 * 24 + 12}")
+  before = tab.screen()
+  tab.finger_down(picture, 20.0, y)
+  tab.finger_move(picture, 20.0 + stray, y + 2.0)
+  tab.cancel_touch()
+  expect tab.screen() == before
+}
+
+test "a touch that the browser cancels leaves the period as it was" {
+  tab = open_tab("/")
+  tab.click("June")
+  tab.finger_down(css(".weeks"), 20.0, 5.0)
+  tab.finger_move(css(".weeks"), 60.0, 5.0)
+  expect text_of(tab, "#period") != "June"
+  tab.cancel_touch()
+  expect text_of(tab, "#period") == "June"
+}
+
+test "a scroll that begins on the strip keeps the selected unit" {
+  tab = open_tab("/")
+  tab.finger_down(css(".weeks"), 20.0, 5.0)
+  tab.finger_move(css(".weeks"), 26.0, 9.0)
+  tab.cancel_touch()
+  expect tab.texts(css(".trace h2")) == ["Unit 1090, AB+"]
+}
 
 // Where the page's top left corner is in the window.
 fn page_top(tab: BrowserTab) -> F64 { tab.bounding_box(css("main")).y }

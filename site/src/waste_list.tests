@@ -1,5 +1,5 @@
-import test_tabs { BrowserTab, css, open_tab }
-import ./driving { list_rows, open_screen, text_of, widths }
+import test_tabs { css, open_tab }
+import ./driving { list_rows, text_of }
 
 with test_tabs
 
@@ -38,39 +38,4 @@ test "a period with no waste says so" {
   tab.type("First day", "93")
   tab.type("Last day", "95")
   expect tab.is_visible("Nothing expired in this period.")
-}
-
-test "no heading is cut short, whichever column the list is sorted by" {
-  set_time_limit(2m)
-  tab = open_tab("/")
-  tab.resize(each(widths), 900)
-  for column in columns {
-    tab.click(css(".waste-list th button", text: column.label))
-    expect not tab.overflows_horizontally(css(".waste-list th span"))
-    expect not tab.overflows_horizontally(css(".waste-list .rows"))
-  }
-}
-
-test "on a phone, a row shows all five of its values" {
-  tab = open_tab("/")
-  tab.resize(390, 800)
-  cells = css(".waste-list tr:has([aria-current='true']) td")
-  expect tab.texts(cells) == ["Unit 1090", "AB+", "Nov 13", "Avoidable waste", "5"]
-  rows = tab.bounding_box(css(".waste-list .rows"))
-  for cell in tab.bounding_boxes(cells) {
-    expect rows.x <= cell.x and cell.x + cell.width <= rows.x + rows.width
-  }
-
-  expect not tab.overflows_horizontally(cells)
-  expect not tab.overflows_horizontally(css("html, .waste-list .rows"))
-}
-
-test "on a touch screen, a row shows its unit and its verdict in full" {
-  set_time_limit(2m)
-  tab = open_screen(560, 800, true)
-  for width in [560, 768, 844, 1024, 1280, 1400] {
-    tab.resize(width, 800)
-    expect list_rows(tab)[0].line() == "Unit 1047, O+, Nov 1, Avoidable waste, 2"
-    expect not tab.overflows_horizontally(css(".waste-list td"))
-  }
 }

@@ -24,24 +24,6 @@ test "a click chooses a week" {
   expect period_shown(tab) == "Jan 5 to Jan 11"
 }
 
-test "a touch that the browser cancels leaves the period as it was" {
-  tab = open_tab("/")
-  tab.click("June")
-  tab.finger_down(css(".weeks"), 20.0, 5.0)
-  tab.finger_move(css(".weeks"), 60.0, 5.0)
-  expect period_shown(tab) != "June"
-  tab.cancel_touch()
-  expect period_shown(tab) == "June"
-}
-
-test "a scroll that begins on the strip keeps the selected unit" {
-  tab = open_tab("/")
-  tab.finger_down(css(".weeks"), 20.0, 5.0)
-  tab.finger_move(css(".weeks"), 26.0, 9.0)
-  tab.cancel_touch()
-  expect tab.texts(css(".trace h2")) == ["Unit 1090, AB+"]
-}
-
 test "a second finger doesn't take over a drag" {
   tab = open_tab("/")
   tab.finger_down(css(".weeks"), 20.0, 5.0)
