@@ -115,8 +115,9 @@ fn is_drawn(tab: BrowserTab, ledger: Ledger) -> Bool {
   tab.count(css(dots.join(", "))) == dots.size
 }
 
-// The ticket's words. `had` has each order of the unit's chain, with what it had before the chain.
-fn by_the_ticket(now: Ledger, after: Ledger, had: Map<OrderId, UnitId?>) -> Consequence {
+// A take-back is crossed unless each order of the unit's chain gets back what it had before the
+// chain, and no other order changes. `had` has those orders, with what each had.
+fn by_the_crossing_rule(now: Ledger, after: Ledger, had: Map<OrderId, UnitId?>) -> Consequence {
   changed = expected.orders_in(now, 0, 364).filter(id => after.unit_for[id] != now.unit_for[id])
   [missed] = changed.filter(id => after.unit_for[id] is none) else panic("just one is missed")
   is_reversed = had.all((id, unit) => after.unit_for[id] == unit) and changed.all(id => had.has(id))
@@ -124,7 +125,7 @@ fn by_the_ticket(now: Ledger, after: Ledger, had: Map<OrderId, UnitId?>) -> Cons
 }
 
 fn to_be_told(now: Ledger, after: Ledger, had: Map<OrderId, UnitId?>) -> Text {
-  wanted = by_the_ticket(now, after, had)
+  wanted = by_the_crossing_rule(now, after, had)
   order = now.year.orders[wanted.missed]
   words = changes(wanted.changed, "{order.type.label} order of {time_text(order.time)}")
   if wanted.is_crossed { "{words} {crossed}" } else { words }
@@ -170,7 +171,7 @@ test "so too in longer runs of other years, without the page" {
     if chain_of.swap_remove(unit) is some(had) {
       said = of_taking_back(original, choices, unit)
       choices = choices.with_taken_back(unit)
-      expect said == by_the_ticket(now, rescue(original, choices.steps()), had)
+      expect said == by_the_crossing_rule(now, rescue(original, choices.steps()), had)
       crossings += Int(said.is_crossed)
     } else if trace_unit(now, unit) is :chain(swaps) {
       choices = choices.with_rescued([unit])

@@ -54,8 +54,10 @@ test "taking back the earlier of two crossed chains leaves the later unit saved"
 // A chain's orders, each with what it had before, for as long as nothing else has changed them.
 data Untouched { unit: UnitId, had: List<(OrderId, UnitId?)> }
 
-// Saves each unit that's wasted and takes back each that's saved, and then takes back the rest. It
-// checks every take-back against the ticket's words, and returns how many were of crossed chains.
+// Saves each unit that's wasted and takes back each that's saved, and then takes back the rest.
+// Each take-back has to waste just its unit and miss just one more order. If its chain is
+// untouched, it has to reverse that chain and no more. This returns how many were of crossed
+// chains.
 fn check_turns(original: Ledger, turns: [UnitId]) -> ignorable Int {
   var swapped = Swapped(original), untouched = List<Untouched>(), crossings = 0
   for i, id in turns + turns {

@@ -1,4 +1,5 @@
-// "Take back its swaps", on the page. The first six tests are the ticket's cases.
+// "Take back its swaps", on the page. The unit is expired again, one more order is missed, and the
+// other saved units stay saved.
 import test_tabs { BrowserTab, becomes_true, css, open_tab }
 import ./driving {
   by_type_row, comparison, dot_for, dot_of, filler_of, keep_text, keep_unheard, kept_text, look_up,
