@@ -1,5 +1,7 @@
 import test_tabs { BrowserTab, becomes_true, css, open_tab }
-import ./driving { by_type_row, comparison, keep_unheard, kept_text, set_level, text_of, totals }
+import ./driving {
+  by_type_row, comparison, keep_unheard, kept_text, set_level, slide, text_of, totals,
+}
 import ./kept { Choices }
 import ./levels { Level }
 
@@ -47,6 +49,18 @@ test "each suggestion changes nothing until it's applied, and then gives the fig
   expect has_nothing_to_apply(tab) and ask(tab).starts_with("O−")
   tab.click("Another year")
   expect has_nothing_to_apply(tab)
+}
+
+test "a suggestion is for the haste that's set" {
+  set_time_limit(2m)
+  tab = open_tab("/")
+  slide(tab, "Hasty issues", 100)
+  expect ask(tab) == "A+, minimum 2, maximum 2 | 251 | 171 | 234"
+  tab.click("Apply")
+  expect comparison(tab) == "These levels 251 171 234 No levels 310 182 254"
+  tab.click("Start over")
+  slide(tab, "Hasty issues", 0)
+  expect ask(tab) == "A+, minimum 2, maximum 3 | 197 | 118 | 212"
 }
 
 test "a suggestion ignores the swaps and leaves them, and applying it is one step to undo" {

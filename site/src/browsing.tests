@@ -1,10 +1,41 @@
 // "Next avoidable unit" stays under the pointer, and only browses.
-import test_tabs { BrowserTab, css, wait }
+import test_tabs { BrowserTab, css, open_tab, wait }
 import ./driving { kept_text, open_screen, text_of, totals }
+import ./expected { first_ledger }
+import ./waste
 
 with test_tabs
 
 const next = "Next avoidable unit"
+
+test "Next goes through every avoidable unit once, and then starts over" {
+  set_time_limit(3m)
+  tab = open_tab("/")
+  count = waste.plan(first_ledger()).avoidable.size
+  var seen = Set<Text>()
+  for _ in 0..count {
+    tab.click(next)
+    expect text_of(tab, ".verdict") == "Avoidable waste"
+    seen.add(text_of(tab, ".trace h2"))
+  }
+
+  expect seen.size == count and text_of(tab, "#period, .trace h2") == "November | Unit 1090, AB+"
+}
+
+test "with nothing selected, Next starts from the period, and goes round at the year's end" {
+  tab = open_tab("/")
+  tab.click("June")
+  expect tab.is_visible("Could it have been saved?")
+  tab.click(next)
+  expect text_of(tab, "#period") == "June" and text_of(tab, ".trace h2").starts_with("Unit 575,")
+  tab.click(next)
+  expect text_of(tab, "#period") == "July" and text_of(tab, ".trace h2").starts_with("Unit 677,")
+  tab.type("Last day", "364")
+  tab.type("First day", "362")
+  expect text_of(tab, "#period, .trace h2") == "Dec 29 to Dec 31 | Could it have been saved?"
+  tab.click(next)
+  expect text_of(tab, "#period") == "January" and text_of(tab, ".trace h2").starts_with("Unit 16,")
+}
 
 // Presses a spot of the screen, whatever is there now, and waits for longer than a double press.
 fn press_spot(tab: BrowserTab, x: F64, y: F64, has_touch: Bool) {

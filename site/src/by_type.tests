@@ -1,6 +1,6 @@
 import test_tabs { BrowserTab, css, open_tab }
 import ./blood { Preset }
-import ./driving { by_type_row, keep, set_level, text_of, totals }
+import ./driving { by_type_row, keep, select_unit, set_level, text_of, totals }
 import ./expected { is_within }
 import ./invent { invent }
 import ./issuing { issue }
@@ -31,6 +31,15 @@ test "the rows follow the levels, the period and the swaps" {
   expect by_type_row(tab, "A+") == "408 118 94 45 13 33"
   tab.click("Save this period's 46 avoidable units")
   expect totals(tab) == "0 | 193 | 89" and by_type_row(tab, "Total") == "1,229 118 94 193 89 247"
+}
+
+test "the rows stay with the period when a chain widens the chart" {
+  tab = open_tab("/")
+  tab.click("March")
+  select_unit(tab, 308)
+  expect tab.attribute("Cursor", "max") == "{97 * 24}"  // That's the end of Apr 7.
+  expect text_of(tab, ".by-type h3") == "By type: March"
+  expect by_type_row(tab, "Total") == "109 0 0 39 6 11"
 }
 
 // Arrivals are worked out from the offer here, and not counted, so that the two have to balance.

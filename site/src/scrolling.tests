@@ -75,6 +75,24 @@ test "a swipe up from near the period's handles leaves the period and the select
   expect (tab.value("First day"), tab.value("Last day")) == ("304", "333")
 }
 
+fn cursor_hour(tab: BrowserTab) -> Int { tab.value("Cursor").to_int() else panic("it's a number") }
+
+test "a swipe up from the chart, the cursor's slider or the strip doesn't stop Play" {
+  set_time_limit(2m)
+  tab = open_phone()
+  tab.tap("Play")
+  for selector in [".lifelines", ".cursor-slider", ".weeks"] {
+    // Reaching the last target scrolled the page, and a finger needs room above this one.
+    tab.scroll_by(css(selector), 0.0, page_top(tab))
+    before = cursor_hour(tab)
+    box = tab.bounding_box(css(selector))
+    swipe(tab, css(selector), 0.2 * box.width, box.height / 2.0, 0.0, -120.0)
+    wait(200ms)
+    expect tab.is_visible("Pause") and cursor_hour(tab) > before
+    expect text_of(tab, "#period, .trace h2") == "November | Unit 1090, AB+"
+  }
+}
+
 test "a sideways drag, a tap and a key still move a rule's slider, even just after a scroll" {
   set_time_limit(2m)
   tab = open_phone()

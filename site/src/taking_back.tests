@@ -2,8 +2,8 @@
 // other saved units stay saved.
 import test_tabs { BrowserTab, becomes_true, css, open_tab }
 import ./driving {
-  by_type_row, comparison, dot_for, dot_of, filler_of, keep_text, keep_unheard, kept_text, look_up,
-  select_unit, set_level, text_of, tip_of, totals, widths,
+  by_type_row, comparison, dot_for, dot_of, filler_of, keep_text, keep_unheard, kept_text,
+  list_rows, look_up, select_unit, set_level, text_of, tip_of, totals, widths,
 }
 import ./kept { Choices }
 
@@ -108,6 +108,26 @@ test "By type follows a take-back, and the levels, the suggestion and the compar
   expect comparison(tab) == "These levels 239 135 218 No levels 275 147 241"
 }
 
+test "a top-up is saved and taken back like any other unit" {
+  set_time_limit(2m)
+  tab = open_tab("/")
+  tab.type("Minimum for B+", "1")
+  expect totals(tab) == "54 | 261 | 123"
+  tab.click("April")
+  select_unit(tab, 351)
+  expect text_of(tab, ".trace h3") == "2 swaps would have saved it"
+  tab.click("Make the swaps")
+  expect totals(tab) == "53 | 261 | 122"
+  expect tip_of(tab, "[data-unit='350']")
+    == "Unit 351, B+, top-up. Arrived Tue Mar 31, 09:30. Issued Wed Apr 1, 14:16."
+  expect list_rows(tab).any(row => row.line() == "Unit 351, B+, Apr 3, Saved, ")
+  expect by_type_row(tab, "B+") == "10 0 3 6 1 0"
+  expect text_of(tab, ".consequence, .crossing")
+    == "Taking it back changes 2 orders, and the O+ order of Mon Apr 6, 20:09 is missed again."
+  tab.click(button)
+  expect totals(tab) == "54 | 261 | 123"
+}
+
 test "once every saved unit has been taken back, there are no swaps to clear" {
   set_time_limit(2m)
   cleared = "The year was replayed without your swaps. Undo brings them back."
@@ -177,6 +197,36 @@ test "swaps that an earlier page kept can be taken back" {
   expect totals(tab) == "55 | 219 | 146" and verdict(tab, 220) == "Saved by swaps"
   tab.click(button)
   expect totals(tab) == "56 | 219 | 147" and tab.is_disabled("Start over")
+}
+
+// Browsers have kept this text, so it stays literal.
+const kept_after_take_back = `{"rescued":[124,159,162,184,195,202],"history":[{"save":124},{"save":159},{"save":162},{"save":184},{"save":187},{"save":195},{"save":202},{"take_back":187}]}`
+
+test "swaps that were kept after a take-back open as they were left" {
+  set_time_limit(2m)
+  tab = open_tab("/")
+  keep_text(tab, kept_after_take_back)
+  tab.reload()
+  expect totals(tab) == "50 | 219 | 141"
+  tab.click("February")
+  expect text_of(tab, ".waste-split p") == "6 saved | 1 avoidable | 10 oversupply | 6 missed"
+  look_up(tab, 196)
+  expect tab.texts(css(".consequence, .crossing")) == [
+    "Taking it back changes 2 orders, and the A+ order of Wed Feb 25, 13:57 is missed again.",
+    "Other swaps have crossed its chain, so this won't simply reverse it.",
+  ]
+  tab.click(button)
+  expect totals(tab) == "51 | 219 | 142"
+}
+
+test "a take-back is still kept as those two lists, in that form" {
+  tab = open_tab("/")
+  tab.click("February")
+  tab.click("Save this period's 7 avoidable units")
+  take_back(tab, 188)
+
+  // The rules come first.
+  expect (kept_text(tab) else "").ends_with(",{kept_after_take_back[1..]}")
 }
 
 test "two tabs follow each other's take-backs, and one that's behind takes nothing back" {

@@ -8,7 +8,6 @@ import ./invent { invent }
 import ./issuing { issue }
 import ./kept { Choices, Setup }
 import ./ledger { Ledger }
-import ./waste
 
 with test_tabs
 
@@ -266,20 +265,6 @@ test "a unit can be selected from the shelf" {
   tab = open_tab("/")
   tab.click("Trace unit 1094 from the shelf")
   expect text_of(tab, ".trace h2") == "Unit 1094, A+"
-}
-
-test "Next goes through every avoidable unit once, and then starts over" {
-  set_time_limit(3m)
-  tab = open_tab("/")
-  count = waste.plan(first_ledger()).avoidable.size
-  var seen = Set<Text>()
-  for _ in 0..count {
-    tab.click("Next avoidable unit")
-    expect text_of(tab, ".verdict") == "Avoidable waste"
-    seen.add(text_of(tab, ".trace h2"))
-  }
-
-  expect seen.size == count and text_of(tab, "#period, .trace h2") == "November | Unit 1090, AB+"
 }
 
 // It could take an order from unit 1253, which outlasts the year, and then neither would be wasted.

@@ -1,4 +1,4 @@
-import test_tabs { css, open_tab }
+import test_tabs { BrowserTab, css, open_tab }
 import ./driving { list_rows, text_of }
 
 with test_tabs
@@ -31,6 +31,23 @@ test "the fewest swaps are counted afresh once others have been made" {
   tab.click("Make the swaps")
   expect list_rows(tab)[4..].map(row => "{row.unit}: {row.swaps}").join(", ")
     == "Unit 1088: 6, Unit 1090: , Unit 1081: 5, Unit 1094: 5, Unit 1118: 3, Unit 1122: 3, Unit 1124: 3"
+}
+
+// Presses a column's heading, and returns the units' numbers in their new order.
+fn sort_by_heading(tab: BrowserTab, heading: Str) -> List<Text> {
+  tab.click(css(".waste-list th button", text: heading))
+  list_rows(tab).map(row => row.unit.replace("Unit ", ""))
+}
+
+test "the list sorts by verdict and by swaps, where a saved unit is last either way" {
+  tab = open_tab("/")
+  tab.click("Make the swaps")
+  expect sort_by_heading(tab, "Verdict").join(" ")
+    == "1047 1064 1065 1094 1118 1122 1124 1060 1088 1081 1090"
+  expect sort_by_heading(tab, "Swaps").join(" ")
+    == "1047 1060 1064 1065 1118 1122 1124 1081 1094 1088 1090"
+  most_first = sort_by_heading(tab, "Swaps")
+  expect most_first.first() == "1088" and most_first.last() == "1090"
 }
 
 test "a period with no waste says so" {
