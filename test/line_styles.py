@@ -68,7 +68,7 @@ def main():
         tab.click("[aria-label='Clear the selection']", then=".marks:not(.dimmed)")
         check_november(tab)
         check_every_line(tab, {"issued", "avoidable", "oversupply"})
-        tab.click(".rescue-all", then=".unit.saved")
+        tab.click(".save-period", then=".unit.saved")
         check_every_line(tab, {"issued", "saved", "oversupply"})
 
         # A long period has styles of its own.

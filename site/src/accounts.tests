@@ -5,7 +5,7 @@ import ./expected { first_ledger }
 import ./invent { invent }
 import ./issuing { issue }
 import ./kept { Choices, Setup }
-import ./rescues { rescue, saves }
+import ./saving { after_steps, saves }
 import ./waste
 
 with test_tabs
@@ -48,9 +48,9 @@ test "the split and the balance under other rules, after a whole year's swaps" {
   tab.click("All year")
   original = issue(invent(seed, supply), preset.substitutions(), haste)
   expect tab.texts(css(".waste-split p")) == expected.split(original, 0, 364)
-  tab.click(css(".rescue-all"))
+  tab.click(css(".save-period"))
   units = waste.plan(original).avoidable.sorted_by(id => (original.year.units[id].expires, id))
-  ledger = rescue(original, saves(units))
+  ledger = after_steps(original, saves(units))
   for (button, first, last) in [("January", 0, 30), ("December", 334, 364), ("All year", 0, 364)] {
     tab.click(button)
     expect tab.texts(css(".waste-split p:not(.saved)")) == expected.split(ledger, first, last)

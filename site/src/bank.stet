@@ -9,7 +9,7 @@ import ./lanes
 import ./ledger { Ledger }
 import ./levels { Levels, no_levels }
 import ./outlook { outlook_of }
-import ./rescues
+import ./saving
 import ./stock
 import ./tally { Tally, listed, tally }
 import ./year { UnitId }
@@ -17,7 +17,7 @@ import ./year { UnitId }
 pub live offer = invent.invent(choices.setup.seed, choices.setup.supply)
 pub live original = play(choices.setup.levels)
 pub live year = @original.year
-pub live ledger = rescues.rescue(@original, choices.steps)
+pub live ledger = saving.after_steps(@original, choices.steps)
 pub live stays = stock.stays(@ledger)
 pub live unit_fates = fates.fates(@original, @ledger)
 pub live chain_lengths = @stays.map(stay => chain_length(stay.id))

@@ -7,7 +7,7 @@ import ./issuing { issue }
 import ./kept { Choices, Setup }
 import ./ledger { Ledger }
 import ./model
-import ./rescues { rescue, saves }
+import ./saving { after_steps, saves }
 import ./waste
 
 with test_tabs
@@ -84,9 +84,9 @@ test "every row matches a separate count, under levels for every type and after 
   saved = waste.plan(original).avoidable
   expect saved.size > 0 and original.year.declined.size > 0
   tab = open_tab("/")
-  keep(tab, Choices().with_setup(Setup { levels }).with_rescued(saved))
+  keep(tab, Choices().with_setup(Setup { levels }).with_saved(saved))
   for (button, first, last) in [("January", 0, 30), ("December", 334, 364), ("All year", 0, 364)] {
     tab.click(button)
-    check_rows(tab, rescue(original, saves(saved)), first, last)
+    check_rows(tab, after_steps(original, saves(saved)), first, last)
   }
 }

@@ -65,7 +65,7 @@ view Stair(index: Int, swap: Swap) {
 
 view Badge(index: Int, swap: Swap) {
   <svg
-    class="step-number"
+    class="swap-number"
     x="{x_of_order(swap.order)}%"
     y={bank.layout.unit_y[swap.unit]}
     style.--step={index}

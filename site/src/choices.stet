@@ -7,8 +7,8 @@ import ./kept { Choices, Setup }
 import ./levels { Level }
 import ./year { UnitId }
 
-var history = undo.History<Choices>.new()
-live slot = storage.slot("platelet-lifelines", Choices(), on.outside_change: @history.clear())
+var undo_history = undo.History<Choices>.new()
+live slot = storage.slot("platelet-lifelines", Choices(), on.outside_change: @undo_history.clear())
 
 pub live current = @slot.value
 pub live setup = @slot.value.setup
@@ -16,12 +16,12 @@ pub live steps = @slot.value.steps()
 pub live has_taken_back = @slot.value.has_taken_back()
 pub live own_table = @slot.value.own_table()
 pub live is_untouched = @slot.value == Choices()
-pub live can_undo = @history.can_undo()
-pub live can_redo = @history.can_redo()
+pub live can_undo = @undo_history.can_undo()
+pub live can_redo = @undo_history.can_redo()
 
-// A tab that was frozen may have missed another's save. Its change was then meant for a year that
+// A tab that was frozen may have missed another's change. Its own was then meant for a year that
 // has moved on, so it catches up instead, and this returns false.
-fn save(next: Choices) -> ignorable Bool {
+fn keep(next: Choices) -> ignorable Bool {
   shown = copy @slot.value
   @slot.read_again()
   if @slot.value != shown {
@@ -36,12 +36,12 @@ fn save(next: Choices) -> ignorable Bool {
 // Returns whether it made a change, which Undo can then take back.
 fn choose(next: Choices) -> ignorable Bool {
   before = copy @slot.value
-  if next == before or not save(next) { return false }
-  @history.record(before)
+  if next == before or not keep(next) { return false }
+  @undo_history.record(before)
   true
 }
 
-pub fn rescue(units: [UnitId]) { choose(@slot.value.with_rescued(units)) }
+pub fn save(units: [UnitId]) { choose(@slot.value.with_saved(units)) }
 
 pub fn take_back(unit: UnitId) { choose(@slot.value.with_taken_back(unit)) }
 
@@ -61,10 +61,10 @@ pub fn start_over() { choose(Choices()) }
 
 pub fn undo_last() {
   var choices = copy @slot.value
-  if @history.undo(edit choices) { save(choices) }
+  if @undo_history.undo(edit choices) { keep(choices) }
 }
 
 pub fn redo_last() {
   var choices = copy @slot.value
-  if @history.redo(edit choices) { save(choices) }
+  if @undo_history.redo(edit choices) { keep(choices) }
 }

@@ -92,22 +92,22 @@ test "a table that's made in one tab is yours in another, whose changes don't lo
   (tab, other) = (open_tab("/"), open_tab("/"))
   tab.click("Give O+ for A+")
   other.click("Anything")
-  tab.click(css(".rescue-all"))
+  tab.click(css(".save-period"))
   other.click("Your table")
   expect totals(tab) == "50 | 213 | 135"
 }
 
-// A tab that's frozen, or in the back/forward cache, doesn't hear another tab's save.
+// A tab that's frozen, or in the back/forward cache, doesn't hear another tab's change.
 test "making swaps doesn't erase those of another tab that this one hasn't heard from" {
   tab = open_tab("/")
-  keep_unheard(tab, Choices().with_rescued([130, 155]))
+  keep_unheard(tab, Choices().with_saved([130, 155]))
   tab.click("Make the swaps")
   tab.reload()
   tab.click("February")
   expect tab.count(css(".unit.saved")) == 2
 }
 
-test "whatever is pressed in a tab that's behind, it catches up, says so and saves nothing" {
+test "whatever is pressed in a tab that's behind, it catches up, says so and keeps nothing" {
   set_time_limit(2m)
   tab = open_tab("/")
   tab.click("Give O+ for AB−")
@@ -118,7 +118,7 @@ test "whatever is pressed in a tab that's behind, it catches up, says so and sav
   tab.click(
     each(
       "Make the swaps",
-      css(".rescue-all"),
+      css(".save-period"),
       "Give O+ for A+",
       "Anything",
       "Your table",
@@ -147,7 +147,7 @@ test "swaps can still be made and undone when the browser won't keep them" {
   expect text_of(tab, ".lede .saved") == "You've saved 8."
 }
 
-test "saved choices that make no sense don't break the page" {
+test "kept choices that make no sense don't break the page" {
   tab = open_tab("/")
   keep_text(tab, each(`{"rescued":[99999,1088]}`, `{"setup":{"supply":9000}}`, "?"))
   tab.reload()

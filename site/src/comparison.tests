@@ -10,7 +10,7 @@ test "the comparison follows the levels, and neither the period nor the swaps" {
   set_level(tab, "A+", 2, 3)
   expect comparison(tab) == "These levels 239 135 218 No levels 275 147 241"
   tab.click("All year")
-  tab.click(css(".rescue-all"))
+  tab.click(css(".save-period"))
   expect comparison(tab) == "These levels 239 135 218 No levels 275 147 241"
 }
 

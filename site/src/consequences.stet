@@ -2,7 +2,7 @@
 import ./chains { Swap, trace_unit }
 import ./kept { Choices }
 import ./ledger { Ledger }
-import ./rescues { Step, rescue }
+import ./saving { Step, after_steps }
 import ./year { OrderId, UnitId }
 
 // `changed` counts the missed order too. `is_crossed` is whether the take-back would do anything
@@ -19,17 +19,17 @@ spec fn is_true_of(told: Consequence, now: Ledger, after: Ledger) -> Bool {
 
 // This tries the take-back on a copy, by the same step as the button. The unit has to be saved.
 pub fn of_taking_back(original: Ledger, choices: Choices, unit: UnitId) -> Consequence {
-  claim if rescue(original, choices.steps()) returns now
+  claim if after_steps(original, choices.steps()) returns now
       and choices.with_taken_back(unit) returns next
-      and rescue(original, next.steps()) returns after {
+      and after_steps(original, next.steps()) returns after {
     is_true_of(result, now, after)
   }
 
   // It's missed "again", so no order that was originally filled is ever named.
   claim original.unit_for[result.missed] is none
 
-  now = rescue(original, choices.steps())
-  after = rescue(original, choices.with_taken_back(unit).steps())
+  now = after_steps(original, choices.steps())
+  after = after_steps(original, choices.with_taken_back(unit).steps())
   compare(now, after, chain_that_saved(original, choices.steps(), unit))
 }
 
@@ -57,7 +57,7 @@ fn compare(now: Ledger, after: Ledger, chain: [Swap]) -> Consequence {
 fn chain_that_saved(original: Ledger, steps: [Step], unit: UnitId) -> List<Swap> {
   for at, step in reverse steps {
     if step != :save(unit) { continue }
-    before = rescue(original, steps[..at])
+    before = after_steps(original, steps[..at])
     if before.is_unused(unit) and trace_unit(before, unit) is :chain(swaps) { return swaps }
   }
 

@@ -9,8 +9,8 @@ import ./expected { first_ledger }
 import ./invent { invent }
 import ./issuing { issue }
 import ./ledger { Ledger }
-import ./rescues { Step, rescue }
 import ./samples
+import ./saving { Step, after_steps }
 import ./waste { plan }
 import ./year { OrderId, UnitId }
 
@@ -69,7 +69,7 @@ test "the panel follows later swaps, Undo and Redo" {
   tab.click("Make the swaps")
   alone = told(tab)
   expect alone.starts_with("Taking it back changes 2 orders,") and not alone.contains(crossed)
-  tab.click(css(".rescue-all"))
+  tab.click(css(".save-period"))
   together = told(tab)
   expect together == "{changes(4, "B+ order of Thu Feb 12, 09:05")} {crossed}"
   tab.click("Undo")
@@ -141,12 +141,12 @@ test "in any run of saves and take-backs, each take-back does what its panel sai
   tab.type("First day", "0")
   tab.type("Last day", "69")
   for unit in units + List.filled_by(30, _ => units[rng.below(units.size)]) {
-    now = rescue(original, steps)
+    now = after_steps(original, steps)
     look_up(tab, unit + 1)
     if chain_of.swap_remove(unit) is some(had) {
       steps.push(:take_back(unit))
       said.push(told(tab))
-      expect told(tab) == to_be_told(now, rescue(original, steps), had)
+      expect told(tab) == to_be_told(now, after_steps(original, steps), had)
       tab.press_in(button, "enter")
     } else if trace_unit(now, unit) is :chain(swaps) {
       steps.push(:save(unit))
@@ -154,7 +154,7 @@ test "in any run of saves and take-backs, each take-back does what its panel sai
       tab.press_in("Make the swaps", "enter")
     }
 
-    expect is_drawn(tab, rescue(original, steps))
+    expect is_drawn(tab, after_steps(original, steps))
   }
 
   expect 0 < said.count(words => words.ends_with(crossed)) < said.size
@@ -171,14 +171,14 @@ test "so too in longer runs of other years, without the page" {
     if chain_of.swap_remove(unit) is some(had) {
       said = of_taking_back(original, choices, unit)
       choices = choices.with_taken_back(unit)
-      expect said == by_the_crossing_rule(now, rescue(original, choices.steps()), had)
+      expect said == by_the_crossing_rule(now, after_steps(original, choices.steps()), had)
       crossings += Int(said.is_crossed)
     } else if trace_unit(now, unit) is :chain(swaps) {
-      choices = choices.with_rescued([unit])
+      choices = choices.with_saved([unit])
       chain_of[unit] = Map.of(swaps, swap => (swap.order, now.unit_for[swap.order]))
     }
 
-    now = rescue(original, choices.steps())
+    now = after_steps(original, choices.steps())
   }
 
   expect crossings > 0
@@ -186,6 +186,6 @@ test "so too in longer runs of other years, without the page" {
 
 test "a save that kept choices repeat isn't taken for the one that saved the unit" {
   original = samples.staircase()
-  expect of_taking_back(original, Choices().with_rescued([0, 0]), 0)
+  expect of_taking_back(original, Choices().with_saved([0, 0]), 0)
     == Consequence { changed: 3, missed: 2, is_crossed: false }
 }

@@ -4,7 +4,7 @@ import test_tabs { BrowserTab, css, open_blank_tab }
 import ./expected { first_ledger }
 import ./kept { Choices }
 import ./ledger { Ledger }
-import ./rescues { rescue, saves }
+import ./saving { after_steps, saves }
 import ./waste
 
 // Three phones, the narrowest window of each wider layout, and a laptop.
@@ -46,8 +46,8 @@ pub type Swaps = untouched | half_saved
 pub fn set_swaps(tab: BrowserTab, swaps: Swaps) -> Ledger {
   if swaps == :untouched { return first_ledger() }
   units = waste.plan(first_ledger()).avoidable.chunks(2).map(pair => pair[0])
-  keep(tab, Choices().with_rescued(units))
-  rescue(first_ledger(), saves(units))
+  keep(tab, Choices().with_saved(units))
+  after_steps(first_ledger(), saves(units))
 }
 
 // Clicks a wasted unit's line. The page shows its number, which is one more than its id.

@@ -91,47 +91,47 @@ pub fn issue(
     }
   }
 
-  var bank = Bank { ledger: Ledger(offer.without_units(), substitutions), haste }
+  var played = Playthrough { ledger: Ledger(offer.without_units(), substitutions), haste }
   var next_offered: Size = 0
   while offer.units.get(next_offered) is some(first) {
     // All that has been offered so far has either arrived or been declined.
     invariant accounts_for(
       offer.units[..next_offered],
-      bank.ledger.year.units,
-      bank.ledger.year.declined,
+      played.ledger.year.units,
+      played.ledger.year.declined,
     )
 
     // The deliveries so far kept to the levels, and the rest are still to come.
     invariant every at in 0..next_offered {
-      offer.units[at].arrives <= bank.now and every type: BloodType {
+      offer.units[at].arrives <= played.now and every type: BloodType {
         offer.units[at].arrives < 0
-          or keeps_level(bank.ledger, offer.units[at].arrives, type, levels.of(type))
+          or keeps_level(played.ledger, offer.units[at].arrives, type, levels.of(type))
       }
     }
 
     invariant every at in next_offered..offer.units.size {
-      bank.now <= offer.units[at].arrives
-        and (next_offered == 0 or bank.now < offer.units[at].arrives)
-        and every id in 0..bank.next_order { offer.orders[id].time < offer.units[at].arrives }
+      played.now <= offer.units[at].arrives
+        and (next_offered == 0 or played.now < offer.units[at].arrives)
+        and every id in 0..played.next_order { offer.orders[id].time < offer.units[at].arrives }
     }
 
-    invariant next_offered > 0 or bank.ledger.year.units.is_empty()
+    invariant next_offered > 0 or played.ledger.year.units.is_empty()
 
     time = first.arrives
     end = offer.units.partition_point(unit => unit.arrives <= time)
-    bank.serve_up_to(offer.orders.partition_point(order => order.time < time))
+    played.serve_up_to(offer.orders.partition_point(order => order.time < time))
 
     // What comes before the year is its opening stock, which the levels leave alone.
-    bank.receive(offer.units[next_offered..end], time, if time < 0 { no_levels } else { levels })
+    played.receive(offer.units[next_offered..end], time, if time < 0 { no_levels } else { levels })
     next_offered = end
   }
 
-  bank.serve_up_to(offer.orders.size)
-  bank.ledger
+  played.serve_up_to(offer.orders.size)
+  played.ledger
 }
 
-// The bank partway through its year.
-type Bank {
+// A year that has been played up to `now`.
+type Playthrough {
   ledger: Ledger,
   haste: Haste,
   now: Minute = Int.min_value(),
@@ -149,13 +149,13 @@ type Bank {
   }
 
 // Moves the clock on, and takes the units that have been issued or have expired off the shelf.
-fn Bank.advance_to(edit self, time: Minute) {
+fn Playthrough.advance_to(edit self, time: Minute) {
   proved require @now <= time
   proved require every later in @next_order..@ledger.unit_for.size {
     time <= @ledger.year.orders[later].time
   }
 
-  claim identical(self, Bank { ..old self, now: time, shelf: @shelf })
+  claim identical(self, Playthrough { ..old self, now: time, shelf: @shelf })
   claim every unit in @shelf {
     @ledger.is_unused(unit) and time <= @ledger.year.units[unit].expires
   }
@@ -164,7 +164,7 @@ fn Bank.advance_to(edit self, time: Minute) {
   @shelf.retain(unit => @ledger.is_unused(unit) and time <= @ledger.year.units[unit].expires)
 }
 
-fn Bank.receive(edit self, offered: [Unit], time: Minute, levels: Levels) {
+fn Playthrough.receive(edit self, offered: [Unit], time: Minute, levels: Levels) {
   proved require @now <= time and every unit in offered { unit.arrives == time }
   proved require every unit in @ledger.year.units { unit.arrives < time }
   proved require every id, order in @ledger.year.orders {
@@ -201,7 +201,7 @@ fn Bank.receive(edit self, offered: [Unit], time: Minute, levels: Levels) {
 }
 
 // Serves the orders before this one, for which every unit has been delivered.
-fn Bank.serve_up_to(edit self, end: OrderId) {
+fn Playthrough.serve_up_to(edit self, end: OrderId) {
   proved require @next_order <= end <= @ledger.unit_for.size
   claim @next_order == end and @haste == old @haste
   claim @now == old @now or (end > 0 and @now == @ledger.year.orders[end - 1].time)
@@ -212,7 +212,7 @@ fn Bank.serve_up_to(edit self, end: OrderId) {
   while @next_order < end { @serve_next() }
 }
 
-fn Bank.serve_next(edit self) {
+fn Playthrough.serve_next(edit self) {
   proved require @next_order < @ledger.unit_for.size
   claim @next_order == old @next_order + 1 and @haste == old @haste
   claim @now == @ledger.year.orders[old @next_order].time

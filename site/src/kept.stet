@@ -4,7 +4,7 @@ import ./blood { Preset, Substitutions }
 import ./invent { Supply }
 import ./issuing { Haste }
 import ./levels { Levels, no_levels }
-import ./rescues { Step, saves }
+import ./saving { Step, saves }
 import ./year { UnitId }
 
 // What the year is made from.
@@ -42,7 +42,7 @@ pub fn Choices.steps(self) -> List<Step> {
   if @has_taken_back() { @history } else { saves(@rescued) }
 }
 
-pub fn Choices.with_rescued(self, units: [UnitId]) -> Choices {
+pub fn Choices.with_saved(self, units: [UnitId]) -> Choices {
   claim result.setup == @setup and result.rescued == @rescued + units
   claim result.steps() == @steps() + saves(units)
   claim result.own_table() == @own_table()

@@ -2,4 +2,4 @@
 .lede { flex: 1 1 24rem; max-width: 50rem; color: var(--muted-foreground); }
 .lede b { color: var(--fate-text, var(--foreground)); }
 
-.history { display: flex; margin-left: auto; }
+.undo-redo { display: flex; margin-left: auto; }

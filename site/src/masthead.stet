@@ -7,7 +7,7 @@ pub view Masthead() {
   <header class="masthead">
     <h1>"Platelet Lifelines"</h1>
     <Lede/>
-    <div class="history">
+    <div class="undo-redo">
       <button class="ghost small" disabled={not choices.can_undo} on.click={choices.undo_last()}>
         <Icon name={icons.undo_2}/> "Undo"
       </button>

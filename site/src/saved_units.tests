@@ -5,7 +5,7 @@ import ./calendar { Month, day, hour, month_of }
 import ./driving { dot_for, dot_of, drag_through_days, keep, list_rows, text_of, totals }
 import ./expected { first_ledger }
 import ./kept { Choices }
-import ./rescues { Step, rescue, saves }
+import ./saving { Step, after_steps, saves }
 import ./waste
 import ./year
 
@@ -85,7 +85,7 @@ fn choices_after(steps: [Step]) -> Choices {
   var choices = Choices()
   for step in steps {
     choices = match step {
-      :save(unit) => choices.with_rescued([unit])
+      :save(unit) => choices.with_saved([unit])
       :take_back(unit) => choices.with_taken_back(unit)
     }
   }
@@ -102,7 +102,7 @@ test "whatever is saved or taken back, a period lists each unit that was wasted 
     if rng.below(3) == 0 { :take_back(unit) } else { :save(unit) }
   })
 
-  ledger = rescue(first_ledger(), steps)
+  ledger = after_steps(first_ledger(), steps)
   saved = expected.saved(ledger, 0, 364)
   tab = open_tab("/")
   keep(tab, choices_after(steps))
@@ -131,11 +131,11 @@ fn expect_selected(tab: BrowserTab, unit: year.UnitId) {
 test "each of the year's saved units is selected by its dot and by its bag" {
   set_time_limit(3m)
   avoidable = waste.plan(first_ledger()).avoidable
-  ledger = rescue(first_ledger(), saves(avoidable))
+  ledger = after_steps(first_ledger(), saves(avoidable))
   tab = open_tab("/")
   tab.resize(1400, 900)
   tab.set_reduced_motion(true)
-  keep(tab, Choices().with_rescued(avoidable))
+  keep(tab, Choices().with_saved(avoidable))
   for unit in avoidable.chunks(14).list()[each(0..4)] {
     order = ledger.order_for[unit] else panic("it was saved")
     time = ledger.year.orders[order].time

@@ -136,7 +136,7 @@ fn open_with_work() -> BrowserTab {
 
   // The next button is now under the finger, and a quick tap would be dropped as a double one.
   wait(1s)
-  tab.tap(css(".rescue-all"))
+  tab.tap(css(".save-period"))
   tab.tap("Undo")
   expect totals(tab) == "55 | 219 | 146" and tab.is_enabled("Undo") and tab.is_enabled("Redo")
   tab
@@ -171,8 +171,13 @@ test "nor does a swipe from any other kind of control, or the wheel over a field
   tab = open_with_work()
   before = state_of(tab)
   for control in [
-    css("[data-unit='1093'] .target"), css("button.bag"), css(".rescue-all"), "Take back its swaps",
-    "Give O+ for A+", "Another year", "Minimum for A+",
+    css("[data-unit='1093'] .target"),
+    css("button.bag"),
+    css(".save-period"),
+    "Take back its swaps",
+    "Give O+ for A+",
+    "Another year",
+    "Minimum for A+",
   ] {
     box = tab.bounding_box(control)
     swipe(tab, control, box.width / 2.0, box.height / 2.0, 0.0, -96.0)

@@ -3,7 +3,7 @@ import ./blood { BloodType }
 import ./driving { set_level, text_of, totals }
 import ./expected { first_ledger, on_shelf }
 import ./ledger { Ledger }
-import ./rescues { rescue, saves }
+import ./saving { after_steps, saves }
 
 with test_tabs
 
@@ -46,7 +46,7 @@ test "the shelf follows the swaps, and their Undo" {
   expect text_of(tab, ".shelf h3, .shelf header p") == "5 on the shelf | Sun Nov 15, 12:00"
   tab.click("Make the swaps")
   expect text_of(tab, ".shelf h3, .shelf header p") == "6 on the shelf | Sun Nov 15, 12:00"
-  ledger = rescue(first_ledger(), saves([1089]))
+  ledger = after_steps(first_ledger(), saves([1089]))
   check_shelf(tab, ledger, 318, 12)
   tab.type("Cursor", "{313 * 24 + 12}")
   check_shelf(tab, ledger, 313, 12)

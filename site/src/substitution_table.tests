@@ -49,7 +49,7 @@ test "ticking a box replays the year, and unticking it restores the preset" {
 
 test "a chain stops using a substitution once it's forbidden" {
   tab = open_tab("/")
-  expect tab.has_text(css(".steps"), "(AB+) takes the A+ order")
+  expect tab.has_text(css(".swaps"), "(AB+) takes the A+ order")
   tab.click("Give AB+ for A+")
   expect not tab.has_text(css(".trace"), "(AB+) takes the A+ order")
   tab.click("Same type only")
@@ -101,11 +101,11 @@ test "starting over forgets your table, and Undo brings it back" {
 test "your table clears the swaps and says so, unless it's in use already" {
   tab = open_tab("/")
   tab.click("Give O+ for A+")
-  tab.click(css(".rescue-all"))
+  tab.click(css(".save-period"))
   tab.click("Your table")
   expect tab.count(css(".lede .saved")) == 1
   tab.click("Anything")
-  tab.click(css(".rescue-all"))
+  tab.click(css(".save-period"))
   tab.reload()
   tab.click("Your table")
   expect tab.count(css(".lede .saved")) == 0
@@ -114,13 +114,13 @@ test "your table clears the swaps and says so, unless it's in use already" {
 
 // The rest follow "Your table" through runs of presses, beside a model.
 
-// With so few boxes, a drawn step often clears one again, and so gives a ready-made table.
+// With so few boxes, a drawn action often clears one again, and so gives a ready-made table.
 table Cell    | unit: BloodType | order: BloodType {
   o_for_a     | :o_pos          | :a_pos
   o_neg_for_o | :o_neg          | :o_pos
 }
 
-type Step =
+type Action =
   | toggle(Cell)
   | ready_made(Preset)
   | your_table
@@ -132,9 +132,9 @@ type Step =
   | redo
   | reload
 
-// Every kind of step, in an order that the seed chooses.
-fn draw_steps(seed: u32) -> List<Step> {
-  var kinds: List<Step> = [:your_table, :another_year, :slide_supply, :make_swaps, :start_over]
+// Every kind of action, in an order that the seed chooses.
+fn draw_actions(seed: u32) -> List<Action> {
+  var kinds: List<Action> = [:your_table, :another_year, :slide_supply, :make_swaps, :start_over]
   kinds.extend([:undo, :undo, :redo, :redo, :reload])
   for preset in Preset.all { kinds.push(:ready_made(preset)) }
   for cell in Cell.all { kinds.extend([:toggle(cell), :toggle(cell)]) }
@@ -143,13 +143,13 @@ fn draw_steps(seed: u32) -> List<Step> {
   kinds
 }
 
-// `years`, `supply` and `rescues` only tell whether a step changed anything for Undo to take back.
+// `years`, `supply` and `saves` only tell whether an action changed anything for Undo to take back.
 data State {
   in_use: Substitutions = Preset.plasma.substitutions(),
   yours: Substitutions? = none,
   years: Int = 0,
   supply: Int = 105,
-  rescues: Int = 0,
+  saves: Int = 0,
 }
 
 data Model { now: State = State {}, past: List<State> = [], future: List<State> = [] }
@@ -162,22 +162,22 @@ fn Model.change(edit self, next: State) {
 }
 
 fn Model.use_table(edit self, chosen: Substitutions) {
-  if chosen != @now.in_use { @change(State { ..@now, in_use: chosen, rescues: 0 }) }
+  if chosen != @now.in_use { @change(State { ..@now, in_use: chosen, saves: 0 }) }
 }
 
 fn preset_of(substitutions: Substitutions) -> Preset? {
   Preset.all.first_where(preset => preset.substitutions() == substitutions)
 }
 
-// Takes the step in both the page and the model, unless there's nothing for it to do.
-fn take_step(tab: BrowserTab, edit model: Model, step: Step) {
+// Does this in both the page and the model, unless there's nothing for it to do.
+fn act(tab: BrowserTab, edit model: Model, chosen: Action) {
   var next = copy model.now
-  match step {
+  match chosen {
     :toggle(cell) => {
       tab.click("Give {cell.unit.label} for {cell.order.label}")
       next.in_use.set(cell.unit, cell.order, not next.in_use.allows(cell.unit, cell.order))
       if preset_of(next.in_use) is none { next.yours = next.in_use }
-      model.change(State { ..next, rescues: 0 })
+      model.change(State { ..next, saves: 0 })
     }
     :ready_made(preset) => {
       tab.click(preset.label)
@@ -189,15 +189,15 @@ fn take_step(tab: BrowserTab, edit model: Model, step: Step) {
     }
     :another_year => {
       tab.click("Another year")
-      model.change(State { ..next, years: next.years + 1, rescues: 0 })
+      model.change(State { ..next, years: next.years + 1, saves: 0 })
     }
     :slide_supply => {
       slide(tab, "Supply", 90)
-      if next.supply != 90 { model.change(State { ..next, supply: 90, rescues: 0 }) }
+      if next.supply != 90 { model.change(State { ..next, supply: 90, saves: 0 }) }
     }
-    :make_swaps => if tab.is_enabled(css(".rescue-all")) {
-      tab.click(css(".rescue-all"))
-      model.change(State { ..next, rescues: next.rescues + 1 })
+    :make_swaps => if tab.is_enabled(css(".save-period")) {
+      tab.click(css(".save-period"))
+      model.change(State { ..next, saves: next.saves + 1 })
     }
     :start_over => if next != State {} {
       tab.click("Start over")
@@ -231,7 +231,7 @@ fn check_shown(tab: BrowserTab, state: State) {
   expect table_pressed(tab) == pressed
   expect tab.is_disabled("Your table") == (state.yours is none)
   expect tab.is_disabled("Start over") == (state == State {})
-  expect (tab.count(css(".lede .saved")) == 1) == (state.rescues > 0)
+  expect (tab.count(css(".lede .saved")) == 1) == (state.saves > 0)
 }
 
 // Choices as the page kept them before it had "Your table", with a hand-made table in use.
@@ -241,29 +241,31 @@ fn keep_as_before(tab: BrowserTab) -> State {
   setup = "\{\"seed\":6,\"supply\":105,\"haste\":50,\"substitutions\":{json.encode(yours)}}"
   keep_text(tab, "\{\"setup\":{setup},\"rescued\":[1089]}")
   tab.reload()
-  State { in_use: yours, yours, rescues: 1 }
+  State { in_use: yours, yours, saves: 1 }
 }
 
-fn check_steps(has_kept_table: Bool, steps: [Step]) {
+fn check_actions(has_kept_table: Bool, actions: [Action]) {
   tab = open_tab("/")
   var model = Model { now: if has_kept_table { keep_as_before(tab) } else { State {} } }
   check_shown(tab, model.now)
-  for step in steps + [:reload, :your_table] {
-    take_step(tab, edit model, step)
+  for chosen in actions + [:reload, :your_table] {
+    act(tab, edit model, chosen)
     check_shown(tab, model.now)
   }
 }
 
-// A step takes half a second in Chromium, which is too slow for a test with generated parameters.
+// An action takes half a second in Chromium, which is too slow for a test with generated
+// parameters.
 test "whatever is pressed, your table is the latest that was made by hand" {
   set_time_limit(3m)
   seed = each(0..6)
-  check_steps(seed % 2 == 0, draw_steps(u32(seed)))
+  check_actions(seed % 2 == 0, draw_actions(u32(seed)))
 }
 
-// Drawn steps are few, and seldom have a table set aside for a later one to lose.
-test "a table that's set aside is there after each kind of step, and its Undo and Redo" {
+// Drawn actions are few, and seldom have a table set aside for a later one to lose.
+test "a table that's set aside is there after each kind of action, and its Undo and Redo" {
   set_time_limit(3m)
-  step: Step = each(:toggle(:o_neg_for_o), :another_year, :slide_supply, :make_swaps, :start_over)
-  check_steps(true, [:ready_made(:same_type), step, :undo, :redo, :your_table, :undo, :undo])
+  chosen: Action =
+    each(:toggle(:o_neg_for_o), :another_year, :slide_supply, :make_swaps, :start_over)
+  check_actions(true, [:ready_made(:same_type), chosen, :undo, :redo, :your_table, :undo, :undo])
 }

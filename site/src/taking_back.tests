@@ -159,7 +159,7 @@ test "a unit whose chain a later one has crossed is taken back, and the later un
   tab = open_tab("/")
   tab.click("February")
   expect dots.map(dot => filler_of(tab, dot)) == [some(194), some(201), some(202), none, none]
-  tab.click(css(".rescue-all"))
+  tab.click(css(".save-period"))
   expect dots.map(dot => filler_of(tab, dot))
     == [some(188), some(194), some(196), some(202), some(201)]
   take_back(tab, 188)
@@ -238,7 +238,7 @@ test "two tabs follow each other's take-backs, and one that's behind takes nothi
   expect totals(tab) == "50 | 219 | 141" and totals(other) == "50 | 219 | 141"
   other.close()
   look_up(tab, 1118)
-  newer = keep_unheard(tab, Choices().with_rescued([1117, 219]))
+  newer = keep_unheard(tab, Choices().with_saved([1117, 219]))
   tab.click(button)
   expect kept_text(tab) == newer and totals(tab) == "54 | 219 | 145"
   expect tab.is_visible("Another tab had changed this year. It's up to date now, so try again.")

@@ -11,7 +11,7 @@ footer { margin-top: auto; }
 
 h3 { padding-top: 0.7rem; border-top: 1px solid var(--border); font-size: 1rem; }
 
-.rescue-all { width: 100%; }
+.save-period { width: 100%; }
 .hint { width: 100%; font-size: 0.82rem; color: var(--muted-foreground); }
 
 .verdict {
@@ -28,11 +28,11 @@ h3 { padding-top: 0.7rem; border-top: 1px solid var(--border); font-size: 1rem; 
 .dates dt { font-size: inherit; color: var(--muted-foreground); font-weight: 400; }
 .dates dd { margin: 0; }
 
-.steps { margin: 0; padding: 0; list-style: none; }
-.steps li { position: relative; display: flex; gap: 0.65rem; margin: 0; padding-bottom: 0.75rem; }
-.steps li:last-child { padding-bottom: 0; }
+.swaps { margin: 0; padding: 0; list-style: none; }
+.swaps li { position: relative; display: flex; gap: 0.65rem; margin: 0; padding-bottom: 0.75rem; }
+.swaps li:last-child { padding-bottom: 0; }
 
-.steps li:not(:last-child)::before {
+.swaps li:not(:last-child)::before {
   content: "";
   position: absolute;
   inset: 20px auto 0 9px;

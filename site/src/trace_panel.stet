@@ -38,7 +38,7 @@ pub view TracePanel() {
       if focus.selected is not none {
         <p class="hint">"Select any thick line to trace another unit."</p>
       }
-      <RescueAll/>
+      <SavePeriod/>
     </footer>
   </section>
 }
@@ -76,10 +76,10 @@ view Browse() {
   </div>
 }
 
-view RescueAll() {
+view SavePeriod() {
   live units = bank.avoidable_in(focus.period)
 
-  <button class="small rescue-all" disabled={@units.is_empty()} on.click={choices.rescue(@units)}>
+  <button class="small save-period" disabled={@units.is_empty()} on.click={choices.save(@units)}>
     if @units.is_empty() {
       "No avoidable waste in this period"
     } else {
@@ -126,15 +126,15 @@ view Heading(unit: UnitId) {
 
 view Chain(unit: UnitId, swaps: List<Swap>) {
   <h3>"{swaps.size.with_noun("swap", "swaps")} would have saved it"</h3>
-  <ol class="steps">
-    for i, swap in swaps key i { <Step number={i + 1} swap={swap}/> }
+  <ol class="swaps">
+    for i, swap in swaps key i { <SwapInWords number={i + 1} swap={swap}/> }
   </ol>
   if bank.unit_fates[unit] == :oversupply {
     <p class="rivalry">
       "It still counts as oversupply, since other expired units need the same missed orders. Save this one, and one of those can't be saved."
     </p>
   }
-  <button class="primary" on.click={choices.rescue([unit])}>"Make the swaps"</button>
+  <button class="primary" on.click={choices.save([unit])}>"Make the swaps"</button>
 }
 
 view Saved(unit: UnitId) {
@@ -172,7 +172,7 @@ view Progress() {
   </label>
 }
 
-view Step(number: Int, swap: Swap) {
+view SwapInWords(number: Int, swap: Swap) {
   live order = bank.year.orders[swap.order]
 
   <li>

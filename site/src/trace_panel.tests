@@ -17,7 +17,7 @@ test "the page opens on a chain, told swap by swap" {
     == "November | Unit 1090, AB+ | Avoidable waste"
   expect text_of(tab, ".dates dd") == "Tue Nov 10, 09:30 | Fri Nov 13, 23:59"
   expect text_of(tab, ".trace h3") == "5 swaps would have saved it"
-  expect tab.texts(css(".steps p")) == [
+  expect tab.texts(css(".swaps p")) == [
     "Unit 1090 (AB+) takes the A+ order of Tue Nov 10, 18:36, which frees unit 1089.",
     "Unit 1089 (A+) takes the O+ order of Sat Nov 14, 21:48, which frees unit 1104.",
     "Unit 1104 (O+) takes the O+ order of Tue Nov 17, 14:55, which frees unit 1115.",
@@ -39,11 +39,11 @@ fn check_staircase(tab: BrowserTab, swaps: [Swap]) {
   expect tab.count(css(".stair")) == swaps.size and tab.count(css(".goal")) == 1
   expect is_haloed(tab, swaps[0].unit)
   numerals = List.filled_by(swaps.size, i => "{i + 1}")
-  expect tab.texts(css(".step-number")) == numerals and tab.texts(css(".numeral")) == numerals
+  expect tab.texts(css(".swap-number")) == numerals and tab.texts(css(".numeral")) == numerals
   for i, swap in swaps {
     (dot, life) = (dot_of(swap.order), "[data-unit='{swap.unit}'] .life")
     (x, y) = (number(tab, dot, "cx"), number(tab, life, "y1"))
-    (stair, badge) = (".stair:nth-of-type({i + 2})", ".step-number:nth-of-type({i + 1})")
+    (stair, badge) = (".stair:nth-of-type({i + 2})", ".swap-number:nth-of-type({i + 1})")
     expect number(tab, "{stair} .riser", "x1") == x and number(tab, "{stair} .riser", "y1") == y
     expect number(tab, "{stair} .riser", "y2") == number(tab, dot, "cy")
     expect number(tab, badge, "x") == x and number(tab, badge, "y") == y
@@ -83,7 +83,7 @@ test "a saved unit can be selected again, and ends where it was issued" {
 test "a chain grows once the missed order that it led to has been filled" {
   tab = open_tab("/")
   select_unit(tab, 1118)
-  expect tab.texts(css(".steps p")) == [
+  expect tab.texts(css(".swaps p")) == [
     "Unit 1118 (A−) takes the O+ order of Sat Nov 21, 08:32, which frees unit 1125.",
     "Unit 1125 (A−) fills the missed A+ order of Tue Nov 24, 09:16.",
   ]
@@ -91,7 +91,7 @@ test "a chain grows once the missed order that it led to has been filled" {
   tab.click("Make the swaps")
   select_unit(tab, 1118)
   expect text_of(tab, ".trace h3") == "3 swaps would have saved it"
-  expect tab.texts(css(".steps p")) == [
+  expect tab.texts(css(".swaps p")) == [
     "Unit 1118 (A−) takes the O+ order of Fri Nov 20, 07:10, which frees unit 1117.",
     "Unit 1117 (AB+) takes the O+ order of Mon Nov 23, 12:01, which frees unit 1134.",
     "Unit 1134 (B+) fills the missed B+ order of Thu Nov 26, 14:21.",
@@ -100,12 +100,12 @@ test "a chain grows once the missed order that it led to has been filled" {
 
 // A chain's words. Each swap frees the next one's unit, so this needn't look up who had the order.
 fn told(ledger: Ledger, swaps: [Swap]) -> List<Text> {
-  var steps = List<Text>()
+  var lines = List<Text>()
   for i, swap in swaps {
     order = ledger.year.orders[swap.order]
     who = "Unit {swap.unit + 1} ({ledger.year.units[swap.unit].type.label})"
     what = "{order.type.label} order of {time_text(order.time)}"
-    steps.push(
+    lines.push(
       if swaps.get(i + 1) is some(next) {
         "{who} takes the {what}, which frees unit {next.unit + 1}."
       } else {
@@ -114,7 +114,7 @@ fn told(ledger: Ledger, swaps: [Swap]) -> List<Text> {
     )
   }
 
-  steps
+  lines
 }
 
 // Unit 156's chain takes an order that has changed hands, and 185's takes one that was once missed.
@@ -132,7 +132,7 @@ test "when one chain follows another, the swaps that are made are the ones that 
     }
 
     select_unit(tab, unit + 1)
-    expect tab.texts(css(".steps p")) == told(ledger, swaps)
+    expect tab.texts(css(".swaps p")) == told(ledger, swaps)
     check_staircase(tab, swaps)
     tab.click("Make the swaps")
     make_swaps(edit ledger, Size(unit), swaps)
@@ -175,7 +175,7 @@ test "whether a unit ever had a chain doesn't change with the swaps that are mad
   wasted = expected.expired(first_ledger(), 90, 119)
   chainless = wasted.filter(unit => is_called_chainless(tab, unit))
   tab.click("All year")
-  tab.click(css(".rescue-all"))
+  tab.click(css(".save-period"))
   tab.click("April")
   expect wasted.filter(unit => is_called_chainless(tab, unit)) == chainless
 
@@ -232,7 +232,7 @@ test "the chart widens for a chain that leaves the period, and the figures don't
   expect (number(tab, ".goal", "cx") - 100.0 * (36.0 + 20.15 / 24.0) / 38.0).abs() < 0.001
   expect tab.texts(css(".waste-split p")) == expected.split(first_ledger(), 59, 89)
   expect text_of(tab, ".balance") == expected.balance(first_ledger(), 59, 89)
-  expect text_of(tab, ".rescue-all") == "Save this period's 2 avoidable units"
+  expect text_of(tab, ".save-period") == "Save this period's 2 avoidable units"
   expect tab.count(css(".waste-list tbody button")) == expected.expired(first_ledger(), 59, 89).size
   expect (number(tab, ".margin[x]", "x") - 100.0 * 31.0 / 38.0).abs() < 0.001
   tab.click("Zoom to fit")

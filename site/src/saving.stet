@@ -1,4 +1,5 @@
-// The year after the swaps that the reader has made.
+// The year after the reader's steps. A step saves a unit by making its chain's swaps, or takes a
+// saved unit's swaps back.
 import json { Json }
 import ./chains { Swap, keeps_in_use, trace_unit }
 import ./ledger { Ledger }
@@ -6,7 +7,7 @@ import ./swapped { Swapped, is_reversed }
 import ./waste { is_wasted, plan }
 import ./year { UnitId }
 
-part proofs/rescues
+part proofs/saving
 
 pub type Step = save(UnitId) | take_back(UnitId)
 pub Step is Json
@@ -16,7 +17,7 @@ pub fn saves(units: [UnitId]) -> List<Step> { units.map(unit => :save(unit)) }
 // Takes each step in turn, and saves a unit by the chain that the page proposes for it. The list
 // may come from the browser's storage, so a step that the page wouldn't have offered is passed
 // over.
-pub fn rescue(original: Ledger, steps: [Step]) -> Ledger {
+pub fn after_steps(original: Ledger, steps: [Step]) -> Ledger {
   claim terminates
   claim identical(result.year, original.year)
   claim identical(result.substitutions, original.substitutions)
@@ -51,12 +52,12 @@ pub fn rescue(original: Ledger, steps: [Step]) -> Ledger {
   swapped.ledger
 }
 
-// These lemmas follow rescue's loop. Some further claims on rescue itself have stopped the prover
-// from looking inside it, so a new rule is better stated here.
+// These lemmas follow the loop in `after_steps`. Some further claims on that function have stopped
+// the prover from looking inside it, so a new rule is better stated here.
 
 // With no steps, the year is as it happened.
 pub proof fn starts_as_it_happened(original: Ledger) {
-  claim if rescue(original, []) returns ledger { identical(ledger, original) }
+  claim if after_steps(original, []) returns ledger { identical(ledger, original) }
 }
 
 // The swaps that are made are the ones that were shown, whatever was done before. The page shows
@@ -64,8 +65,8 @@ pub proof fn starts_as_it_happened(original: Ledger) {
 pub proof fn makes_the_swaps_shown(original: Ledger, steps: [Step], unit: UnitId) {
   require steps.last() == some(:save(unit))
 
-  claim if rescue(original, steps[..steps.size - 1]) returns before {
-    if rescue(original, steps) returns after {
+  claim if after_steps(original, steps[..steps.size - 1]) returns before {
+    if after_steps(original, steps) returns after {
       if is_wasted(before, unit) and trace_unit(before, unit) is :chain(shown) {
         are_made(before, shown, after)
       } else {
@@ -82,9 +83,9 @@ pub proof fn makes_the_swaps_shown(original: Ledger, steps: [Step], unit: UnitId
 pub proof fn saves_the_avoidable(original: Ledger, steps: [Step], from: Size) {
   require from <= steps.size
 
-  claim if rescue(original, steps[..from]) returns before {
+  claim if after_steps(original, steps[..from]) returns before {
     if plan(before) returns planned {
-      if rescue(original, steps) returns after {
+      if after_steps(original, steps) returns after {
         if every step in steps[from..] { step is :save(unit) and planned.avoidable.has(unit) } {
           every unit in 0..before.order_for.size {
             is_wasted(after, unit)
@@ -95,7 +96,7 @@ pub proof fn saves_the_avoidable(original: Ledger, steps: [Step], from: Size) {
     }
   }
 
-  if rescue(original, steps[..from]) returns before
+  if after_steps(original, steps[..from]) returns before
       and plan(before) returns planned
       and (every step in steps[from..] { step is :save(unit) and planned.avoidable.has(unit) }) {
     saves_all_that_fit(original, planned.best, steps, from)
@@ -107,8 +108,8 @@ pub proof fn saves_the_avoidable(original: Ledger, steps: [Step], from: Size) {
 pub proof fn takes_back_one(original: Ledger, steps: [Step], unit: UnitId) {
   require steps.last() == some(:take_back(unit))
 
-  claim if rescue(original, steps[..steps.size - 1]) returns before {
-    if rescue(original, steps) returns after {
+  claim if after_steps(original, steps[..steps.size - 1]) returns before {
+    if after_steps(original, steps) returns after {
       if original.is_unused(unit) and not before.is_unused(unit) {
         is_wasted(after, unit)
           and after.filled_count() == before.filled_count() - 1
@@ -122,12 +123,12 @@ pub proof fn takes_back_one(original: Ledger, steps: [Step], unit: UnitId) {
   }
 
   passes_through(original, steps, steps.size - 1)
-  if rescue(original, steps[..steps.size - 1]) returns before
+  if after_steps(original, steps[..steps.size - 1]) returns before
       and original.is_unused(unit)
       and not before.is_unused(unit) {
     prove is_wasted(original, unit)
-    if rescue(original, steps) returns after {
-      prove identical(after, rescue.given(original, steps).after(steps.size).swapped.ledger)
+    if after_steps(original, steps) returns after {
+      prove identical(after, after_steps.given(original, steps).after(steps.size).swapped.ledger)
     }
   }
 }
@@ -138,17 +139,17 @@ pub proof fn takes_back_at_once(original: Ledger, steps: [Step], unit: UnitId) {
     and steps[steps.size - 2] == :save(unit)
     and steps[steps.size - 1] == :take_back(unit)
 
-  claim if rescue(original, steps[..steps.size - 2]) returns before {
-    if rescue(original, steps) returns after {
+  claim if after_steps(original, steps[..steps.size - 2]) returns before {
+    if after_steps(original, steps) returns after {
       if is_wasted(before, unit) { after.unit_for == before.unit_for }
     }
   }
 
   passes_through(original, steps, steps.size - 2)
-  if rescue(original, steps[..steps.size - 2]) returns before
-      and rescue(original, steps) returns after
+  if after_steps(original, steps[..steps.size - 2]) returns before
+      and after_steps(original, steps) returns after
       and is_wasted(before, unit) {
-    spec saved = rescue.given(original, steps).after(steps.size - 1).swapped
+    spec saved = after_steps.given(original, steps).after(steps.size - 1).swapped
     if trace_unit(before, unit) is :chain(swaps) {
       prove saved.is_untouched(swaps) and saved.is_saved(unit)
       prove is_reversed(saved.ledger, swaps, after)

@@ -1,5 +1,5 @@
 // Why saving units one at a time loses none that could be saved together.
-part of rescues
+part of saving
 
 // The units that these steps ask for are no longer wasted, and the rest are as they were.
 spec fn is_saving(before: Ledger, steps: [Step], after: Ledger) -> Bool {
@@ -11,22 +11,23 @@ spec fn is_saving(before: Ledger, steps: [Step], after: Ledger) -> Bool {
 // If there's any way to use these units and waste no others, they're all saved, in whatever order.
 proof fn saves_all_that_fit(original: Ledger, other: Ledger, steps: [Step], from: Size) {
   require from <= steps.size
-  require if rescue(original, steps[..from]) returns before { keeps_in_use(before, other) }
+  require if after_steps(original, steps[..from]) returns before { keeps_in_use(before, other) }
   require every step in steps[from..] { step is :save(unit) and not other.is_unused(unit) }
-  claim if rescue(original, steps[..from]) returns before {
-    if rescue(original, steps) returns after {
+  claim if after_steps(original, steps[..from]) returns before {
+    if after_steps(original, steps) returns after {
       keeps_in_use(after, other) and is_saving(before, steps[from..], after)
     }
   }
 
   passes_through(original, steps, from)
-  if rescue(original, steps[..from]) returns before and rescue(original, steps) returns _ {
+  if after_steps(original, steps[..from]) returns before
+      and after_steps(original, steps) returns _ {
     prove every done in from..=steps.size {
-      keeps_in_use(rescue.given(original, steps).after(done).swapped.ledger, other)
+      keeps_in_use(after_steps.given(original, steps).after(done).swapped.ledger, other)
         and is_saving(
           before,
           steps[from..done],
-          rescue.given(original, steps).after(done).swapped.ledger,
+          after_steps.given(original, steps).after(done).swapped.ledger,
         )
     }
   }
@@ -35,19 +36,19 @@ proof fn saves_all_that_fit(original: Ledger, other: Ledger, steps: [Step], from
 // The year after the first steps of a list is the one that the whole list passes through.
 proof fn passes_through(original: Ledger, steps: [Step], count: Size) {
   require count <= steps.size
-  claim if rescue(original, steps[..count]) returns before {
-    if rescue(original, steps) returns _ {
-      identical(before, rescue.given(original, steps).after(count).swapped.ledger)
-        and identical(original, rescue.given(original, steps).after(count).swapped.original)
+  claim if after_steps(original, steps[..count]) returns before {
+    if after_steps(original, steps) returns _ {
+      identical(before, after_steps.given(original, steps).after(count).swapped.ledger)
+        and identical(original, after_steps.given(original, steps).after(count).swapped.original)
     }
   }
 
-  if rescue(original, steps[..count]) returns _ and rescue(original, steps) returns _ {
+  if after_steps(original, steps[..count]) returns _ and after_steps(original, steps) returns _ {
     prove every done in 0..=count {
       identical(
-        rescue.given(original, steps[..count]).after(done).swapped,
-        rescue.given(original, steps).after(done).swapped,
-      ) and identical(original, rescue.given(original, steps).after(done).swapped.original)
+        after_steps.given(original, steps[..count]).after(done).swapped,
+        after_steps.given(original, steps).after(done).swapped,
+      ) and identical(original, after_steps.given(original, steps).after(done).swapped.original)
     }
   }
 }
