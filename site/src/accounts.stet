@@ -60,15 +60,15 @@ pub view WasteSplit() {
     >
       <b>{@counts.oversupply.with_commas()}</b>" oversupply"
     </p>
-    <p class="missed" tabindex="0" data-tip={why_missed(choices.has_taken_back)}>
+    <p class="missed" tabindex="0" data-tip={why_missed(choices.steps_have_take_back)}>
       <b>{@counts.missed.with_commas()}</b>" missed"
     </p>
   </div>
 }
 
 // An order that's missed again may come while another unit's swaps keep an acceptable one waiting.
-fn why_missed(has_taken_back: Bool) -> Str {
-  if not has_taken_back {
+fn why_missed(steps_have_take_back: Bool) -> Str {
+  if not steps_have_take_back {
     return "Nothing acceptable was on the shelf when these orders came."
   }
 

@@ -13,7 +13,7 @@ live slot = storage.slot("platelet-lifelines", Choices(), on.outside_change: @un
 pub live current = @slot.value
 pub live setup = @slot.value.setup
 pub live steps = @slot.value.steps()
-pub live has_taken_back = @slot.value.has_taken_back()
+pub live steps_have_take_back = @slot.value.steps_have_take_back()
 pub live own_table = @slot.value.own_table()
 pub live is_untouched = @slot.value == Choices()
 pub live can_undo = @undo_history.can_undo()
