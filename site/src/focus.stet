@@ -82,6 +82,13 @@ pub fn return_to(earlier: Bookmark) {
 
 pub fn select(unit: UnitId?) { @pick = pick_of(unit) }
 
+// Selects a unit from a list, and takes the reader to its panel, which may be far away.
+pub fn go_to_trace(unit: UnitId) {
+  select(unit)
+  Window.focus("trace")
+  Window.scroll_into_view("trace")
+}
+
 // Selects the avoidable unit that expires next, starting over at the year's end, and goes to its
 // month if it's outside the period.
 pub fn select_next_avoidable() {

@@ -6,12 +6,10 @@ header { display: flex; align-items: center; gap: 0.6rem; }
 header h2 { white-space: nowrap; }
 header button { flex: none; margin: 0 -0.4rem 0 auto; }
 
-.browse, footer { display: flex; flex-wrap: wrap; justify-content: space-between; gap: 0.4rem; }
-footer { margin-top: auto; }
+footer { display: flex; flex-wrap: wrap; gap: 0.4rem; margin-top: auto; }
 
 h3 { padding-top: 0.7rem; border-top: 1px solid var(--border); font-size: 1rem; }
 
-.save-period { width: 100%; }
 .hint { width: 100%; font-size: 0.82rem; color: var(--muted-foreground); }
 
 .verdict {

@@ -1,25 +1,19 @@
 // Tells the selected unit's story, and what the search for a chain found.
-import browser
 import icons { Icon }
-import page
 import ./bank
+import ./browsing { Browse }
 import ./calendar { time_text }
 import ./chains { Swap, trace_unit }
 import ./choices
 import ./consequences
 import ./focus
+import ./save_period { SavePeriod }
 import ./words
 import ./year { UnitId }
 
-// Selects a unit from a list, which may be far from this panel.
-pub fn go_to_trace(unit: UnitId) {
-  focus.select(unit)
-  Window.focus("trace")
-  Window.scroll_into_view("trace")
-}
-
 pub view TracePanel() {
   <section id="trace" class="panel trace" aria-label="The selected unit" tabindex="-1">
+    // This comes before the story, whose length varies, so that "Next" doesn't move.
     <Browse/>
     <div class="story" aria-live="polite">
       if focus.selected is some(unit) {
@@ -41,51 +35,6 @@ pub view TracePanel() {
       <SavePeriod/>
     </footer>
   </section>
-}
-
-fn browse_top() -> F64 {
-  page.rect(".browse")?.y else panic("the trace panel is always drawn")
-}
-
-// "Next" has to stay under the pointer, so it comes before the story, whose length varies.
-view Browse() {
-  var slack = 0.0
-
-  // On a narrow screen the chart is above it, and may gain or lose a line. The page scrolls by as
-  // much, and a margin makes up for what it can't, as when it's already at the top.
-  action select_next() {
-    queue if running
-
-    top = browse_top()
-    focus.select_next_avoidable()
-    @slack = 0.0
-    await next_draw()
-    window.scroll_by(top: browse_top() - top, behavior: :instant)
-    @slack = top - browse_top()
-  }
-
-  <div class="browse" style.margin-top="{@slack}px">
-    <button class="small" disabled={bank.year_tally.avoidable == 0} on.click={select_next()}>
-      "Next avoidable unit" <Icon name={icons.arrow_right}/>
-    </button>
-    if focus.traced_days is some(days) {
-      <button class="ghost small" disabled={focus.period == days} on.click={focus.show(days)}>
-        <Icon name={icons.zoom_in}/> "Zoom to fit"
-      </button>
-    }
-  </div>
-}
-
-view SavePeriod() {
-  live units = bank.avoidable_in(focus.period)
-
-  <button class="small save-period" disabled={@units.is_empty()} on.click={choices.save(@units)}>
-    if @units.is_empty() {
-      "No avoidable waste in this period"
-    } else {
-      "Save this period's {@units.size.with_noun("avoidable unit", "avoidable units")}"
-    }
-  </button>
 }
 
 view Invitation() {

@@ -5,7 +5,6 @@ import extra/data_table
 import ./bank
 import ./calendar { Minute }
 import ./focus
-import ./trace_panel { go_to_trace }
 import ./words
 import ./year { UnitId }
 
@@ -59,7 +58,11 @@ view Rows() {
         <span class="told">{row.told}</span>
         if row.traceable is some(unit) {
           " "
-          <button class="link" aria-label="Trace unit {unit + 1}" on.click={go_to_trace(unit)}>
+          <button
+            class="link"
+            aria-label="Trace unit {unit + 1}"
+            on.click={focus.go_to_trace(unit)}
+          >
             "Trace"
           </button>
         }

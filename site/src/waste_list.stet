@@ -5,7 +5,6 @@ import extra/data_table
 import ./bank
 import ./calendar { Minute, date_text, day_of }
 import ./focus
-import ./trace_panel { go_to_trace }
 import ./words
 import ./year { UnitId }
 
@@ -74,7 +73,7 @@ pub view WasteList() {
           "unit" => <button
             class="link"
             aria-current={focus.selected == row.unit}
-            on.click={go_to_trace(row.unit)}
+            on.click={focus.go_to_trace(row.unit)}
           >
             {words.unit_name(row.unit)}
           </button>

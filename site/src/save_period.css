@@ -1,0 +1,1 @@
+.save-period { width: 100%; }
