@@ -3,12 +3,13 @@ import ./ledger { Ledger }
 import ./waste { is_wasted }
 import ./year { UnitId }
 
-pub table Fate | label: Str {
-  issued       | "Issued"
-  saved        | "Saved by swaps"
-  avoidable    | "Avoidable waste"
-  oversupply   | "Oversupply"
-  in_stock     | "In stock at year's end"
+// `short` is for the list, which has less room than a unit's panel.
+pub table Fate | label: Str               | short: Str {
+  issued       | "Issued"                 | "Issued"
+  saved        | "Saved by swaps"         | "Saved"
+  avoidable    | "Avoidable waste"        | "Avoidable waste"
+  oversupply   | "Oversupply"             | "Oversupply"
+  in_stock     | "In stock at year's end" | "In stock"
 }
 
 pub fn Fate.is_waste(self) -> Bool { self is :avoidable | :oversupply }

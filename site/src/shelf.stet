@@ -69,7 +69,7 @@ view Bag(stay: Stay) {
   if @fate.is_traceable() {
     <button
       class="plain bag {@fate.name}"
-      aria-label="Trace unit {stay.id + 1} from the shelf"
+      aria-label="Trace {words.unit_in_sentence(stay.id)} from the shelf"
       aria-pressed={focus.selected == stay.id}
       data-tip={words.describe_unit(stay, @fate)}
       on.click={focus.select(stay.id)}

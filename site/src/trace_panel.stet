@@ -91,7 +91,7 @@ view Saved(unit: UnitId) {
     order = bank.year.orders[id]
     <h3>"Saved"</h3>
     <p class="reason">
-      "It now fills the {order.type.label} order of {time_text(order.time)}. One order fewer is missed, and every order that was filled still is."
+      "It now fills the {words.order_name(order)}. One order fewer is missed, and every order that was filled still is."
     </p>
     <Progress/>
     <Consequence unit={unit}/>
@@ -104,7 +104,7 @@ view Consequence(unit: UnitId) {
   live order = bank.year.orders[@found.missed]
 
   <p class="consequence">
-    "Taking it back changes {@found.changed.with_noun("order", "orders")}, and the {@order.type.label} order of {time_text(@order.time)} is missed again."
+    "Taking it back changes {@found.changed.with_noun("order", "orders")}, and the {words.order_name(@order)} is missed again."
   </p>
   if @found.is_crossed {
     <p class="crossing">"Other swaps have crossed its chain, so this won't simply reverse it."</p>
@@ -129,11 +129,11 @@ view SwapInWords(number: Int, swap: Swap) {
     <p>
       <b>"{words.unit_name(swap.unit)} ({bank.year.units[swap.unit].type.label})"</b>
       if bank.ledger.unit_for[swap.order] is some(freed) {
-        " takes the {@order.type.label} order of {time_text(@order.time)}, which frees unit {freed + 1}."
+        " takes the {words.order_name(@order)}, which frees {words.unit_in_sentence(freed)}."
       } else {
         " fills the "
-        <b class="missed">"missed {@order.type.label} order"</b>
-        " of {time_text(@order.time)}."
+        <b class="missed">"missed {words.order_kind(@order)}"</b>
+        " {words.order_time(@order)}."
       }
     </p>
   </li>

@@ -60,7 +60,7 @@ view Rows() {
           " "
           <button
             class="link"
-            aria-label="Trace unit {unit + 1}"
+            aria-label="Trace {words.unit_in_sentence(unit)}"
             on.click={focus.go_to_trace(unit)}
           >
             "Trace"

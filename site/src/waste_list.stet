@@ -4,11 +4,13 @@ import fields
 import extra/data_table
 import ./bank
 import ./calendar { Minute, date_text, day_of }
+import ./fates { Fate }
 import ./focus
 import ./words
 import ./year { UnitId }
 
-data Row { unit: UnitId, type: Text, expired: Minute, verdict: Text, swaps: Int? }
+// The table sorts by a column's own field, so `verdict` has the words that are shown for `fate`.
+data Row { unit: UnitId, type: Text, expired: Minute, fate: Fate, verdict: Text, swaps: Int? }
 Row is fields.Fields
 
 const columns = [
@@ -25,7 +27,8 @@ fn row_of(unit: UnitId) -> Row {
     unit,
     type: stay.type.label,
     expired: stay.expires,
-    verdict: if fate == :saved { "Saved" } else { fate.label },
+    fate,
+    verdict: fate.short,
     swaps: bank.chain_lengths[unit],
   }
 }
@@ -50,7 +53,7 @@ fn contents_of(expired: Int, saved: Int) -> Text {
 
 pub view WasteList() {
   live rows = bank.listed_in(focus.period).map(row_of)
-  live saved = @rows.count(row => bank.unit_fates[row.unit] == :saved)
+  live saved = @rows.count(row => row.fate == :saved)
   live expired = @rows.size - @saved
   live title = title_of(@expired, @saved)
   live table =
@@ -78,10 +81,10 @@ pub view WasteList() {
             {words.unit_name(row.unit)}
           </button>
           "expired" => "{date_text(day_of(row.expired))}"
-          "verdict" => <span class="fate {bank.unit_fates[row.unit].name}">{row.verdict}</span>
+          "verdict" => <span class="fate {row.fate.name}">{row.verdict}</span>
           "swaps" => if row.swaps is some(count) {
             "{count}"
-          } else if bank.unit_fates[row.unit].is_waste() {
+          } else if row.fate.is_waste() {
             "no chain"
           }
           else => "{row.type}"

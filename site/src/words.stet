@@ -7,8 +7,19 @@ import ./stock { Stay }
 import ./tally { Tally }
 import ./year { Order, OrderId, UnitId }
 
-// People count from one.
-pub fn unit_name(id: UnitId) -> Text { "Unit {id + 1}" }
+// Ids count from zero, and people from one.
+fn number_of(id: Size) -> Int { id + 1 }
+
+pub fn unit_name(id: UnitId) -> Text { "Unit {number_of(id)}" }
+
+pub fn unit_in_sentence(id: UnitId) -> Text { "unit {number_of(id)}" }
+
+// As in "A+ order of Tue Nov 10, 18:36". Its halves are for a sentence that stresses the first.
+pub fn order_name(order: Order) -> Text { "{order_kind(order)} {order_time(order)}" }
+
+pub fn order_kind(order: Order) -> Text { "{order.type.label} order" }
+
+pub fn order_time(order: Order) -> Text { "of {time_text(order.time)}" }
 
 pub fn describe_unit(stay: Stay, fate: Fate) -> Text {
   ending = match fate {
@@ -22,8 +33,8 @@ pub fn describe_unit(stay: Stay, fate: Fate) -> Text {
 }
 
 pub fn describe_order(id: OrderId, order: Order, filler: UnitId?) -> Text {
-  outcome = if filler is some(unit) { "Filled by unit {unit + 1}" } else { "Missed" }
-  "Order {id + 1}, for {order.type.label}, {time_text(order.time)}. {outcome}."
+  outcome = if filler is some(unit) { "Filled by {unit_in_sentence(unit)}" } else { "Missed" }
+  "Order {number_of(id)}, for {order.type.label}, {time_text(order.time)}. {outcome}."
 }
 
 pub fn describe_period(period: Period, counts: Tally) -> Text {
