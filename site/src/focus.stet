@@ -65,8 +65,7 @@ pub fn show(chosen: Period) {
   if not (@selected is some(unit) and bank.stays[unit].overlaps(chosen)) { @pick = none }
 }
 
-// All that a drag can change. The browser cancels a touch that turns out to be a scroll, and by
-// then the drag has begun.
+// All that a drag can change, so that scrolling.stet can put it back.
 pub type Bookmark { pick: Pick?, period: Period, cursor_time: Minute, is_playing: Bool }
 
 pub fn bookmark() -> Bookmark {

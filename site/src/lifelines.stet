@@ -3,9 +3,9 @@ import browser
 import ./bank
 import ./calendar { Minute, day, hour, is_weekend, time_text }
 import ./chain_marks { ChainMarks }
-import ./focus { Bookmark }
+import ./focus
 import ./lanes { percent_across }
-import ./scroll_guard { ScrollGuard }
+import ./scrolling { ScrollGuard, WayBack }
 import ./stock { Stay }
 import ./words
 import ./year { Order, OrderId, UnitId }
@@ -22,11 +22,11 @@ pub fn y_of_order(id: OrderId) -> Int {
 }
 
 pub view Lifelines() {
-  var before_drag: Bookmark? = none
+  var way_back = WayBack()  // It's marked for as long as a drag lasts.
   live in_sight = bank.stays.filter(stay => stay.overlaps(focus.window))
 
   fn scrub(event: PointerEvent) {
-    if @before_drag is not none {
+    if @way_back.is_marked() {
       focus.move_cursor(lanes.hour_at(focus.window, event.x / event.width))
     }
   }
@@ -50,12 +50,15 @@ pub view Lifelines() {
     role="img"
     aria-label="The lifelines of {@in_sight.size.with_noun("unit", "units")}"
     on.pointerdown={
-      @before_drag = if event.button == 0 { focus.bookmark() } else { none }
+      if event.button == 0 { @way_back.mark() } else { @way_back.forget() }
       scrub(event)
     }
     on.pointermove={scrub(event)}
-    on.pointerup={@before_drag = none}
-    on.pointercancel={if @before_drag.take() is some(before) { focus.return_to(before) }}
+    on.pointerup={@way_back.forget()}
+    on.pointercancel={
+      @way_back.go_back()
+      @way_back.forget()
+    }
   >
     <Backdrop/>
     <g class="marks" class.dimmed={focus.finding is not none}>
@@ -71,7 +74,9 @@ pub view Lifelines() {
 }
 
 view CursorSlider() {
-  <ScrollGuard on.scroll={focus.return_to(value)}>
+  var way_back = WayBack()
+
+  <ScrollGuard on.land={@way_back.mark()} on.scroll={@way_back.go_back()}>
     <input
       class="cursor-slider"
       type="range"

@@ -4,7 +4,7 @@ import ./bank
 import ./choices
 import ./invent { least_supply, most_supply }
 import ./kept { Setup }
-import ./scroll_guard { ScrollGuard }
+import ./scrolling { ScrollGuard }
 import ./substitution_table { SubstitutionTable }
 
 pub view SetupPanel() {

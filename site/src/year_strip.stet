@@ -3,9 +3,9 @@
 import widgets/range_slider { Range }
 import ./bank
 import ./calendar { Month, Period, days_in_year, whole_year }
-import ./focus { Bookmark }
+import ./focus
 import ./lanes { percent_across }
-import ./scroll_guard { ScrollGuard }
+import ./scrolling { ScrollGuard, WayBack }
 import ./tally { Tally }
 import ./words
 
@@ -46,7 +46,7 @@ pub view YearStrip() {
   </section>
 }
 
-data Drag { pointer: Int, from_x: F64, before: Bookmark, has_moved: Bool = false }
+data Drag { pointer: Int, from_x: F64, has_moved: Bool = false }
 
 fn day_at(x: F64, width: F64) -> Int {
   (x / width * F64(days_in_year)).floor().to_int_clamped(0, days_in_year - 1)
@@ -54,6 +54,7 @@ fn day_at(x: F64, width: F64) -> Int {
 
 view Weeks() {
   var drag: Drag? = none
+  var way_back = WayBack()
   live tallies = tally.weeks().map(week => (week, bank.tally_of(week)))
   live tallest =
     @tallies.map(((_, counts)) => max(counts.expired() + counts.saved, counts.missed)).max() else 0
@@ -61,7 +62,8 @@ view Weeks() {
   fn press(event: PointerEvent) {
     is_second_finger = @drag is some(held) and held.pointer != event.id
     if event.button == 0 and not is_second_finger {
-      @drag = Drag { pointer: event.id, from_x: event.x, before: focus.bookmark() }
+      @drag = Drag { pointer: event.id, from_x: event.x }
+      @way_back.mark()
     }
   }
 
@@ -80,7 +82,7 @@ view Weeks() {
   }
 
   fn cancel() {
-    if @drag.take() is some(held) { focus.return_to(held.before) }
+    if @drag.take() is not none { @way_back.go_back() }
   }
 
   <svg
@@ -145,6 +147,7 @@ fn range_of(period: Period) -> Range { Range { low: period.first, high: period.l
 // The slider adjusts either end of the period, and works from the keyboard.
 view Thumbs() {
   var range = range_of(focus.period)
+  var way_back = WayBack()
 
   task follow_period {
     restart on focus.period
@@ -152,12 +155,12 @@ view Thumbs() {
     @range = range_of(focus.period)
   }
 
-  fn put_back(before: Bookmark) {
-    focus.return_to(before)
+  fn put_back() {
+    @way_back.go_back()
     @range = range_of(focus.period)
   }
 
-  <ScrollGuard on.scroll={put_back(value)}>
+  <ScrollGuard on.land={@way_back.mark()} on.scroll={put_back()}>
     <range_slider.Slider
       class="thumbs"
       aria-label="Period"
