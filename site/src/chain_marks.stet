@@ -3,7 +3,7 @@
 import ./bank
 import ./chains { Swap }
 import ./focus
-import ./lifelines { x_of, y_of_order }
+import ./positions { x_of, x_of_order, y_of_order }
 import ./year { OrderId, UnitId }
 
 pub view ChainMarks() {
@@ -19,8 +19,6 @@ pub view ChainMarks() {
     </g>
   }
 }
-
-fn x_of_order(order: OrderId) -> F64 { x_of(bank.year.orders[order].time) }
 
 view Halo(unit: UnitId) {
   live stay = bank.stays[unit]

@@ -89,7 +89,7 @@
 .order { fill: var(--issued-dot); transition: cy 0.6s ease-in-out, fill 0.6s; }
 .order.substituted { fill: var(--card); stroke: var(--issued-dot); stroke-width: 1.3; r: 2.4px; }
 .order.swapped { --issued-dot: var(--chain); r: 3.6px; }
-.order:has(+ .saved-dot) { cursor: pointer; }
+.order:has(> .selects) { cursor: pointer; }
 .order.missed { r: 4px; fill: var(--missed); stroke: var(--card); stroke-width: 1; }
 
 .crowded .life { stroke-width: 1; }

@@ -1,10 +1,11 @@
 // The chart, in which each unit is a line from its arrival to its use or expiry.
 import browser
 import ./bank
-import ./calendar { Minute, day, hour, is_weekend, time_text }
+import ./calendar { day, hour, is_weekend, time_text }
 import ./chain_marks { ChainMarks }
 import ./focus
-import ./lanes { percent_across }
+import ./lanes
+import ./positions { x_of, y_of_order }
 import ./scrolling { ScrollGuard, WayBack }
 import ./stock { Stay }
 import ./words
@@ -12,14 +13,6 @@ import ./year { Order, OrderId, UnitId }
 
 // Past this many days, the marks shrink and the weekends go unshaded.
 const most_roomy_days = 70
-
-pub fn x_of(time: Minute) -> F64 { percent_across(focus.window, time) }
-
-// An order sits on the line of the unit that filled it, or else along the top of its own lane.
-pub fn y_of_order(id: OrderId) -> Int {
-  unit = bank.ledger.unit_for[id] else return bank.layout.missed_y(bank.year.orders[id].type)
-  bank.layout.unit_y[unit]
-}
 
 pub view Lifelines() {
   var way_back = WayBack()  // It's marked for as long as a drag lasts.
@@ -168,22 +161,29 @@ view OrderMark(id: OrderId, order: Order) {
     r="2.6"
     data-order={id}
     data-tip={words.describe_order(id, order, @filler)}
-  />
-  if @filler is some(unit) and bank.unit_fates[unit] == :saved {
-    <SavedDot order={id} unit={unit}/>
-  }
+  >
+    if @filler is some(unit) and bank.unit_fates[unit] == :saved {
+      <SelectOnClick key={unit} unit={unit}/>
+    }
+  </circle>
 }
 
-// Has the dot of a saved unit's order select that unit. No other dot may have a handler, since a
-// phone moves a tap to the nearest thing that has one, and taps near a thick line would go astray.
-view SavedDot(order: OrderId, unit: UnitId) {
-  fn listen() {
-    dot = document.element("circle[data-order='{order}']")
+// Makes the dot that it's inside select this unit, for as long as it's there.
+//
+// The dot can't have the handlers in its markup. If every dot had them, a phone would send taps
+// near a thick line astray, since it moves a tap to the nearest thing that has one. And if a saved
+// unit's dot were a different element, it wouldn't slide to its line when the swaps are made.
+view SelectOnClick(unit: UnitId) {
+  fn listen(dot: Element) {
     dot.on_pointerdown(event => event.stop_propagation())
     dot.on_click(_ => focus.select(unit))
   }
 
-  <g class="saved-dot" key={unit} on.mount={listen()}></g>
+  // This draws nothing, and is here to own the listeners: Stet removes them when it goes.
+  <desc
+    class="selects"
+    on.mount={listen(element.parent_element else panic("it's inside a dot"))}
+  ></desc>
 }
 
 pub view Legend() {

@@ -1,4 +1,5 @@
 import test_tabs { css, open_tab }
+import ./calendar { Minute }
 import ./driving { Swaps, dot_of, filler_of, number, set_swaps, tip_of }
 import ./expected { first_ledger, is_within, missed }
 
