@@ -115,3 +115,13 @@ pub fn Period.step(self, is_forward: Bool) -> Period {
   first = (@first + direction * @days()).clamp(0, days_in_year - @days())
   Period.between(first, first + @days() - 1)
 }
+
+// A week runs from Monday to Sunday. The year cuts the first and the last short.
+pub fn week_of(today: Int) -> Period {
+  monday = today - Int(weekday_of(today))
+  Period.between(monday, monday + 6)
+}
+
+pub fn weeks() -> List<Period> {
+  List.filled_by(days_in_year.ceil_div(7), n => week_of(7 * n))
+}

@@ -36,3 +36,10 @@ test "stepping keeps a month a month, and any other period its length" {
   expect Period.between(3, 9).step(false) == Period.between(0, 6)
   expect Period.between(355, 361).step(true) == Period.between(358, 364)
 }
+
+test "every day is in just one week" {
+  expect weeks()[..2] == [Period.between(0, 3), Period.between(4, 10)]
+  for today in 0..days_in_year {
+    expect weeks().count(week => week.first <= today <= week.last) == 1
+  }
+}

@@ -4,7 +4,8 @@ import ./blood { BloodType }
 import ./calendar { day, days_in_year, hour, is_weekend, weekday_of, year_end }
 import ./year { Order, Unit, Year }
 
-// Deliveries, as a percentage of what the wards order in a typical year.
+// What the supplier offers, as a percentage of what the wards order in a typical year. The stock
+// levels decide how much of it arrives.
 pub type Supply = Int where least_supply <= it <= most_supply
 pub const least_supply = 70
 pub const most_supply = 140
@@ -19,15 +20,15 @@ const typical_units_a_week = 24.0
 const holidays = [0, 46, 92, 95, 137, 181, 214, 249, 284, 358, 359]
 
 // The year's orders, and the units that the supplier offers. The orders don't depend on the supply,
-// and more supply only adds units to the same deliveries, none of which is ever empty.
+// and more supply only adds units to the same days' offers, none of which is ever empty.
 pub fn invent(seed: Int, supply: Supply) -> Year {
   claim every unit in result.units { not unit.is_top_up }
 
-  Year(deliveries(seed, supply), orders(seed))
+  Year(offered_units(seed, supply), orders(seed))
 }
 
 // The days just before the year provide its opening stock.
-fn deliveries(seed: Int, supply: Supply) -> List<Unit> {
+fn offered_units(seed: Int, supply: Supply) -> List<Unit> {
   var units = List<Unit>()
   for today in -most_days_left..days_in_year {
     var rng = random.stream(seed, 1 + most_days_left + today)

@@ -15,7 +15,7 @@ test "more supply adds units, and changes nothing else" {
   expect lean.units.all(unit => ample.units.has(unit))
 }
 
-test "the units delivered are in proportion to the supply" {
+test "the units offered are in proportion to the supply" {
   supply = each(70, 105, 140)
   typical = invent(6, 100).units.size
   expect (invent(6, supply).units.size * 100 - typical * supply).abs() < typical * 2

@@ -1,5 +1,6 @@
-// How much was wasted and missed in a period. A unit counts in the period in which it expires.
-import ./calendar { Period, days_in_year }
+// A period's waste: how many units were wasted or saved in it and which they are, and how many
+// orders were missed. A unit counts in the period in which it expires.
+import ./calendar { Period }
 import ./fates { Fate }
 import ./ledger { Ledger }
 import ./stock
@@ -96,14 +97,4 @@ pub proof fn splits_the_expiries(original: Ledger, ledger: Ledger, period: Perio
         == stays[..count].count(stay => not stay.is_issued and period.has(stay.expires))
     }
   }
-}
-
-// A week runs from Monday to Sunday. The year cuts the first and the last short.
-pub fn week_of(today: Int) -> Period {
-  monday = today - Int(calendar.weekday_of(today))
-  Period.between(monday, monday + 6)
-}
-
-pub fn weeks() -> List<Period> {
-  List.filled_by(days_in_year.ceil_div(7), n => week_of(7 * n))
 }

@@ -21,10 +21,3 @@ test "a period's counts match a count from the year's events" (sketch: Sketch) {
       == ["{found.avoidable} avoidable", "{found.oversupply} oversupply", "{found.missed} missed"]
   }
 }
-
-test "every day is in just one week" {
-  expect weeks()[..2] == [Period.between(0, 3), Period.between(4, 10)]
-  for today in 0..days_in_year {
-    expect weeks().count(week => week.first <= today <= week.last) == 1
-  }
-}

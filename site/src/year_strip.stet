@@ -55,7 +55,7 @@ fn day_at(x: F64, width: F64) -> Int {
 view Weeks() {
   var drag: Drag? = none
   var way_back = WayBack()
-  live tallies = tally.weeks().map(week => (week, bank.tally_of(week)))
+  live tallies = calendar.weeks().map(week => (week, bank.tally_of(week)))
   live tallest =
     @tallies.map(((_, counts)) => max(counts.expired() + counts.saved, counts.missed)).max() else 0
 
@@ -78,7 +78,7 @@ view Weeks() {
   fn lift(event: PointerEvent) {
     if @drag?.pointer != event.id { return }
     held = @drag.take() else return
-    if not held.has_moved { focus.show(tally.week_of(day_at(event.x, event.width))) }
+    if not held.has_moved { focus.show(calendar.week_of(day_at(event.x, event.width))) }
   }
 
   fn cancel() {
