@@ -1,232 +1,255 @@
 # Platelet Lifelines
 
 Platelets keep for only days, so a blood bank can throw some away in the same month that it runs
-short. This page draws a made-up year of units as lines, from arrival to use or expiry, and traces
-each wasted one to a chain of swaps that could have filled a missed order. None of it is clinical
-guidance.
+short. This page draws a made-up year of units as lines, from arrival to use or expiry, and shows
+which of the wasted ones could have filled a missed order. None of it is clinical guidance.
 
-It's written in Stet, whose pages are experimental. It has no server, and has only been tried in
-Chromium.
+- A **chain** is a series of swaps that would have saved a wasted unit. That unit takes over an
+  order which another unit filled. This frees the other unit for a second order, and so on, until
+  one of them reaches an order that was missed. Making those swaps **saves** the unit.
+- **Avoidable waste** is the largest set of the year's expired units that could all have been saved
+  together, with hindsight.
+- **Oversupply** is the rest of the expired units. Such a unit has no chain, or else its chains need
+  missed orders that the avoidable units need too.
+
+## Running it
+
+The page is written in Stet, whose pages are experimental, and it has no server.
 
     stet run --watch    # serves it at http://127.0.0.1:8080
-    stet prove --thorough && stet test --thorough --scripts
+    stet prove --thorough && stet test --thorough --scripts    # needs Chromium and Python 3.10+
     stet release        # writes the site to site/dist
 
-## Using it
+### An example: save unit 1090
 
-- **Choose a period** by dragging across the strip of weeks, or press a month. Its waste is split
-  into avoidable and oversupply, and its stock is balanced below the chart.
-- **Drag across the chart,** or press Play, to see the shelf at any hour, by type and days left.
-- **Select a thick line,** a bag on the shelf or a row in the list. The page draws the shortest
-  chain that would have saved that unit, or says why there's none.
-- **Press "Next avoidable unit"** to go through the year's, one by one. It stays under the pointer.
-- **Make the swaps** for one unit, or for all of a period's avoidable waste.
-- **Select a saved unit and press "Take back its swaps"** to drop just that one. Its row in the list
-  selects it, and so do its line, its bag and the dot of the order that it fills.
-- **Change the rules:** the table of substitutions, the supply, how often the bank hands out its
-  freshest unit, or the year itself.
-- **Set stock levels,** a minimum and a maximum for each type, and compare the year with one that
-  has none. "Suggest a level" finds the best change to one type. It's fitted to this year with
-  hindsight, and may do worse in another.
-- **Press "Your table"** to bring back the latest table that you made by hand.
-- **Open "The chart in words"** to read or search the tip of every line and dot without a pointer.
+1. Open the page. If you've used it before, press "Start over" and reload. Under "Change the rules",
+   the year's totals are 56 avoidable, 219 oversupply and 147 missed.
+2. Press "Unit 1090" in November's list of expired units. The chart draws its chain, and its panel
+   says "5 swaps would have saved it". In the first it takes the A+ order of Nov 10, and in the last
+   unit 1125 fills the missed A+ order of Nov 24.
+3. Press "Make the swaps". The totals are now 55 avoidable, 219 oversupply and 146 missed.
+4. Press "Take back its swaps", and they're 56, 219 and 147 again.
 
-Swaps and rules are kept in the browser. Ctrl+Z and Ctrl+Shift+Z undo and redo them, and Escape
-clears the selection. A tab that has missed another's changes refuses its next one, catches up and
-says so.
+### What else you can do
 
-A scroll only scrolls, wherever it starts. A slider or the cursor may jump as the finger lands, and
-goes back as soon as the page moves.
+- Choose a period by pressing a month or dragging across the strip of weeks. The page splits its
+  waste, balances its stock below the chart, and offers to save all of its avoidable units at once.
+- Drag across the chart, or press Play, to see the shelf at any hour, by type and days left.
+- Trace another unit by its thick line, its bag on the shelf or its row in the list, or press "Next
+  avoidable unit" to go through the year's. The page draws its chain, or says why there's none.
+  Escape clears the selection.
+- Change the rules, which are the table of substitutions, the supply, the share of hasty orders, the
+  stock levels and the year itself.
+- Open "The chart in words" to read or search the tip of every line and dot without a pointer.
 
-## Taking back a unit's swaps
+## The rules
 
-Each order in the unit's chain gets back the unit that it had before, the order at the chain's end
-is missed again, and the unit is expired again. The other saved units stay saved, and their swaps
-aren't worked out afresh. It's one step to undo, and outlasts a reload. Once every saved unit has
-been taken back, the page is as if no swaps had been made.
+Each rule is either **proved** for every year and table, or **only tested** on some. The files in
+parentheses have the claims, and are in site/src.
 
-- **A saved unit's panel says first what will happen:** how many orders will change, counting the
-  missed one, and which will be missed again. It adds that other swaps have crossed its chain unless
-  each order of that chain will get the unit that it had before, and no other order will change. For
-  a unit that has been saved more than once, that's its latest chain.
-- **If a later chain has used one of its orders, it follows the swaps as they now stand.** The
-  ticket leaves this open. Reversing the first chain as it was made could then put a unit on two
-  orders, or waste another. So the order that the saved unit fills now gets back the unit that it
-  last had, and so does the order which that unit leaves, and so on to one that was missed. That can
-  reverse part of the later chain and miss its order, while the later unit stays saved by what's
-  left of the two. When the opening year's 56 avoidable units are saved at once, this applies to six.
-- **An order can be missed again while an acceptable unit is on the shelf,** since another unit's
-  swaps may be holding that one for a later order. So once a unit has been taken back, the tip on
-  "missed" speaks of the year before any swaps.
-- **A saved unit's line ends when it's issued,** which may be before the period that it was saved
-  with. It keeps its row in the list of the period in which it would have expired, with the verdict
-  "Saved" and nothing under "Swaps". Where another mark covers its dot, that row still selects it.
+### The brief's rules
 
-## Stock levels
+These are all proved, both for the year as it happened and after any swaps are made or taken back.
 
-Each type has a minimum, 0 to 4, and a maximum, 0 to 6 or none. They start at 0 and none, under
-which the bank takes all that it's offered. Setting one past the other moves both, as one change.
-Levels are rules like the others, so a change replays the year and clears the swaps.
+- No unit is used before it arrives, after it expires or against the table, and no proposed swap
+  would do that (ledger.stet, chains.stet).
+- No unit serves two orders, or comes twice in a chain (ledger.stet, chains.stet).
+- Every order that was originally filled stays filled (chains.stet, swapped.stet, saving.stet).
+- For any period, opening stock plus arrivals equals issues, expiries and closing stock. Each of the
+  five is counted separately, and the issues are as many as the period's filled orders (stock.stet).
 
-The supplier delivers at 09:30, except on Sundays and holidays. At each of the year's deliveries,
-and on no other day, the bank does this for each type.
+### The year as it happened
 
-1. It counts the shelf, including units on their last day. An order at 09:30 comes afterward.
-2. It takes offered units until it has its maximum, freshest first, and the earlier in the delivery
-   on a tie. It declines the rest, which never arrive.
-3. If it's still under its minimum, it's topped up to that with units that have 3 days left.
+These are proved (issuing.stet, stock.stet).
 
-- **The opening stock ignores the levels,** and nothing is thrown out for being over a maximum.
-- **Units are numbered as they arrive,** without gaps. A delivery's taken units keep their order,
-  and its top-ups follow, in the shelf's order of types. A top-up's tip says "top-up".
-- **Swaps never change a delivery.** So after swaps, the shelf may be outside its levels.
-- **"By type" is for the chosen period, and follows the swaps.** Arrived (with top-ups), declined,
-  topped up and expired go by the unit's type. Missed and substituted go by the order's.
-- **The comparison and the suggestion are for the whole year, and ignore the swaps.**
-- **"Suggest a level" tries every level for one type at a time.** Of those that raise neither the
-  year's expired nor its missed, it picks the one with the lowest sum of the two. Ties go to the
-  earlier type, then the lower minimum, then the higher maximum, with none highest. A change helps
-  only if it lowers that sum. Nothing changes until "Apply", which is one step to undo.
-- **A suggestion goes as soon as the rules change,** and doesn't come back if they change back.
-  Making, undoing or taking back swaps leaves it, and a reload doesn't. The search holds up the page
-  while it runs, which took under a second in the fullest years that were tried.
+- An order is for one unit, at once, and is missed only if no acceptable unit is on the shelf. The
+  bank takes the order's own type if it can, and then the oldest unit, or for a hasty order the
+  freshest.
+- The shelf has just the units that have arrived and haven't left, and a unit's days left run to the
+  day that it expires.
 
-## Rules and limits that the brief left open
+These are only tested, as are the calendar, the invented year and which orders are hasty.
 
-- **Avoidable waste comes from one plan for the whole year.** Several expired units may have chains
-  to the same missed order, and only one can fill it. The plan saves as many as can be saved
-  together, and prefers those that arrived later. The rest are oversupply, even if they have a
-  chain, and the page says so when one is selected. That way the periods add up to the year. A
-  period is never judged by itself, so March shows 2 avoidable, though 4 of its units could be saved
-  together.
-- **A chain must end at a missed order.** Unit 1256 of the opening year could be used in place of
-  one that outlasts the year, which would turn waste into closing stock. That fills no missed order,
-  so it's oversupply, and the page says "No swaps lead from it to a missed order".
-- **A chain may leave the period.** The chart then widens to show it, and the figures don't change.
-- **Changing the rules replays the year,** so the bank's own issues obey the new table too. It
-  clears any swaps that were made, and Undo brings them back. A type always accepts itself.
-- **A hand-made table is lost only to a newer one or to "Start over".** Whenever ticking or clearing
-  a box gives a table that's none of the ready-made four, that becomes "Your table". It outlasts a
-  reload and every other change of rules. Undo and Redo take it back and forth with the rest, so
-  undoing the tick that made the first one leaves none. A hand-made table that's in use in choices
-  that an earlier version kept counts too.
-- **An order is for one unit, at once.** The bank prefers the order's own type, and misses an order
-  only if nothing acceptable is on the shelf.
-- **A unit expires at 23:59,** and counts as waste on that day. One that's unused but outlasts the
-  year is closing stock. The shelf is counted as each hour begins.
-- **No orders came before the year,** so early January's waste runs high. The opening stock is five
-  days of deliveries that nobody drew on. The opening year starts with 17 units, where its other
-  months start with 0 to 8, and wastes 11 in four days.
-- **Undo doesn't outlast a reload,** nor a change in another tab. After either, swaps that a change
-  of rules cleared are gone, and so is a hand-made table that a newer one replaced or "Start over"
-  forgot.
+- A unit expires at 23:59, and counts as waste on that day. One that's unused but outlasts the year
+  is closing stock. The shelf is counted as each hour begins.
+- Swaps never leave an order missed while an acceptable unit is on the shelf, so long as none have
+  been taken back.
 
-## Known limits
+### Chains and waste
 
-- **High contrast hides bags and the legend's keys.** The shelf draws only the bags that can be
-  selected, which are those of units that expire or were saved.
-- **The period's handles give a screen reader day numbers,** such as 304, and not dates.
-- **A tab that's behind can go on showing a slider's refused value,** beside the totals of the value
-  that's in force.
+These are proved (chains.stet, saving.stet, waste.stet, fates.stet, tally.stet).
 
-## The rules, and how they're checked
-
-These are proved for every year and table. The proofs cover the functions that work out the answers,
-and not the page that calls them and draws the results. Nor do they rule out a function stopping
-with an error, in place of an answer.
-
-| Rule | Where, in site/src |
-|-|-|
-| No unit is used before it arrives, after it expires or against the table. That holds for the year as it happened, for each proposed swap, and after any swaps are made or taken back. | ledger.stet, chains.stet |
-| No unit serves two orders, or comes twice in a chain. | ledger.stet, chains.stet |
-| Every order that was originally filled stays filled, however many chains are made or taken back. | chains.stet, swapped.stet, rescues.stet |
-| Making a chain's swaps fills exactly one more order, and wastes no other unit in return. | chains.stet |
-| The search says that a unit has no chain only if none exists, and a chain that it finds is as short as any. | chains.stet |
-| If a unit has no chain, using it would only have left another unused. The search then lists just the orders that its swaps could reach, and none of those was missed. The list is empty only if no order accepted the unit while it was in date. | chains.stet |
-| Saving a unit makes the swaps that the search finds for it in the year as it then stands, and changes no other order. Only wasted units that were asked for are saved. | rescues.stet |
-| Taking back a unit's swaps leaves that unit expired and exactly one more order missed. Every other unit that was in use still is. Which order is missed, and which swaps are reversed, is only tested, except as the next rule says. | swapped.stet, rescues.stet |
-| Saving a unit and at once taking it back leaves every order with the unit that it had. | swapped.stet, rescues.stet |
-| A take-back changes as many orders as were worked out for its panel. The order that's named was missed in the year as it happened, is filled now, and is missed afterward. That no other becomes missed, and whether chains have crossed, are only tested. | consequences.stet |
-| Each save and take-back is recorded, in order. Once the last saved unit is taken back, the year is as it happened. Knowing which unit is the last is only tested. | kept.stet, rescues.stet |
-| The avoidable units can all be saved together, and no reassignment of the units that were used or wasted fills more orders than that. | waste.stet, fates.stet |
-| Saving any of the avoidable units one by one, in any order, saves every one of them. | rescues.stet |
-| For any period, opening stock plus arrivals equals issues, expiries and closing stock. Each of the five is counted separately, from the units. The issues are as many as the period's filled orders. | stock.stet |
-| A period's avoidable, oversupplied and saved units are those of each kind that expire in it, and its missed orders those that came in it. Avoidable and oversupply add up to its expiries, and two periods add up to the one that they make together. | tally.stet, fates.stet |
-| The units for a period's list are just the expired and saved ones whose expiry date is in it, each once. Their order is only tested. | tally.stet, fates.stet |
-| The shelf has just the units that have arrived and haven't left, and a unit's days left run to the day that it expires. | stock.stet |
-| In the year as it happened, the bank misses an order only if no acceptable unit is on the shelf. It takes the order's own type if it can, and then the oldest unit, or for a hasty order the freshest. Which orders are hasty is only tested. | issuing.stet |
-| In the year as it happened, every delivery leaves each type at or above its minimum, and adds no unit that puts it over its maximum. With no levels, just the offered units arrive, in the same order. Swaps change no delivery. | issuing.stet, rescues.stet |
-| The bank declines units only for want of room, and keeps the freshest of each type. It tops up no further than the minimum, with units that have 3 days left. That's proved of one delivery by itself. That the whole year is played this way is only tested. | deliveries.stet |
-| For any period, by type and in total, offered less declined plus topped up equals arrived. Each of the six figures of "By type" counts just the units or orders that it names. | issuing.stet, movements.stet |
-| A suggestion's figures are those of the year played under its level. It lowers the expired or the missed, and raises neither. It's the best such change to one type, ties included, and there's none only if no change helps. | suggest.stet |
-| Setting a minimum or a maximum moves the other only if it's passed, and changes no other type's level. | levels.stet |
-| Ticking a box in the table changes that substitution and no other. | blood.stet |
-| A change of rules to a hand-made table makes that your table. Every other change of rules, and making or taking back swaps, leaves your table as it was. | kept.stet, blood.stet |
-| Playing the year, searching for a chain, making the plan, making or taking back swaps and suggesting a level never go on forever. How long they take isn't proved. | issuing.stet, chains.stet, waste.stet, rescues.stet, suggest.stet |
+- The search finds a chain whenever there is one, and it's as short as any.
+- If a unit has no chain, using it would only have left another unused. The search then lists just
+  the orders that its swaps could reach, and none of those was missed. That list is empty only if no
+  order accepted the unit while it was in date.
+- Saving a unit makes the swaps that the search finds in the year as it then stands, and changes no
+  other order. It fills exactly one more order, and wastes no other unit. Only wasted units that
+  were asked for are saved.
+- The avoidable units can all be saved, one by one and in any order. No reassignment of the units
+  that were used or wasted fills more orders than that.
+- A period's avoidable, oversupplied and saved units are those of each kind whose expiry date is in
+  it, and its list is given each of them once. Its missed orders are those that came in it.
+  Avoidable and oversupply add up to its expiries, and two adjoining periods add up to their whole.
 
 These are only tested.
 
-- That the page gives those functions the right year, table and swaps, and shows their answers.
-  Page tests read back the lines, chains, rings, bars, shelf, list and figures, both before and
-  after swaps, and try every step of both sliders. The figures are also read back for a few other
-  years and tables, and the rest nearly always for the opening year. Their answers are worked out
-  by hand or by separate counts, apart from the year itself, its chains and which units are
-  avoidable, which they take from the code above.
-- Which days have a delivery, which of two equally fresh units is taken, the order in which units
-  are numbered, and that the opening stock ignores the levels. Twelve years under drawn levels are
-  compared, unit by unit, with a slow model in model.tests, and four suggestions with its trials.
-- That the comparison and the suggestion count the whole year's totals, that "Apply" sets the level
-  that was shown, and that a suggestion goes when the rules change.
-- After swaps too, an order is missed only if nothing acceptable is on the shelf, so long as none
-  have been taken back.
-- That a take-back reverses just its own chain, so long as no later save or take-back has changed
-  one of that chain's orders. Also that taking back every unit leaves no swap behind. Both are tried
-  in shuffled runs, on small years and six whole ones. Where chains have crossed, some of the unit's
-  own swaps can stay and others go, and which ones is checked on just two examples.
-- That a saved unit's panel says what its take-back then does, and speaks of crossing just when it
-  should. That's compared with the rule above in drawn runs, on the page and in three years.
-- That the list draws one row for each of its units, under a true heading and count, and that a
-  saved unit's row, dot and bag select it. All 56 of the opening year's are tried.
-- That just a saved unit has "Take back its swaps", and that the button works by keyboard, leaves
-  the focus in the panel and fits at every width.
-- That each line has its verdict's color in the legend, in light and dark, and that the thick ones
-  are just the units that expired or were saved. A page test can't read a style, so
-  test/line_styles.py does that on the built site. It needs Python 3.10 or later.
-- That no table scrolls sideways or cuts a value or a heading short. test/tables_fit.py tries every
-  twentieth width from 320 to 1,400 pixels, by touch and by mouse, in whatever fonts Chromium finds.
-- That each month is under its own part of the strip, at six widths.
-- That the keyboard can read the tips.
-- That a scroll changes nothing that's shown or kept, and leaves nothing to undo. That's tried with
-  emulated touch from every slider, both pictures and one of each other kind of control.
-- That "Next avoidable unit" stays where it is and changes no rule or swap, at seven widths.
-- Saving some of the avoidable units leaves just the others avoidable, and saving an oversupplied
-  one costs an avoidable one. Both are tried on small generated years, which include opening stock
-  and units that outlast the year.
-- Of two units that need the same missed order, the plan prefers the later.
-- That "Your table" outlasts a reload, that "Start over" forgets it, and that Undo and Redo cover
-  it. A model follows the page through shuffled runs of every kind of step.
-- The ready-made tables, the calendar's dates, the invented year, Undo and what the browser keeps.
+- Avoidable waste comes from one plan for the whole year, and a period is never judged by itself. So
+  March shows 2 avoidable, though 4 of its units could be saved together. Of two units that need the
+  same missed order, the plan prefers the one that arrived later.
+- Saving some avoidable units leaves just the others avoidable. Saving an oversupplied one costs an
+  avoidable one, as its panel warns.
+- A unit that could only stand in for closing stock, as unit 1256 could, fills no missed order and
+  is oversupply. Its panel says "No swaps lead from it to a missed order".
+- A chain may leave the period. The chart then widens to show it, and the figures don't change.
+- The list has one row for each of its units, in order of expiry, under a true heading and count. A
+  saved unit's row has the verdict "Saved", and nothing under "Swaps".
+- A saved unit's line ends when it's issued, which may be in an earlier period than its row. Its
+  line, its bag and its order's dot select it, and so does its row if another mark covers the dot.
 
-Indexes, sums and ranges that aren't proved safe are checked as the page runs. So is the rule that a
-search starts from an unused unit, and saved settings that are out of range give way to the
-defaults. Apart from the chart's lines, tests read a mark's class but not the color that its style
-gives it. None reads an animation.
+### Taking back a unit's swaps
+
+These are proved (swapped.stet, saving.stet, consequences.stet, kept.stet).
+
+- A take-back leaves its unit expired and exactly one more order missed. Every other unit that was
+  in use still is.
+- Saving a unit and at once taking it back leaves every order with the unit that it had.
+- A take-back changes as many orders as were worked out for the unit's panel, counting the missed
+  one. The order that's named there was missed in the year as it happened, is filled now, and is
+  missed afterward.
+- Each save and take-back is recorded, in order. Once the last saved unit is taken back, the year is
+  as it happened, though knowing which unit is the last is only tested.
+
+These are only tested.
+
+- Only a saved unit can be taken back. Each order in its chain gets back the unit that it had
+  before, and just the order at the chain's end is missed again. The other saved units' swaps aren't
+  worked out afresh. With every unit taken back, the page is as if no swaps had been made.
+- Chains have **crossed** if later swaps changed one of those orders. Plain reversal could then put
+  a unit on two orders or waste another, so a take-back follows the swaps as they now stand. The
+  order that the saved unit fills gets back the unit that it last had, and so does the order which
+  that unit leaves, and so on to one that was missed. That can leave some of the unit's own swaps,
+  and reverse part of the later chain and miss its order. Which swaps go is checked on just two
+  examples.
+- The panel warns of crossing unless the take-back would reverse the unit's latest chain and change
+  nothing else. If the opening year's 56 avoidable units are saved at once, it warns of six.
+- An order can be missed again while another unit's swaps hold an acceptable unit for a later order.
+  So after a take-back, while any unit is saved, the tip on "missed" speaks of the year before any
+  swaps.
+
+### Stock levels
+
+Each type has a minimum of 0 to 4, and a maximum of 0 to 6 or none. They start at 0 and none. The
+supplier delivers at 09:30, except on Sundays and holidays, and the levels act only then.
+
+These are proved (levels.stet, issuing.stet, deliveries.stet, saving.stet, movements.stet,
+suggest.stet).
+
+- Setting a minimum or a maximum moves the other only if it's passed, and changes no other type.
+- Every delivery leaves each type at or above its minimum, and adds no unit that puts it over its
+  maximum. With no levels, just the offered units arrive, in the same order. Swaps change no
+  delivery, so after swaps the shelf may be outside its levels.
+- The bank declines units only for want of room, and keeps the freshest of each type. It tops up no
+  further than the minimum, with units that have 3 days left. That's proved of one delivery by
+  itself, and only tested of the whole year.
+- For any period, by type and in total, offered less declined plus topped up equals arrived. Each
+  figure of "By type" counts just what it names. Missed and substituted go by the order's type, and
+  the other four by the unit's.
+- "Suggest a level" finds the best change to one type, and gives the figures of the year played
+  under it. Of the changes that lower the expired or the missed and raise neither, the best has the
+  lowest sum of the two. Ties go to the earlier type, then the lower minimum, then the higher
+  maximum, with none highest. There's no suggestion only if no change helps.
+
+These are only tested.
+
+- At a delivery the bank counts units on their last day, and an order at 09:30 comes afterward. Of
+  two equally fresh units, it takes the earlier in the delivery.
+- The opening stock ignores the levels, and nothing is thrown out for being over a maximum.
+- Units are numbered as they arrive, without gaps. A delivery's taken units keep their order, and
+  its top-ups follow in the shelf's order of types. A top-up's tip says "top-up".
+- "By type" is for the chosen period, and follows the swaps. The comparison with no levels and the
+  suggestion are for the whole year, and ignore the swaps.
+- A suggestion changes nothing until "Apply" sets its level. It goes on a reload or a change of
+  rules, and doesn't come back if they change back. Making, undoing or taking back swaps leaves it.
+
+### Changing the rules, Undo and the controls
+
+These are proved (blood.stet, kept.stet).
+
+- A type always accepts itself. Ticking a box in the table changes that substitution and no other.
+- A table that's none of the four ready-made ones becomes "Your table" when it's put in use. Every
+  other change of rules, and making or taking back swaps, leaves your table as it was.
+
+These are only tested, as are the ready-made tables.
+
+- Any change of rules replays the year, so the bank's own issues obey it too, and clears the swaps.
+- The browser keeps the swaps, the rules and your table through a reload, and what an earlier page
+  kept still opens. If that has a hand-made table in use, it's your table. Kept rules that are out
+  of range give way to the defaults.
+- Pressing "Your table" brings that table back, and "Start over" forgets it.
+- Ctrl+Z and Ctrl+Shift+Z undo and redo one change at a time. A take-back is one change, and so are
+  "Apply" and moving both ends of a level. Undo brings back cleared swaps, and takes your table back
+  with the rest, so undoing the tick that made the first one leaves none.
+- A tab that has missed another's changes refuses its next one, catches up and says so.
+- A scroll only scrolls, wherever it starts. A slider or the cursor may jump as the finger lands,
+  and goes back as soon as the page moves.
+- "Next avoidable unit" stays under the pointer, and changes no rule or swap.
+- The keyboard can read every tip. It can press "Take back its swaps", which leaves the focus in
+  the panel.
+- From 320 to 1,400 pixels, no table scrolls sideways or cuts a value or a heading short. "Take back
+  its swaps" fits its panel, and each month is under its own part of the strip.
+- Each line has its verdict's color in the legend, in light and dark. The thick ones are just the
+  units that expired or were saved.
+
+## Known limits
+
+- Early January's waste runs high, since the opening stock is five days of deliveries that nobody
+  drew on. The opening year starts with 17 units, where its other months start with 0 to 8, and
+  wastes 11 in four days.
+- A suggestion is fitted to this year with hindsight, and may do worse in another. Its search holds
+  up the page, which took under a second in the fullest years that were tried.
+- Undo doesn't outlast a reload, nor a change in another tab. After either, cleared swaps are gone
+  for good, and so is a table of yours that was replaced or forgotten.
+- A tab that's behind can go on showing a slider's refused value, beside the totals of the value
+  that's in force.
+- High contrast hides the legend's keys, and the bags of all but expired and saved units.
+- The period's handles give a screen reader day numbers, such as 304, and not dates.
+- The page has only been tried in Chromium, with emulated touch, and in the fonts that it found.
+
+## How far the proofs and tests go
+
+The proofs cover the functions that work out the answers. Playing the year, searching, planning,
+making or taking back swaps and suggesting a level are proved never to go on forever, but not to be
+quick. No proof rules out a function stopping with an error. Indexes, sums and ranges that aren't
+proved safe are checked as the page runs, and so is the rule that a search starts from an unused
+unit.
+
+It's only tested that the page gives those functions the right year, table and swaps, and shows
+their answers. Page tests read back the chart, bars, shelf, list and figures, before and after
+swaps, mostly for the opening year. Their answers are worked out by hand or by separate counts,
+except for the year itself, its chains and which units are avoidable, which come from the code.
+Slow models check twelve years under drawn levels, four suggestions, and shuffled runs of saves,
+take-backs and changes of table. Only the colors of the chart's lines are read, and no animation is.
 
 ## The code
 
-The files in the table above have no vars or views, and nor do calendar, year, invent, lanes,
-example, outlook and words. Their lemmas are in site/src/proofs. The state is in choices.stet (what the
-reader has changed), bank.stet (all that follows from it) and focus.stet (what they're looking at).
-The rest are views, each with its style sheet, starting from app.stet.
+Everything is in site/src, apart from the scripts in test/, which check the built site.
+
+- The files that the rules name have no vars or views, and their lemmas are in proofs/. Calendar,
+  year, invent, lanes, example, outlook and words are plain functions too.
+- The state is in choices.stet (what the reader has changed), bank.stet (all that follows from it)
+  and focus.stet (what they're looking at).
+- The rest draw the page, starting from app.stet.
+- The tests drive the page through driving.tests, and take their answers from expected.tests and
+  model.tests. Those two and the spec functions repeat the code on purpose, so keep them apart.
 
 The page uses Stet's look, data_table, range_slider, tooltips, toasts, shortcuts, undo and icons.
 It leaves these parts.
 
-- **extra/data_table, for the shelf and the substitutions.** Both are fixed grids with headings on
-  two sides and nothing to sort, and the shelf's rows have to line up with the chart's lanes.
-- **data_table's cards, on a phone.** They'd show two units at a time, with no headings for their
-  values. The list narrows its five columns instead.
-- **data_table's cards, for the stock levels' three tables,** for the same reason. On the smallest
-  phones, "By type" turns its headings on their sides.
-- **extra/zoomable and extra/gestures.** They scale a picture both ways. Here only time zooms, by
-  whole days, and a drag on the chart moves the cursor.
+- The shelf and the substitutions don't use data_table. Both are fixed grids with headings on two
+  sides and nothing to sort, and the shelf's rows have to line up with the chart's lanes.
+- No table turns into data_table's cards on a phone, since they'd show two rows at a time with no
+  headings for their values. The columns narrow instead, and on the smallest phones "By type" turns
+  its headings on their sides.
+- The chart doesn't use extra/zoomable or extra/gestures, which scale a picture both ways. Here only
+  time zooms, by whole days, and a drag on the chart moves the cursor.

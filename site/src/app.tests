@@ -1,7 +1,21 @@
 import test_tabs { css, open_tab, wait }
-import ./driving { select_unit, text_of }
+import ./driving { select_unit, text_of, totals }
 
 with test_tabs
+
+test "README.md's example runs as it's shown" {
+  tab = open_tab("/")
+  expect totals(tab) == "56 | 219 | 147"
+  tab.click("Unit 1090")
+  expect text_of(tab, "#period, .trace h3") == "November | 5 swaps would have saved it"
+  expect text_of(tab, ".swaps li:first-child p").contains("takes the A+ order of Tue Nov 10")
+  expect text_of(tab, ".swaps li:last-child p")
+    == "Unit 1125 (A−) fills the missed A+ order of Tue Nov 24, 09:16."
+  tab.click("Make the swaps")
+  expect totals(tab) == "55 | 219 | 146"
+  tab.click("Take back its swaps")
+  expect totals(tab) == "56 | 219 | 147"
+}
 
 test "the page fits the width of a phone, a tablet and a laptop" {
   tab = open_tab("/")

@@ -25,7 +25,7 @@ const storage_key = "platelet-lifelines"
 
 pub fn kept_text(tab: BrowserTab) -> Text? { tab.stored(:local, storage_key) }
 
-// This is for what today's page couldn't write: an earlier page's choices, or damaged ones.
+// This is for text that has to stay literal, such as an earlier page's choices or damaged ones.
 pub fn keep_text(tab: BrowserTab, text: Str) { tab.store(:local, storage_key, text) }
 
 // The page hears of these choices as it would of another tab's.
